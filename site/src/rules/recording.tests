@@ -1,0 +1,18 @@
+const balls = [
+  Ball { game: 1, served: 100, drained: 500 },
+  Ball { game: 1, served: 300, drained: 700 },
+  Ball { game: 1, served: 701, drained: 900 },
+]
+
+test "a stretch that so much as touches a second ball isn't single-ball play" {
+  expect is_single_ball(balls, 100, 299) and is_single_ball(balls, 501, 700)
+  expect not is_single_ball(balls, 100, 300)
+  expect not is_single_ball(balls, 500, 700)
+}
+
+test "nor is one that passes from one ball to the next, or has no ball" {
+  expect not is_single_ball(balls, 600, 800)
+  expect not is_single_ball(balls, 99, 200)
+}
+
+expect [99, 100, 300, 500, 501].map(at => balls_in_play(balls, at)) == [0, 1, 2, 2, 1]

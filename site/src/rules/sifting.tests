@@ -1,0 +1,36 @@
+import ./samples { journal_of, one_ball, recorded }
+
+fn verdicts(journal: Journal) -> List<Verdict> { journal.entries.map(entry => entry.verdict) }
+
+test "a bounce is timed from the switch's last closure, up to the edge of the window" {
+  journal = journal_of([(0, :scoop), (40, :scoop), (80, :scoop), (121, :scoop)], one_ball)
+  expect verdicts(journal) == [:accepted, :bounce, :bounce, :accepted]
+}
+
+test "a bounce is still found with another switch in between" {
+  journal = journal_of([(0, :scoop), (15, :lane_a), (17, :scoop)], one_ball)
+  expect verdicts(journal) == [:accepted, :accepted, :bounce]
+}
+
+test "of two switches that close together, the later is the phantom" {
+  journal = journal_of([(0, :scoop), (8, :lane_a), (500, :scoop), (509, :lane_a)], one_ball)
+  expect verdicts(journal) == [:accepted, :phantom, :accepted, :accepted]
+}
+
+test "with two balls in play, it's unclear whether the later was a phantom" {
+  journal = journal_of([(0, :scoop), (3, :lane_a)], [(0, 900), (0, 1)])
+  expect verdicts(journal) == [:accepted, :unclear]
+}
+
+test "a switch is never its own phantom" {
+  recording = recorded([(0, :scoop), (5, :scoop)], one_ball)
+  expect verdicts(sift(recording, Windows { bounce: 2, phantom: 8 })) == [:accepted, :accepted]
+}
+
+test "a tally counts each verdict" {
+  counts = [(Verdict.accepted, 5), (:bounce, 3), (:phantom, 2), (:unclear, 1)]
+  entries =
+    counts.flat_map(((verdict, n)) => List.filled(n, Entry { at: 0, switch: :scoop, verdict }))
+  expect Tally(entries)
+    == Tally { raw: 11, accepted: 5, set_aside: 6, bounces: 3, phantoms: 2, unclear: 1 }
+}
