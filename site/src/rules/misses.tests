@@ -1,0 +1,50 @@
+import ./samples { journal_of, one_ball }
+
+const skipped_top = [(1000, Switch.left_ramp_entry), (2000, :left_ramp_exit)]
+
+test "a ball that leaves a ramp has crossed its top" {
+  expect find_misses(journal_of(skipped_top, one_ball))
+    == [Miss { switch: :left_ramp_top, hop: Hop { from: 0, to: 1 } }]
+}
+
+test "the same hits prove nothing if a second ball came and went between them" {
+  expect find_misses(journal_of(skipped_top, [(0, 9000), (1400, 1500)])) == []
+}
+
+test "nor if they were made by one ball after another" {
+  expect find_misses(journal_of(skipped_top, [(0, 1400), (1500, 9000)])) == []
+}
+
+test "closures that are set aside are no part of the path" {
+  closures = [(0, Switch.left_sling), (2, :orbit_top), (500, :scoop), (510, :scoop), (900, :popper)]
+  journal = journal_of(closures, one_ball)
+  expect find_hops(journal) == [Hop { from: 0, to: 2 }, Hop { from: 2, to: 4 }]
+  expect find_misses(journal) == []
+}
+
+expect find_misses(journal_of([], [])) == []
+
+test "every miss that a plain model finds is found" (
+  steps: List<(u8, Switch)>,
+  extra: List<(u8, u8)>,
+) {
+  balls = [(0, 255)] + extra
+    .map(((served, drained)) => (Int(served), Int(drained)))
+    .filter(((served, drained)) => served <= drained)
+  journal = journal_of(steps.map(((at, switch)) => (Int(at), switch)), balls)
+  hits = journal.entries.filter(entry => entry.verdict == :accepted)
+
+  var expected = List<Switch>()
+  for i in 1..max(1, hits.size) {
+    var is_alone = true
+    for at in hits[i - 1].at..=hits[i].at {
+      if balls.count(((served, drained)) => served <= at <= drained) > 1 { is_alone = false }
+    }
+
+    if is_alone {
+      expected.append(unavoidable_between(hits[i - 1].switch, hits[i].switch))
+    }
+  }
+
+  expect find_misses(journal).map(miss => miss.switch) == expected
+}
