@@ -23,7 +23,7 @@ pub table is_guided(from: Switch, to: Switch) -> Bool {
 }
 
 // The entries of the ramps and the orbit are among these, since a weak shot rolls back out.
-table lets_ball_loose(switch: Switch) -> Bool {
+pub table lets_ball_loose(switch: Switch) -> Bool {
   :shooter or :shooter_gate or :orbit_top or :scoop => false
   :left_ramp_top or :left_ramp_exit or :right_ramp_top => false
   :left_outlane or :right_outlane or :outhole => false

@@ -2,6 +2,9 @@
 import ./switches { Switch }
 
 // Every time is in milliseconds since power-on.
+pub const minute = 60_000
+pub const session_minutes = 90
+
 pub data Closure { at: Int, switch: Switch }
 
 // A ball is in play from when it's served until it has drained, including both of those moments.
