@@ -1,0 +1,49 @@
+import ../machine/faults { Fault }
+import ../machine/session { run_session }
+import ./samples { journal_of, one_ball }
+import ./sifting { Windows, sift }
+
+test "a burst of bounces is one sighting" {
+  closures = [
+    (0, Switch.left_sling),
+    (9, :left_sling),
+    (20, :left_sling),
+    (900, :left_sling),
+    (2000, :left_sling),
+    (2010, :left_sling),
+  ]
+  sightings = [Sighting { first: 0, last: 2 }, Sighting { first: 4, last: 5 }]
+  expect investigate(journal_of(closures, one_ball)).suspects
+    == [Suspect { charge: Charge { symptom: :bounce, switch: :left_sling }, sightings, chances: 3 }]
+}
+
+test "a hit in multiball was no chance to see a miss or a phantom" {
+  alone = [
+    (0, Switch.left_sling),
+    (3, :lane_a),
+    (1000, :popper),
+    (2000, :scoop),
+    (3000, :popper),
+    (4000, :left_sling),
+  ]
+  crowded = [(6000, Switch.scoop), (7000, :left_sling)]
+  suspects = investigate(journal_of(alone[..] + crowded, [(0, 9000), (5000, 9000)])).suspects
+  expect suspects.map(it => (it.charge, it.sightings.size, it.chances)) == [
+    (Charge { symptom: :miss, switch: :scoop }, 1, 2),
+    (Charge { symptom: :phantom, switch: :lane_a, partner: :left_sling }, 1, 2),
+  ]
+}
+
+fn charge_for(fault: Fault) -> Charge {
+  match fault.trouble {
+    :misses | :misses_when_warm(_) => Charge { symptom: :miss, switch: fault.switch }
+    :chatters => Charge { symptom: :bounce, switch: fault.switch }
+    :fires_with(partner) => Charge { symptom: :phantom, switch: fault.switch, partner }
+  }
+}
+
+test "the patterns are just the faults that were planted" {
+  session = run_session(each(1..=20), [])
+  patterns = investigate(sift(session.recording, Windows {})).suspects.filter(it => it.is_pattern())
+  expect Set.of(patterns.map(it => it.charge)) == Set.of(session.faults.map(charge_for))
+}
