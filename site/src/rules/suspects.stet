@@ -96,3 +96,8 @@ pub fn investigate(take journal: Journal) -> Findings {
     .sorted_by(it => (not it.is_pattern(), Int(it.charge.symptom), -it.sightings.size))
   Findings { hops: find_hops(journal), journal, misses, suspects }
 }
+
+// The first symptom that the switch shows as a pattern.
+pub fn Findings.symptom_of(self, switch: Switch) -> Symptom? {
+  @suspects.first_where(it => it.charge.switch == switch and it.is_pattern())?.charge.symptom
+}
