@@ -101,3 +101,6 @@ pub fn investigate(take journal: Journal) -> Findings {
 pub fn Findings.symptom_of(self, switch: Switch) -> Symptom? {
   @suspects.first_where(it => it.charge.switch == switch and it.is_pattern())?.charge.symptom
 }
+
+// A silent switch leaves no time in the log, so a miss goes by the hit before it.
+pub fn Findings.time_of(self, miss: Miss) -> Int { @journal.entries[miss.hop.from].at }

@@ -1,0 +1,111 @@
+// The numbers behind the charts of one switch.
+import ./marks { Mark, mark_of }
+import ./recording { Ball, balls_in_play, minute, session_minutes }
+import ./sifting { Entry }
+import ./suspects { Findings }
+import ./switches { Switch }
+
+pub const minutes_per_column = 5
+
+// The shortest gap in each column of the chart of gaps. The last column has no upper limit.
+pub const gap_edges = [
+  0, 10, 20, 50, 100, 200, 500, 1000, 2000, 5000, 10_000, 20_000, 60_000, 120_000,
+]
+
+// A switch, and the part of the session to look at. That ends just before `to_minute` begins.
+pub data Focus { switch: Switch, from_minute: Int, to_minute: Int }
+
+pub fn Focus.has(self, switch: Switch, at: Int) -> Bool {
+  switch == @switch and @from_minute * minute <= at < @to_minute * minute
+}
+
+// A bar of a chart has a mark for each thing that it counts.
+pub data Bar { marks: List<Mark> = [] }
+
+pub fn Bar.total(self) -> Int { @marks.size }
+
+pub fn Bar.parts(self) -> List<(Mark, Int)> {
+  Mark.all.map(mark => (mark, Int(@marks.count(other => other == mark)))).filter(part => part.1 > 0)
+}
+
+pub type Side = before | after
+
+pub data Neighbor { key switch: Switch, bar: Bar }
+
+// What fired on one side of the switch's hits and misses, and what it fired with, commonest first.
+// Only single-ball play counts, since in multiball the next closure may be another ball's.
+pub fn neighbors(findings: Findings, focus: Focus, side: Side) -> List<Neighbor> {
+  entries = findings.journal.entries
+  var bars = Map<Switch, Bar>()
+  for (earlier, later, mark) in linked_entries(findings) {
+    (own, other) = if side == :before { (later, earlier) } else { (earlier, later) }
+    if focus.has(entries[own].switch, entries[own].at) {
+      bars.get_or_insert(entries[other].switch, Bar {}).marks.push(mark)
+    }
+  }
+
+  for miss in findings.misses {
+    other = if side == :before { miss.hop.from } else { miss.hop.to }
+    if focus.has(miss.switch, findings.time_of(miss)) {
+      bars.get_or_insert(entries[other].switch, Bar {}).marks.push(:miss)
+    }
+  }
+
+  bars
+    .map((switch, bar) => Neighbor { switch, bar })
+    .sorted_by(it => (-it.bar.total(), it.switch.number))
+}
+
+// Each hop, and each phantom after the closure that it came with.
+fn linked_entries(findings: Findings) -> List<(Int, Int, Mark)> {
+  var links = findings.hops.map(hop => (hop.from, hop.to, Mark.accepted))
+  for i, entry in findings.journal.entries {
+    if entry.verdict == :phantom { links.push((i - 1, i, :phantom)) }
+  }
+
+  links
+}
+
+// The switch's closures, by how long it was since its last one.
+pub fn gaps(entries: [Entry], focus: Focus) -> List<Bar> {
+  var bars = List.filled(gap_edges.size, Bar {})
+  own = entries.filter(entry => entry.switch == focus.switch)
+  for i, entry in own {
+    if i == 0 or not focus.has(entry.switch, entry.at) { continue }
+    column = gap_edges.count(edge => edge <= entry.at - own[i - 1].at) - 1
+    bars[column].marks.push(mark_of(entry.verdict))
+  }
+
+  bars
+}
+
+// The switch's closures and misses over the whole session.
+pub fn by_minute(findings: Findings, switch: Switch) -> List<Bar> {
+  width = minutes_per_column * minute
+  var bars = List.filled(session_minutes / minutes_per_column, Bar {})
+  for entry in findings.journal.entries {
+    if entry.switch == switch { bars[entry.at / width].marks.push(mark_of(entry.verdict)) }
+  }
+
+  for miss in findings.misses {
+    if miss.switch == switch { bars[findings.time_of(miss) / width].marks.push(:miss) }
+  }
+
+  bars
+}
+
+pub data Stretch { from: Int, to: Int }
+
+pub fn multiball_stretches(balls: [Ball]) -> List<Stretch> {
+  var stretches = List<Stretch>(), start: Int? = none
+  changes = balls.map(ball => ball.served) + balls.map(ball => ball.drained + 1)
+  for at in changes.sorted() {
+    if balls_in_play(balls, at) > 1 {
+      start = start else at
+    } else if start.take() is some(from) {
+      stretches.push(Stretch { from, to: at - 1 })
+    }
+  }
+
+  stretches
+}

@@ -1,0 +1,17 @@
+// What a chart or a sequence can show: a closure with its verdict, or a miss, which has no closure.
+import ./sifting { Verdict }
+
+pub table Mark | label: Str {
+  miss | "missed"
+  bounce | "bounce"
+  phantom | "phantom"
+  unclear | "unclear"
+  accepted | "accepted"
+}
+
+pub table mark_of(verdict: Verdict) -> Mark {
+  :accepted => :accepted
+  :bounce => :bounce
+  :phantom => :phantom
+  :unclear => :unclear
+}
