@@ -8,14 +8,14 @@
   --panel: #141927;
 }
 
-body { background: #0b0e17 }
+html, body, .workshop { background: #0b0e17 }
 
 /* Each of these gives an element, and what's in it, the color that has that meaning everywhere. */
 .is-accepted, .is-sound { --hue: #7f9bd6 }
 .is-miss { --hue: #ff6b7a }
 .is-bounce { --hue: #ffd24a }
 .is-phantom { --hue: #c792ff }
-.is-unclear { --hue: #a3a9b5 }
+.is-unclear { --hue: #e9ebf0 }
 
 .workshop { max-width: 1680px; margin: auto; padding: 0 1.25rem 1.25rem }
 
@@ -33,3 +33,9 @@ body { background: #0b0e17 }
 .legend { display: flex; flex-wrap: wrap; gap: .1rem .8rem; margin: 0; padding: 0; list-style: none; color: var(--muted-foreground); font-size: .72rem }
 .legend li { margin: 0 }
 .legend li::before { content: ""; display: inline-block; width: .6rem; height: .6rem; margin-right: .3rem; border-radius: 2px; background: var(--hue) }
+
+.panel { padding: .9rem 1rem; border: 1px solid #262e45; border-radius: var(--radius); background: var(--panel) }
+
+/* A switch's number, drawn like its lamp on the playfield. */
+.token { display: inline-grid; flex: none; place-items: center; width: 2em; height: 2em; border-radius: 50%; background: var(--hue); color: #10131c; font-size: .72rem; font-weight: 700; line-height: 1 }
+.token.large { font-size: 1.1rem }

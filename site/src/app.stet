@@ -1,11 +1,16 @@
 // A dashboard that finds a pinball machine's bad switches from the log of its test games.
 import widgets/tooltips
 import ./bench
+import ./rules/figures { Focus }
 import ./rules/sifting { Tally }
+import ./views/dossier { Dossier, whole_session }
 import ./views/ledger { Ledger }
 import ./views/playfield { Playfield }
 
 view Page() {
+  var minutes = whole_session
+  live focus = Focus { switch: bench.selected, from_minute: @minutes.low, to_minute: @minutes.high }
+
   <div class="workshop dark">
     <header class="masthead">
       <hgroup>
@@ -16,7 +21,7 @@ view Page() {
     </header>
     <main class="bench">
       <div class="table-side"><Playfield/></div>
-      <h2>{bench.selected.label}</h2>
+      <Dossier focus={@focus} minutes={edit @minutes}/>
     </main>
     <tooltips.Tooltips/>
   </div>

@@ -53,7 +53,8 @@ pub fn plant_faults(edit rng: Rng) -> List<Fault> {
 pub fn Fault.can_show(self, crossing: Closure) -> Bool {
   match @trouble {
     :misses | :chatters => crossing.switch == @switch
-    :misses_when_warm(from_minute) => crossing.switch == @switch and crossing.at >= from_minute * minute
+    :misses_when_warm(from_minute) =>
+      crossing.switch == @switch and crossing.at >= from_minute * minute
     :fires_with(trigger) => crossing.switch == trigger
   }
 }
@@ -79,4 +80,3 @@ pub fn Fault.distort(self, edit rng: Rng, crossing: Closure) -> List<Closure> {
     :fires_with(_) => [crossing, Closure { at: crossing.at + rng.between(1, 4), switch: @switch }]
   }
 }
-

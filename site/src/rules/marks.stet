@@ -2,16 +2,16 @@
 import ./sifting { Verdict }
 
 pub table Mark | label: Str {
-  miss | "missed"
-  bounce | "bounce"
-  phantom | "phantom"
-  unclear | "unclear"
-  accepted | "accepted"
+  miss         | "missed"
+  bounce       | "bounce"
+  phantom      | "phantom"
+  unclear      | "unclear"
+  accepted     | "accepted"
 }
 
 pub table mark_of(verdict: Verdict) -> Mark {
   :accepted => :accepted
-  :bounce => :bounce
-  :phantom => :phantom
-  :unclear => :unclear
+  :bounce   => :bounce
+  :phantom  => :phantom
+  :unclear  => :unclear
 }

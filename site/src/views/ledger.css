@@ -11,7 +11,7 @@ dd { margin: 0; color: var(--hue); font: 700 1.5rem/1.15 var(--font-digits); tex
 .part dd { font-size: 1.05rem }
 
 .equals, .plus { margin-left: 1rem }
-.equals::before, .plus::before { position: absolute; left: -1.45rem; color: var(--muted-foreground); font: 1.2rem/1.45 var(--font-digits) }
+.equals::before, .plus::before { position: absolute; top: 0; left: -1.45rem; color: var(--muted-foreground); font: 1.2rem/1.45 var(--font-digits) }
 .equals::before { content: "=" }
 .plus::before { content: "+" }
 .plus { padding-right: 1.1rem; border-right: 1px solid #4a3418 }

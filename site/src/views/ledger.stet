@@ -6,12 +6,27 @@ pub view Ledger(tally: Tally) {
     <Figure label="Raw closures" count={tally.raw}/>
     <Figure class="equals" label="Accepted hits" count={tally.accepted}/>
     <Figure class="plus" label="Set aside" count={tally.set_aside}/>
-    <Figure class="part is-bounce" label="Bounces" count={tally.bounces} tabindex="0"
-      data-tip="The same switch closed again, sooner than a ball could come back."/>
-    <Figure class="part is-phantom" label="Phantoms" count={tally.phantoms} tabindex="0"
-      data-tip="It closed along with another switch, while there was only one ball."/>
-    <Figure class="part is-unclear" label="Unclear" count={tally.unclear} tabindex="0"
-      data-tip="It closed along with another switch in multiball, so it may have been a second ball."/>
+    <Figure
+      class="part is-bounce"
+      label="Bounces"
+      count={tally.bounces}
+      tabindex="0"
+      data-tip="The same switch closed again, sooner than a ball could come back."
+    />
+    <Figure
+      class="part is-phantom"
+      label="Phantoms"
+      count={tally.phantoms}
+      tabindex="0"
+      data-tip="It closed along with another switch, while there was only one ball."
+    />
+    <Figure
+      class="part is-unclear"
+      label="Unclear"
+      count={tally.unclear}
+      tabindex="0"
+      data-tip="It closed along with another switch in multiball, so it may have been a second ball."
+    />
   </dl>
 }
 

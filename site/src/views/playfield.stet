@@ -19,6 +19,7 @@ view Lamp(switch: Switch) {
   live symptom = bench.findings.symptom_of(switch)
 
   at = place(switch)
+
   <g
     class="lamp is-{@symptom?.name else "sound"}"
     transform="translate({at.x} {at.y})"
@@ -26,7 +27,9 @@ view Lamp(switch: Switch) {
     tabindex="0"
     aria-label={switch.label}
     aria-pressed={bench.selected == switch}
-    data-tip={if @symptom is some(symptom) { "{switch.label}: {symptom.label}" } else { "{switch.label}" }}
+    data-tip={
+      if @symptom is some(symptom) { "{switch.label}: {symptom.label}" } else { "{switch.label}" }
+    }
     on.click={bench.select(switch)}
     on.keydown.enter={bench.select(switch)}
     on.keydown.space.prevent={bench.select(switch)}

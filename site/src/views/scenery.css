@@ -3,7 +3,7 @@ path, circle { fill: none; stroke-linecap: round; stroke-linejoin: round }
 .wall { stroke: #66779f; stroke-width: 3 }
 .art { stroke: #1b2a4f; stroke-width: 9 }
 .star { fill: #3a5190 }
-.name { fill: #4a63a8; font-size: 14px; font-weight: 800; letter-spacing: 4px; text-anchor: middle }
+.name { fill: #4a63a8; font-size: 13px; font-weight: 800; letter-spacing: 2px; text-anchor: middle }
 .sling { fill: #24355f; stroke: #c9cfdd; stroke-width: 3 }
 .flipper { fill: #efe8d6; stroke: #b8503f; stroke-width: 3 }
 .ramp-rails { stroke: #50699f; stroke-width: 22 }

@@ -20,7 +20,7 @@ pub view Scenery() {
 view Artwork() {
   for radius in [26, 46, 66] { <circle class="art" cx="186" cy="566" r={radius}/> }
   <path class="star" d="M186 546 l5 15 15 5 -15 5 -5 15 -5 -15 -15 -5 15 -5 Z"/>
-  <text class="name" x="186" y="660">"COMET"</text>
+  <text class="name" x="186" y="660">"STARLING"</text>
 }
 
 // The playfield's two sides mirror each other.
@@ -32,7 +32,9 @@ view Side() {
 
 view Guide(from: Switch, to: Switch) {
   curve = guide(from, to).svg()
-  if from is :left_ramp_entry | :left_ramp_top | :left_ramp_exit | :right_ramp_entry | :right_ramp_top {
+
+  if from is :left_ramp_entry | :left_ramp_top | :left_ramp_exit | :right_ramp_entry
+      | :right_ramp_top {
     <path class="ramp-rails" d={curve}/>
     <path class="ramp" d={curve}/>
   }
@@ -41,6 +43,7 @@ view Guide(from: Switch, to: Switch) {
 
 view Mechanism(switch: Switch) {
   at = place(switch)
+
   if switch.kind == :bumper { <circle class="bumper" cx={at.x} cy={at.y} r="25"/> }
   if switch.kind == :target {
     <rect class="target" x={at.x - 15.0} y={at.y - 28.0} width="30" height="7" rx="2"/>

@@ -1,0 +1,121 @@
+// The charts of the switch that's selected.
+import widgets/range_slider { Range }
+import ../bench
+import ../rules/figures {
+  Bar, Focus, Side, by_minute, gap_edges, gaps, minutes_per_column, multiball_stretches, neighbors,
+}
+import ../rules/marks { Mark }
+import ../rules/recording { minute, session_minutes }
+import ../rules/switches { Switch }
+import ./bars { Column, Columns, RowBar, describe }
+import ./wording { lapse }
+
+const most_neighbors = 5
+
+pub view Charts(focus: Focus, edit minutes: Range) {
+  <div class="pair">
+    <Neighbors focus={focus} side={:before}/>
+    <Neighbors focus={focus} side={:after}/>
+  </div>
+  <Gaps focus={focus}/>
+  <Minutes switch={focus.switch} minutes={edit @minutes}/>
+  <ul class="legend">
+    for mark in Mark.all { <li class="is-{mark.name}">{mark.label}</li> }
+    <li class="multiball">"multiball, when no miss is counted"</li>
+  </ul>
+}
+
+view Neighbors(focus: Focus, side: Side) {
+  live found = neighbors(bench.findings, focus, side)
+
+  shown = min(@found.size, most_neighbors)
+  others = @found[shown..]
+
+  <figure class={side.name}>
+    <figcaption><h3>"What fired {side.name}"</h3><small>"with one ball in play"</small></figcaption>
+    <div class="neighbors">
+      for neighbor in @found[..shown] {
+        <button
+          class="plain neighbor"
+          aria-label="{neighbor.switch.label} fired {side.name}: {describe(neighbor.bar)}"
+          data-tip={describe(neighbor.bar)}
+          on.click={bench.select(neighbor.switch)}
+        >
+          <span class="name">{neighbor.switch.label}</span>
+          <RowBar bar={neighbor.bar} most={@found[0].bar.total()}/>
+          <span class="number">"{neighbor.bar.total()}"</span>
+        </button>
+      }
+      if @found.is_empty() { <small>"Nothing, in these minutes."</small> }
+      if not others.is_empty() {
+        <small>
+          "and {others.sum(it => it.bar.total())} more, on {others.size.with_noun("other switch", "other switches")}"
+        </small>
+      }
+    </div>
+  </figure>
+}
+
+fn gap_column(i: Int, bar: Bar) -> Column {
+  tick = lapse(gap_edges[i])
+  name = if gap_edges.get(i + 1) is some(next) {
+    "{tick} to under {lapse(next)}"
+  } else {
+    "{tick} or more"
+  }
+
+  Column { bar, tick, name }
+}
+
+view Gaps(focus: Focus) {
+  live bars = gaps(bench.findings.journal.entries, focus)
+
+  <figure class="gaps">
+    <figcaption>
+      <h3>"Gaps between hits"</h3><small>"a hump on the left is too quick to be a ball"</small>
+    </figcaption>
+    <Columns columns={List.filled_by(@bars.size, i => gap_column(i, @bars[i]))}/>
+  </figure>
+}
+
+fn minute_column(i: Int, bar: Bar, minutes: Range) -> Column {
+  start = i * minutes_per_column
+  Column {
+    bar,
+    tick: "{start}",
+    name: "Minutes {start} to {start + minutes_per_column}",
+    is_dimmed: not (minutes.low <= start < minutes.high),
+  }
+}
+
+fn percent_of_session(time: Int) -> F64 { 100.0 * F64(time) / F64(session_minutes * minute) }
+
+view Minutes(switch: Switch, edit minutes: Range) {
+  live bars = by_minute(bench.findings, switch)
+  live stretches = multiball_stretches(bench.findings.journal.balls)
+
+  <figure class="minutes">
+    <figcaption>
+      <h3>"Minutes since power-on"</h3><small>"drag the ends to narrow the charts above"</small>
+    </figcaption>
+    <Columns columns={List.filled_by(@bars.size, i => minute_column(i, @bars[i], @minutes))}/>
+    <div class="strip" role="img" aria-label="{@stretches.size} stretches of multiball">
+      for i, stretch in @stretches key i {
+        <span
+          class="multiball"
+          style.left="{percent_of_session(stretch.from)}%"
+          style.width="{percent_of_session(stretch.to - stretch.from)}%"
+        ></span>
+      }
+    </div>
+    <range_slider.Slider
+      aria-label="Minutes to chart"
+      low_label="From minute"
+      high_label="To minute"
+      min={0}
+      max={session_minutes}
+      step={minutes_per_column}
+      value={edit @minutes}
+    />
+  </figure>
+}

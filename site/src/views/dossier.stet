@@ -1,0 +1,38 @@
+// Everything that's known about the switch that's selected.
+import widgets/range_slider { Range }
+import ../bench
+import ../rules/figures { Focus }
+import ../rules/recording { session_minutes }
+import ../rules/sifting { Tally }
+import ./charts { Charts }
+
+pub const whole_session = Range { low: 0, high: session_minutes }
+
+pub view Dossier(focus: Focus, edit minutes: Range) {
+  live tally = Tally(bench.findings.journal.entries.filter(it => focus.has(it.switch, it.at)))
+  live misses =
+    bench.findings.misses.count(miss => focus.has(miss.switch, bench.findings.time_of(miss)))
+
+  switch = focus.switch
+
+  <section class="panel dossier" aria-label="Selected switch">
+    <header>
+      <span class="token large is-{bench.findings.symptom_of(switch)?.name else "sound"}">
+        "{switch.number}"
+      </span>
+      <hgroup>
+        <h2>{switch.label}</h2>
+        <p>
+          "{@tally.raw} raw = {@tally.accepted} accepted + {@tally.set_aside} set aside"
+          " · {@misses.with_noun("miss", "misses")}"
+        </p>
+      </hgroup>
+      if @minutes != whole_session {
+        <button class="small" aria-label="Show all minutes" on.click={@minutes = whole_session}>
+          "Minutes {@minutes.low}–{@minutes.high} ×"
+        </button>
+      }
+    </header>
+    <Charts focus={focus} minutes={edit @minutes}/>
+  </section>
+}
