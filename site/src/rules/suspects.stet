@@ -1,7 +1,7 @@
 // Gathers the misses, bounces and phantoms into a list of suspects.
 import ./misses { Hop, Miss, find_hops, find_misses }
 import ./recording { balls_in_play }
-import ./sifting { Journal }
+import ./sifting { Entry, Journal }
 import ./switches { Switch }
 
 // Anything that's seen less often than this may be chance.
@@ -67,8 +67,8 @@ fn find_sightings(journal: Journal, misses: [Miss]) -> Map<Charge, List<Sighting
   found
 }
 
-fn lone_ball_hits(journal: Journal, switch: Switch?) -> Int {
-  journal.entries.count(
+pub fn lone_ball_hits(journal: Journal, switch: Switch?) -> List<Entry> {
+  journal.entries.filter(
     entry => entry.switch == switch
       and entry.verdict == :accepted
       and balls_in_play(journal.balls, entry.at) == 1
@@ -77,10 +77,10 @@ fn lone_ball_hits(journal: Journal, switch: Switch?) -> Int {
 
 fn count_chances(journal: Journal, charge: Charge, sightings: Int) -> Int {
   match charge.symptom {
-    :miss => lone_ball_hits(journal, charge.switch) + sightings
+    :miss => lone_ball_hits(journal, charge.switch).size + sightings
     :bounce =>
       journal.entries.count(entry => entry.switch == charge.switch and entry.verdict != :bounce)
-    :phantom => lone_ball_hits(journal, charge.partner)
+    :phantom => lone_ball_hits(journal, charge.partner).size
   }
 }
 

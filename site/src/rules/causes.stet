@@ -1,0 +1,44 @@
+// Guesses what's behind a suspect, from the log alone.
+import ./recording { minute }
+import ./sifting { Journal }
+import ./suspects { Suspect, lone_ball_hits }
+
+// Heat is only blamed after the machine has had time to warm up, and if so clean a start would be
+// this unlikely by luck.
+const warm_up_minutes = 20
+const fluke_chance = 0.002
+
+pub type Cause =
+  | chance
+  | heat(from_minute: Int)
+  | adjustment
+  | worn_contacts
+  | vibration
+  | shared_row
+  | stray_wire
+
+fn cause_of_misses(journal: Journal, suspect: Suspect) -> Cause {
+  onset = journal.entries[suspect.sightings[0].first].at
+  clean_hits = lone_ball_hits(journal, suspect.charge.switch).count(hit => hit.at < onset)
+  later_rate = F64(suspect.sightings.size) / F64(suspect.chances - clean_hits)
+  if onset >= warm_up_minutes * minute and (1.0 - later_rate).pow(F64(clean_hits)) < fluke_chance {
+    :heat(onset / minute)
+  } else {
+    :adjustment
+  }
+}
+
+fn cause_of_phantoms(suspect: Suspect) -> Cause {
+  partner = suspect.charge.partner else panic("a phantom fires with another switch")
+  if partner.kind.has_coil { return :vibration }
+  if partner.row() == suspect.charge.switch.row() { :shared_row } else { :stray_wire }
+}
+
+pub fn likely_cause(journal: Journal, suspect: Suspect) -> Cause {
+  if not suspect.is_pattern() { return :chance }
+  match suspect.charge.symptom {
+    :miss => cause_of_misses(journal, suspect)
+    :bounce => :worn_contacts
+    :phantom => cause_of_phantoms(suspect)
+  }
+}

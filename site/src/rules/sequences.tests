@@ -1,0 +1,38 @@
+import ./samples { journal_of, one_ball }
+import ./suspects { investigate }
+
+fn first_sequence(closures: [(Int, Switch)], balls: [(Int, Int)]) -> List<(Switch, Mark, Int?)> {
+  findings = investigate(journal_of(closures, balls))
+  sequence_of(findings, findings.suspects[0].sightings[0]).steps
+    .map(it => (it.switch, it.mark, it.gap))
+}
+
+test "a miss is shown in its place, with two hits on each side" {
+  closures = [
+    (0, Switch.lane_a),
+    (100, :low_bumper),
+    (300, :left_sling),
+    (600, :popper),
+    (1000, :right_sling),
+    (1500, :outhole),
+  ]
+  expect first_sequence(closures, one_ball) == [
+    (:low_bumper, :accepted, none),
+    (:left_sling, :accepted, 200),
+    (:scoop, :miss, none),
+    (:popper, :accepted, 300),
+    (:right_sling, :accepted, 400),
+  ]
+}
+
+test "a sequence doesn't run on into the next ball" {
+  closures = [(0, Switch.left_sling), (500, :outhole), (503, :lane_a), (2000, :shooter)]
+  expect first_sequence(closures, [(0, 600), (2000, 3000)])
+    == [(:left_sling, :accepted, none), (:outhole, :accepted, 500), (:lane_a, :phantom, 3)]
+}
+
+test "a bounce in multiball is shown without the other balls' hits" {
+  closures = [(0, Switch.scoop), (500, :lane_a), (515, :popper), (530, :lane_a), (900, :outhole)]
+  expect first_sequence(closures, [(0, 900), (0, 2000)])
+    == [(:lane_a, :accepted, none), (:lane_a, :bounce, 30)]
+}
