@@ -6,6 +6,7 @@ import ./rules/sifting { Tally }
 import ./views/dossier { Dossier, whole_session }
 import ./views/ledger { Ledger }
 import ./views/playfield { Playfield }
+import ./views/suspect_list { SuspectList }
 
 view Page() {
   var minutes = whole_session
@@ -22,6 +23,7 @@ view Page() {
     <main class="bench">
       <div class="table-side"><Playfield/></div>
       <Dossier focus={@focus} minutes={edit @minutes}/>
+      <SuspectList/>
     </main>
     <tooltips.Tooltips/>
   </div>

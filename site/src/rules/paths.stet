@@ -121,3 +121,11 @@ pub fn unavoidable_between(from: Switch, to: Switch) -> List<Switch> {
   if not onward.has(to) { return [] }
   onward.filter(switch => cuts_off(switch, from, to))
 }
+
+// A ball can always get round any other switch, so its misses leave no trace in the log.
+pub const switches_that_show_misses: List<Switch> = find_forced_switches()
+
+fn find_forced_switches() -> List<Switch> {
+  forced = Switch.all.flat_map(from => Switch.all.flat_map(to => unavoidable_between(from, to)))
+  Switch.all.filter(switch => forced.has(switch))
+}

@@ -1,0 +1,65 @@
+// The list of suspects. Those of the selected switch are open, and show their evidence.
+import ../bench
+import ../rules/causes { Cause, likely_cause }
+import ../rules/suspects { Suspect }
+import ../rules/switches { Switch }
+import ./evidence { Evidence }
+
+pub view SuspectList() {
+  <section class="suspects" aria-labelledby="suspects-title">
+    <h2 id="suspects-title">"Suspects"</h2>
+    for suspect in bench.findings.suspects key suspect.charge { <Card suspect={suspect}/> }
+  </section>
+}
+
+fn summary(suspect: Suspect) -> Text {
+  share = "{suspect.sightings.size} of {suspect.chances}"
+  match suspect.charge.symptom {
+    :miss => "Missed {share} known crossings"
+    :bounce => "Bounced on {share} hits"
+    :phantom => "Fired with {suspect.charge.partner?.label else "another switch"} on {share} hits"
+  }
+}
+
+fn advice(cause: Cause, switch: Switch) -> Text {
+  part = switch.kind.label
+  match cause {
+    :chance => "That's too seldom to call a fault. Even a sound switch slips now and then."
+    :heat(minute) => "No miss is seen until minute {minute}, so heat is likely. Look for a cracked solder joint at the {part}."
+    :adjustment =>
+      "The ball can get past without closing it. Check the travel and gap of the {part}."
+    :worn_contacts =>
+      "One ball counts several times. Clean the contacts of the {part}, and reset their gap."
+    :vibration => "The kick of that coil probably shakes it closed. Widen the gap of the {part}."
+    :shared_row =>
+      "The two share row {switch.row()} of the matrix. Look for a short between their columns."
+    :stray_wire => "No coil or matrix row explains that. Look for a pinched wire between the two."
+  }
+}
+
+view Card(suspect: Suspect) {
+  live is_open = bench.selected == suspect.charge.switch
+
+  (switch, symptom) = (suspect.charge.switch, suspect.charge.symptom)
+
+  <article
+    class="panel suspect is-{symptom.name}"
+    class.open={@is_open}
+    class.stray={not suspect.is_pattern()}
+  >
+    <button class="plain heading" aria-expanded={@is_open} on.click={bench.select(switch)}>
+      <span class="token">"{switch.number}"</span>
+      <strong>{switch.label}</strong>
+      <span class="symptom">
+        if suspect.is_pattern() { {symptom.label} } else { "Maybe chance" }
+      </span>
+      <span class="summary">{summary(suspect)}</span>
+    </button>
+    if @is_open {
+      <div class="details">
+        <p class="advice">{advice(likely_cause(bench.findings.journal, suspect), switch)}</p>
+        <Evidence key={suspect.sightings} sightings={suspect.sightings}/>
+      </div>
+    }
+  </article>
+}

@@ -1,0 +1,48 @@
+// The figures here were worked out apart from the page's code, from machine 1's raw log.
+import test_tabs { css, open_tab }
+
+with test_tabs
+
+test "the suspects are listed with their counts, misses first and strays last" {
+  tab = open_tab("/")
+  expect tab.texts(css(".suspect strong")) == [
+    "Left ramp entry", "Orbit top", "Left inlane", "Right outlane", "Orbit exit", "Right bumper",
+  ]
+  expect tab.texts(css(".suspect:not(.stray) .summary")) == [
+    "Missed 32 of 152 known crossings",
+    "Missed 31 of 123 known crossings",
+    "Bounced on 47 of 216 hits",
+    "Fired with Right sling on 38 of 170 hits",
+    "Fired with Popper on 29 of 105 hits",
+  ]
+  expect tab.texts(css(".stray .symptom")) == ["Maybe chance"]
+}
+
+test "following a suspect selects its switch, and shows its cause and sequences" {
+  tab = open_tab("/")
+  tab.click(css(".suspect strong", text: "Orbit top"))
+  expect tab.texts(css(".lamp[aria-pressed=true]")) == ["46"]
+  expect tab.has_text(css(".advice"), "No miss is seen until minute 43")
+  expect tab.texts(css(".sequence:first-child time")) == ["43:24"]
+  expect tab.texts(css(".sequence:first-child .token"))[1..4] == ["37", "46", "31"]
+  expect tab.texts(css(".sequence:first-child .token.is-miss")) == ["46"]
+}
+
+test "the pages of sequences hold every sighting once" {
+  tab = open_tab("/")
+  var times = tab.texts(css(".sequence time"))
+  for _ in 0..10 {
+    tab.click("Next page")
+    times.append(tab.texts(css(".sequence time")))
+  }
+
+  expect times.size == 32 and Set.of(times).size == 32
+  expect tab.is_disabled("Next page")
+}
+
+test "a switch that no path forces a ball across isn't said to have no misses" {
+  tab = open_tab("/")
+  tab.click("Left target")
+  expect tab.has_text(css(".dossier hgroup p"), "no path can prove a miss here")
+  expect tab.count(css(".sequence")) == 0
+}
