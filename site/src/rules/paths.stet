@@ -122,10 +122,9 @@ pub fn unavoidable_between(from: Switch, to: Switch) -> List<Switch> {
   onward.filter(switch => cuts_off(switch, from, to))
 }
 
-// A ball can always get round any other switch, so its misses leave no trace in the log.
-pub const switches_that_show_misses: List<Switch> = find_forced_switches()
-
-fn find_forced_switches() -> List<Switch> {
-  forced = Switch.all.flat_map(from => Switch.all.flat_map(to => unavoidable_between(from, to)))
-  Switch.all.filter(switch => forced.has(switch))
+// If a ball can always get round a switch, its misses leave no trace in the log.
+pub fn can_show_misses(switch: Switch) -> Bool {
+  sources = Switch.all.filter(from => leads_to(from, switch))
+  targets = Switch.all.filter(to => leads_to(switch, to))
+  sources.any(from => targets.any(to => not leads_to(from, to) and cuts_off(switch, from, to)))
 }

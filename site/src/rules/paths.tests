@@ -43,3 +43,10 @@ test "every pair of switches agrees with a plain model" {
     }
   }
 }
+
+test "a switch can show misses just if blocking it parts some pair of switches" {
+  joined = joined_without(none)
+  for switch in Switch.all {
+    expect can_show_misses(switch) == (joined_without(switch) != joined)
+  }
+}

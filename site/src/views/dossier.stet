@@ -2,7 +2,7 @@
 import widgets/range_slider { Range }
 import ../bench
 import ../rules/figures { Focus }
-import ../rules/paths { switches_that_show_misses }
+import ../rules/paths { can_show_misses }
 import ../rules/recording { session_minutes }
 import ../rules/sifting { Tally }
 import ./charts { Charts }
@@ -25,7 +25,7 @@ pub view Dossier(focus: Focus, edit minutes: Range) {
         <h2>{switch.label}</h2>
         <p>
           "{@tally.raw} raw = {@tally.accepted} accepted + {@tally.set_aside} set aside"
-          if switches_that_show_misses.has(switch) {
+          if can_show_misses(switch) {
             " · {@misses.with_noun("miss", "misses")}"
           } else {
             " · no path can prove a miss here"

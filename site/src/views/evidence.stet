@@ -11,11 +11,20 @@ pub view Evidence(sightings: [Sighting]) {
   var page = 1
 
   shown = sightings[(@page - 1) * page_size..min(@page * page_size, sightings.size)]
+
   <ol class="sequences" aria-label="Supporting sequences">
-    for sighting in shown key sighting.first { <Row sequence={sequence_of(bench.findings, sighting)}/> }
+    for sighting in shown key sighting.first {
+      <Row sequence={sequence_of(bench.findings, sighting)}/>
+    }
   </ol>
   if sightings.size > page_size {
-    <Pagination class="pages" label="Pages of sequences" page={@page} page_count={sightings.size.ceil_div(page_size)} on.change={@page = value}/>
+    <Pagination
+      class="pages"
+      label="Pages of sequences"
+      page={@page}
+      page_count={sightings.size.ceil_div(page_size)}
+      on.change={@page = value}
+    />
   }
 }
 
