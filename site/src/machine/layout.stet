@@ -43,6 +43,14 @@ pub table place(switch: Switch) -> Point {
 // A cubic Bézier curve.
 pub data Curve { start: Point, pulls: (Point, Point), end: Point }
 
+// The point that's this share of the way along.
+pub fn Curve.at(self, share: F64) -> Point {
+  middle = @pulls.0.toward(@pulls.1, share)
+  early = @start.toward(@pulls.0, share).toward(middle, share)
+  late = middle.toward(@pulls.1.toward(@end, share), share)
+  early.toward(late, share)
+}
+
 pub fn Curve.svg(self) -> Text {
   "M{@start.x} {@start.y} C{@pulls.0.x} {@pulls.0.y} {@pulls.1.x} {@pulls.1.y} {@end.x} {@end.y}"
 }
@@ -63,7 +71,7 @@ table bend(from: Switch, to: Switch) -> (Point, Point)? {
   _                 | _           => none
 }
 
-fn line(start: Point, end: Point) -> Curve {
+pub fn line(start: Point, end: Point) -> Curve {
   Curve { start, pulls: (start.toward(end, 0.25), start.toward(end, 0.75)), end }
 }
 

@@ -13,4 +13,11 @@ time { flex: none; width: 2.4rem; color: var(--muted-foreground); font: .72rem v
 /* A miss is hollow, since nothing was recorded there. */
 .token.is-miss { background: none; color: var(--hue); outline: 2px dashed var(--hue); outline-offset: -2px }
 
+.cue { display: flex; align-items: center; gap: .2rem; color: var(--primary-text); font-size: .72rem }
+
+.story { padding: 0 .6rem .45rem; font-size: .76rem }
+.story li { display: flex; justify-content: space-between; opacity: .45; transition: opacity .2s }
+.story li.reached { opacity: 1 }
+.story span { color: var(--hue) }
+
 .pages { justify-content: center; font-size: .75rem }

@@ -1,9 +1,11 @@
 // The sequences that support a suspect, a few at a time.
 import extra/data_table/pagination { Pagination }
+import icons { Icon }
 import ../bench
-import ../rules/sequences { Sequence, sequence_of }
+import ../replay
+import ../rules/sequences { Sequence, Step, sequence_of }
 import ../rules/suspects { Sighting }
-import ./wording { clock }
+import ./wording { clock, lapse }
 
 const page_size = 3
 
@@ -28,9 +30,26 @@ pub view Evidence(sightings: [Sighting]) {
   }
 }
 
+fn narrate(step: Step) -> Text {
+  later = step.gap.map(gap => " {lapse(gap)} later") else ""
+  match step.mark {
+    :accepted => "hit{later}"
+    :miss => "stayed silent"
+    :bounce => "bounced{later}"
+    :phantom | :unclear => "fired{later}"
+  }
+}
+
 view Row(sequence: Sequence) {
+  live is_showing = replay.showing == sequence
+
+  fn watch() {
+    replay.play(sequence)
+    Window.scroll_into_view("playfield")
+  }
+
   <li class="sequence">
-    <div class="chain">
+    <button class="plain chain" aria-label="Replay {clock(sequence.at)}" on.click={watch()}>
       <time>{clock(sequence.at)}</time>
       <span class="tokens">
         for i, step in sequence.steps key i {
@@ -38,6 +57,16 @@ view Row(sequence: Sequence) {
         }
         if sequence.is_multiball { <small>"in multiball"</small> }
       </span>
-    </div>
+      <span class="cue"><Icon name={icons.play}/>"Replay"</span>
+    </button>
+    if @is_showing {
+      <ol class="story">
+        for i, step in sequence.steps key i {
+          <li class="is-{step.mark.name}" class.reached={replay.progress >= F64(i)}>
+            "{step.switch.label} " <span>{narrate(step)}</span>
+          </li>
+        }
+      </ol>
+    }
   </li>
 }

@@ -12,3 +12,7 @@
 .lamp:hover .halo { stroke: #fff6 }
 .lamp[aria-pressed="true"] .halo { stroke: #fff }
 .lamp:focus-visible .halo { stroke: #fff; stroke-dasharray: 5 4 }
+.lamp.faded { opacity: .35 }
+
+.replay-bar { display: flex; align-items: center; gap: .4rem; font-size: .8rem }
+.replay-bar span { flex: 1 }

@@ -1,18 +1,31 @@
 // The playfield diagram, on which each switch is a lamp to click.
 import ../bench
+import ../replay
 import ../machine/layout { place }
 import ../rules/suspects { Symptom }
 import ../rules/switches { Switch }
+import ./replay_layer { Pinball, Trail }
 import ./scenery { Scenery }
+import ./wording { clock }
 
 pub view Playfield() {
-  <svg class="playfield" viewBox="0 0 400 800" role="group" aria-label="Playfield">
+  <svg id="playfield" class="playfield" viewBox="0 0 400 800" role="group" aria-label="Playfield">
     <Scenery/>
+    if replay.showing is some(sequence) { <Trail steps={sequence.steps}/> }
     for switch in Switch.all { <Lamp switch={switch}/> }
+    if replay.showing is some(sequence) { <Pinball steps={sequence.steps}/> }
   </svg>
-  <ul class="legend">
-    for symptom in Symptom.all { <li class="is-{symptom.name}">{symptom.label}</li> }
-  </ul>
+  if replay.showing is some(sequence) {
+    <div class="replay-bar">
+      <span>"Replay of {clock(sequence.at)}"</span>
+      <button class="small" on.click={replay.play(sequence)}>"Again"</button>
+      <button class="small" aria-label="Close the replay" on.click={replay.close()}>"Close"</button>
+    </div>
+  } else {
+    <ul class="legend">
+      for symptom in Symptom.all { <li class="is-{symptom.name}">{symptom.label}</li> }
+    </ul>
+  }
 }
 
 view Lamp(switch: Switch) {
@@ -22,6 +35,7 @@ view Lamp(switch: Switch) {
 
   <g
     class="lamp is-{@symptom?.name else "sound"}"
+    class.faded={replay.showing is some(sequence) and sequence.steps.all(step => step.switch != switch)}
     transform="translate({at.x} {at.y})"
     role="button"
     tabindex="0"
