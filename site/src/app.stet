@@ -1,10 +1,12 @@
 // A dashboard that finds a pinball machine's bad switches from the log of its test games.
+import widgets/toasts
 import widgets/tooltips
 import ./bench
 import ./rules/figures { Focus }
 import ./rules/sifting { Tally }
 import ./views/dossier { Dossier, whole_session }
 import ./views/ledger { Ledger }
+import ./views/machine_picker { MachinePicker }
 import ./views/playfield { Playfield }
 import ./views/suspect_list { SuspectList }
 
@@ -18,6 +20,7 @@ view Page() {
         <h1>"Pinball Switch Detective"</h1>
         <p>"Some shots don't score. Click a switch, or follow a suspect."</p>
       </hgroup>
+      <MachinePicker/>
       <Ledger tally={Tally(bench.findings.journal.entries)}/>
     </header>
     <main class="bench">
@@ -25,6 +28,7 @@ view Page() {
       <Dossier focus={@focus} minutes={edit @minutes}/>
       <SuspectList/>
     </main>
+    <toasts.ToastList/>
     <tooltips.Tooltips/>
   </div>
 }

@@ -1,12 +1,46 @@
 // The machine that's on the bench, and what the restorer is looking at.
+import json { Json }
+import storage
 import ./machine/session { run_session }
 import ./rules/sifting { Windows, sift }
 import ./rules/suspects { investigate }
 import ./rules/switches { Switch }
 
-pub live session = run_session(1, [])
+const machine_count = 9999
+
+pub type MachineNumber = Int where 1 <= it <= machine_count, "Machines are numbered from 1 to 9999."
+
+data Job { machine: MachineNumber = 1, serviced: List<Switch> = [] }
+Job is Json
+
+live job = storage.slot("pinball-job", Job {})
+
+pub live machine = @job.value.machine
+pub live serviced = @job.value.serviced
+pub live session = run_session(@machine, @serviced)
 pub live findings = investigate(sift(@session.recording, Windows {}))
 
-pub var selected = @findings.suspects.first()?.charge.switch else Switch.left_ramp_top
+pub var selected = prime_suspect()
+
+fn prime_suspect() -> Switch {
+  @findings.suspects.first()?.charge.switch else :left_ramp_top
+}
 
 pub fn select(switch: Switch) { @selected = switch }
+
+pub fn load_machine(number: MachineNumber) {
+  if number == @machine { return }
+  @job.set(Job { machine: number })
+  @selected = prime_suspect()
+}
+
+pub fn load_next_machine() { load_machine(@machine % machine_count + 1) }
+
+pub fn service(switch: Switch) {
+  @job.change(it => if not it.serviced.has(switch) { it.serviced.push(switch) })
+}
+
+pub fn undo_service(switch: Switch) {
+  @job.change(it => it.serviced.retain(other => other != switch))
+  @selected = switch
+}

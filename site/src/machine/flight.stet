@@ -20,7 +20,8 @@ fn trip(from: Switch, to: Switch) -> List<Curve> {
   [line(start, flipper), line(flipper, end)]
 }
 
-// The curves that bring the ball to each step. It stays where it is for a closure that it didn't make.
+// The curves that bring the ball to each step. It stays where it is for a closure that it didn't
+// make.
 pub fn legs_of(steps: [Step]) -> List<List<Curve>> {
   var legs = List<List<Curve>>(), here = steps[0].switch
   for i, step in steps {

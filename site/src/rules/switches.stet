@@ -1,4 +1,5 @@
 // The switches of the machine.
+import json { Json }
 
 pub table Kind | label: Str         | has_coil: Bool {
   rollover     | "rollover wire"    | false
@@ -40,6 +41,8 @@ pub table Switch   | number: Int | label: Str         | kind: Kind {
   orbit_top        | 46          | "Orbit top"        | :opto
   orbit_exit       | 47          | "Orbit exit"       | :gate
 }
+
+pub Switch is Json
 
 pub fn Switch.column(self) -> Int { @number / 10 }
 

@@ -1,6 +1,6 @@
 // The sequences that support a suspect, a few at a time.
-import extra/data_table/pagination { Pagination }
 import icons { Icon }
+import extra/data_table/pagination { Pagination }
 import ../bench
 import ../replay
 import ../rules/sequences { Sequence, Step, sequence_of }

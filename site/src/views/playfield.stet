@@ -35,7 +35,9 @@ view Lamp(switch: Switch) {
 
   <g
     class="lamp is-{@symptom?.name else "sound"}"
-    class.faded={replay.showing is some(sequence) and sequence.steps.all(step => step.switch != switch)}
+    class.faded={
+      replay.showing is some(sequence) and sequence.steps.all(step => step.switch != switch)
+    }
     transform="translate({at.x} {at.y})"
     role="button"
     tabindex="0"

@@ -12,8 +12,14 @@ pub view Trail(steps: [Step]) {
     for i, step in steps key i {
       is_reached = replay.progress >= F64(i)
       at = place(step.switch)
-      <path class="trail" class.reached={is_reached} d={@legs[i].map(curve => curve.svg()).join(" ")}/>
-      if is_reached { <circle class="flash is-{step.mark.name}" cx={at.x} cy={at.y} r="27"/> }
+      <path
+        class="trail"
+        class.reached={is_reached}
+        d={@legs[i].map(curve => curve.svg()).join(" ")}
+      />
+      if is_reached {
+        <circle class="flash is-{step.mark.name}" cx={at.x} cy={at.y} r="27"/>
+      }
     }
   </g>
 }
@@ -22,6 +28,7 @@ pub view Pinball(steps: [Step]) {
   live legs = legs_of(steps)
 
   at = ball_at(@legs, replay.progress)
+
   <g class="replay pinball" aria-hidden="true" transform="translate({at.x} {at.y})">
     <circle class="steel" r="10"/>
     <circle fill="white" cx="-3" cy="-3" r="3.5"/>

@@ -1,4 +1,4 @@
-.suspects { display: grid; grid-template-columns: minmax(0, 1fr); gap: .4rem }
+.suspects { display: grid; grid-template-columns: minmax(0, 1fr); gap: .4rem; outline: none }
 h2 { margin: 0; font-size: 1.05rem }
 
 .suspect { padding: 0 }
@@ -13,3 +13,7 @@ h2 { margin: 0; font-size: 1.05rem }
 
 .details { display: grid; grid-template-columns: minmax(0, 1fr); gap: .5rem; padding: .1rem .75rem .75rem }
 .advice { margin: 0; font-size: .8rem; line-height: 1.4 }
+
+.alert { margin: 0 }
+.serviced { display: flex; align-items: center; gap: .5rem; margin: 0 0 0 .75rem; color: var(--success); font-size: .8rem }
+.serviced span { flex: 1 }

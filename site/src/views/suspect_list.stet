@@ -1,4 +1,6 @@
 // The list of suspects. Those of the selected switch are open, and show their evidence.
+import icons { Icon }
+import widgets/toasts
 import ../bench
 import ../rules/causes { Cause, likely_cause }
 import ../rules/suspects { Suspect }
@@ -6,10 +8,35 @@ import ../rules/switches { Switch }
 import ./evidence { Evidence }
 
 pub view SuspectList() {
-  <section class="suspects" aria-labelledby="suspects-title">
+  <section class="suspects" aria-labelledby="suspects-title" tabindex="-1">
     <h2 id="suspects-title">"Suspects"</h2>
+    if not bench.findings.suspects.any(suspect => suspect.is_pattern()) {
+      <p class="alert success">
+        "Case closed. No switch shows a pattern of trouble in these games."
+      </p>
+    }
     for suspect in bench.findings.suspects key suspect.charge { <Card suspect={suspect}/> }
+    for switch in bench.serviced { <Serviced switch={switch}/> }
   </section>
+}
+
+view Serviced(switch: Switch) {
+  <p class="serviced">
+    <Icon name={icons.wrench}/>
+    <span>"{switch.label} was serviced"</span>
+    <button
+      class="small ghost"
+      aria-label="Undo the service of {switch.label}"
+      on.click={bench.undo_service(switch)}
+    >
+      "Undo"
+    </button>
+  </p>
+}
+
+fn service(switch: Switch) {
+  bench.service(switch)
+  toasts.show("Serviced {switch.label}, and ran the same games again.", kind: :success)
 }
 
 fn summary(suspect: Suspect) -> Text {
@@ -59,6 +86,9 @@ view Card(suspect: Suspect) {
       <div class="details">
         <p class="advice">{advice(likely_cause(bench.findings.journal, suspect), switch)}</p>
         <Evidence key={suspect.sightings} sightings={suspect.sightings}/>
+        <button class="primary" on.click={service(switch)}>
+          <Icon name={icons.wrench}/>"Service it and retest"
+        </button>
       </div>
     }
   </article>
