@@ -1,15 +1,23 @@
 // Everything that's known about the switch that's selected.
 import widgets/range_slider { Range }
+import widgets/tabs
 import ../bench
 import ../rules/figures { Focus }
 import ../rules/paths { can_show_misses }
 import ../rules/recording { session_minutes }
 import ../rules/sifting { Tally }
 import ./charts { Charts }
+import ./closure_log { ClosureLog }
 
 pub const whole_session = Range { low: 0, high: session_minutes }
 
+table Sheet | label: Str {
+  charts | "Charts"
+  log | "Log"
+}
+
 pub view Dossier(focus: Focus, edit minutes: Range) {
+  var sheet = Sheet.charts
   live tally = Tally(bench.findings.journal.entries.filter(it => focus.has(it.switch, it.at)))
   live misses =
     bench.findings.misses.count(miss => focus.has(miss.switch, bench.findings.time_of(miss)))
@@ -38,6 +46,14 @@ pub view Dossier(focus: Focus, edit minutes: Range) {
         </button>
       }
     </header>
-    <Charts focus={focus} minutes={edit @minutes}/>
+    <tabs.Tabs id="sheets" aria-label="Views of the switch" items={Sheet.all} selected={@sheet} on.select={@sheet = value}>
+      view label(item) { {item.label} }
+    </tabs.Tabs>
+    <tabs.Panel id="sheets" class="sheet">
+      match @sheet {
+        :charts => <Charts focus={focus} minutes={edit @minutes}/>
+        :log => <ClosureLog key={switch} focus={focus}/>
+      }
+    </tabs.Panel>
   </section>
 }

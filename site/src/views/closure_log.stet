@@ -1,0 +1,60 @@
+// Every raw closure of the selected switch, with what was made of it.
+import browser
+import icons { Icon }
+import extra/data_table { DataTable, column }
+import ../bench
+import ../rules/figures { Focus }
+import ../rules/log_rows { LogRow, log_as_csv, log_row }
+import ../rules/sifting { Journal }
+import ./wording { clock, lapse }
+
+fn rows_in_focus(journal: Journal, focus: Focus) -> List<LogRow> {
+  var rows = List<LogRow>()
+  for i, entry in journal.entries {
+    if focus.has(entry.switch, entry.at) { rows.push(log_row(journal, i)) }
+  }
+
+  rows
+}
+
+fn download() {
+  Files.download(File([log_as_csv(bench.findings.journal)], "machine-{bench.machine}-closures.csv"))
+}
+
+pub view ClosureLog(focus: Focus) {
+  live columns = [
+    column("at", "Time", searchable: false),
+    column("previous", "Came after"),
+    column("gap", "Gap", searchable: false),
+    column("balls", "Balls", searchable: false),
+    column("verdict", "Verdict", filter: true),
+  ]
+  live rows = rows_in_focus(bench.findings.journal, focus)
+  live table = data_table.table(@rows, row => "{row.number}", @columns, default_sort: "at")
+
+  <DataTable
+    class="log"
+    table={@table}
+    label="Closures"
+    cards={false}
+    empty="This switch didn't close in these minutes."
+  >
+    view cell(row, field) {
+      match field {
+        "at" => "{clock(row.at)}.{(row.at % 1000).zero_pad(3)}"
+        "gap" => "{row.gap.map(lapse) else ""}"
+        "verdict" => <span class="verdict is-{row.verdict.lower_ascii()}">{row.verdict}</span>
+        else => "{@table.cell_text(row, field)}"
+      }
+    }
+    view buttons() {
+      <button
+        aria-label="Download the whole log as CSV"
+        data-tip="Every switch's closures"
+        on.click={download()}
+      >
+        <Icon name={icons.download}/>"CSV"
+      </button>
+    }
+  </DataTable>
+}
