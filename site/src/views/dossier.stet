@@ -8,12 +8,14 @@ import ../rules/recording { session_minutes }
 import ../rules/sifting { Tally }
 import ./charts { Charts }
 import ./closure_log { ClosureLog }
+import ./matrix { Matrix }
 
 pub const whole_session = Range { low: 0, high: session_minutes }
 
 table Sheet | label: Str {
   charts | "Charts"
   log | "Log"
+  matrix | "Matrix"
 }
 
 pub view Dossier(focus: Focus, edit minutes: Range) {
@@ -53,6 +55,7 @@ pub view Dossier(focus: Focus, edit minutes: Range) {
       match @sheet {
         :charts => <Charts focus={focus} minutes={edit @minutes}/>
         :log => <ClosureLog key={switch} focus={focus}/>
+        :matrix => <Matrix/>
       }
     </tabs.Panel>
   </section>
