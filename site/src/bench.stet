@@ -15,10 +15,12 @@ Job is Json
 
 live job = storage.slot("pinball-job", Job {})
 
+pub var windows = Windows {}
+
 pub live machine = @job.value.machine
 pub live serviced = @job.value.serviced
 pub live session = run_session(@machine, @serviced)
-pub live findings = investigate(sift(@session.recording, Windows {}))
+pub live findings = investigate(sift(@session.recording, @windows))
 
 pub var selected = prime_suspect()
 
@@ -27,6 +29,8 @@ fn prime_suspect() -> Switch {
 }
 
 pub fn select(switch: Switch) { @selected = switch }
+
+pub fn set_windows(chosen: Windows) { @windows = chosen }
 
 pub fn load_machine(number: MachineNumber) {
   if number == @machine { return }

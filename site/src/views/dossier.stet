@@ -9,6 +9,7 @@ import ../rules/sifting { Tally }
 import ./charts { Charts }
 import ./closure_log { ClosureLog }
 import ./matrix { Matrix }
+import ./method { Method }
 
 pub const whole_session = Range { low: 0, high: session_minutes }
 
@@ -16,6 +17,7 @@ table Sheet | label: Str {
   charts | "Charts"
   log | "Log"
   matrix | "Matrix"
+  method | "Method"
 }
 
 pub view Dossier(focus: Focus, edit minutes: Range) {
@@ -56,6 +58,7 @@ pub view Dossier(focus: Focus, edit minutes: Range) {
         :charts => <Charts focus={focus} minutes={edit @minutes}/>
         :log => <ClosureLog key={switch} focus={focus}/>
         :matrix => <Matrix/>
+        :method => <Method/>
       }
     </tabs.Panel>
   </section>

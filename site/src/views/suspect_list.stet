@@ -6,10 +6,12 @@ import ../rules/causes { Cause, likely_cause }
 import ../rules/suspects { Suspect }
 import ../rules/switches { Switch }
 import ./evidence { Evidence }
+import ./method { WindowsWarning }
 
 pub view SuspectList() {
   <section class="suspects" aria-labelledby="suspects-title" tabindex="-1">
     <h2 id="suspects-title">"Suspects"</h2>
+    <WindowsWarning/>
     if not bench.findings.suspects.any(suspect => suspect.is_pattern()) {
       <p class="alert success">
         "Case closed. No switch shows a pattern of trouble in these games."
