@@ -1,6 +1,7 @@
 // The faults that are hidden in a machine.
 import random { Rng }
 import ../rules/recording { Closure, minute }
+import ../rules/suspects { Charge }
 import ../rules/switches { Switch }
 
 pub type Trouble =
@@ -78,5 +79,14 @@ pub fn Fault.distort(self, edit rng: Rng, crossing: Closure) -> List<Closure> {
       with_bounces(edit rng, crossing, bounces)
     }
     :fires_with(_) => [crossing, Closure { at: crossing.at + rng.between(1, 4), switch: @switch }]
+  }
+}
+
+// What a detective who found this fault would report.
+pub fn Fault.charge(self) -> Charge {
+  match @trouble {
+    :misses | :misses_when_warm(_) => Charge { symptom: :miss, switch: @switch }
+    :chatters => Charge { symptom: :bounce, switch: @switch }
+    :fires_with(partner) => Charge { symptom: :phantom, switch: @switch, partner }
   }
 }

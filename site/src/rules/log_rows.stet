@@ -5,7 +5,16 @@ import ./recording { balls_in_play }
 import ./sifting { Journal }
 
 // `number` counts from 1 through the whole log, and `gap` is the time since the closure before.
-pub data LogRow { number: Int, at: Int, switch: Text, previous: Text?, gap: Int?, balls: Int, verdict: Text }
+pub data LogRow {
+  number: Int,
+  at: Int,
+  switch: Text,
+  previous: Text?,
+  gap: Int?,
+  balls: Int,
+  verdict: Text,
+}
+
 pub LogRow is fields.Fields
 
 pub fn log_row(journal: Journal, i: Int) -> LogRow {

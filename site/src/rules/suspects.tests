@@ -1,4 +1,3 @@
-import ../machine/faults { Fault }
 import ../machine/session { run_session }
 import ./samples { journal_of, one_ball }
 import ./sifting { Windows, sift }
@@ -34,16 +33,9 @@ test "a hit in multiball was no chance to see a miss or a phantom" {
   ]
 }
 
-fn charge_for(fault: Fault) -> Charge {
-  match fault.trouble {
-    :misses | :misses_when_warm(_) => Charge { symptom: :miss, switch: fault.switch }
-    :chatters => Charge { symptom: :bounce, switch: fault.switch }
-    :fires_with(partner) => Charge { symptom: :phantom, switch: fault.switch, partner }
-  }
-}
-
 test "the patterns are just the faults that were planted" {
   session = run_session(each(1..=20), [])
   patterns = investigate(sift(session.recording, Windows {})).suspects.filter(it => it.is_pattern())
-  expect Set.of(patterns.map(it => it.charge)) == Set.of(session.faults.map(charge_for))
+  expect Set.of(patterns.map(it => it.charge))
+    == Set.of(session.faults.map(fault => fault.charge()))
 }

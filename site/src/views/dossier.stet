@@ -14,10 +14,10 @@ import ./method { Method }
 pub const whole_session = Range { low: 0, high: session_minutes }
 
 table Sheet | label: Str {
-  charts | "Charts"
-  log | "Log"
-  matrix | "Matrix"
-  method | "Method"
+  charts    | "Charts"
+  log       | "Log"
+  matrix    | "Matrix"
+  method    | "Method"
 }
 
 pub view Dossier(focus: Focus, edit minutes: Range) {
@@ -50,7 +50,13 @@ pub view Dossier(focus: Focus, edit minutes: Range) {
         </button>
       }
     </header>
-    <tabs.Tabs id="sheets" aria-label="Views of the switch" items={Sheet.all} selected={@sheet} on.select={@sheet = value}>
+    <tabs.Tabs
+      id="sheets"
+      aria-label="Views of the switch"
+      items={Sheet.all}
+      selected={@sheet}
+      on.select={@sheet = value}
+    >
       view label(item) { {item.label} }
     </tabs.Tabs>
     <tabs.Panel id="sheets" class="sheet">

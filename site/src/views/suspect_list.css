@@ -1,4 +1,5 @@
 .suspects { display: grid; grid-template-columns: minmax(0, 1fr); gap: .4rem; outline: none }
+header { display: flex; align-items: center; justify-content: space-between }
 h2 { margin: 0; font-size: 1.05rem }
 
 .suspect { padding: 0 }

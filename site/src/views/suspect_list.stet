@@ -5,12 +5,13 @@ import ../bench
 import ../rules/causes { Cause, likely_cause }
 import ../rules/suspects { Suspect }
 import ../rules/switches { Switch }
+import ./answer_key { AnswerKey }
 import ./evidence { Evidence }
 import ./method { WindowsWarning }
 
 pub view SuspectList() {
   <section class="suspects" aria-labelledby="suspects-title" tabindex="-1">
-    <h2 id="suspects-title">"Suspects"</h2>
+    <header><h2 id="suspects-title">"Suspects"</h2><AnswerKey/></header>
     <WindowsWarning/>
     if not bench.findings.suspects.any(suspect => suspect.is_pattern()) {
       <p class="alert success">
