@@ -15,6 +15,8 @@ html, body, .workshop { background: #0b0e17 }
 .is-miss { --hue: #ff6b7a }
 .is-bounce { --hue: #ffd24a }
 .is-phantom { --hue: #c792ff }
+.is-before { --hue: #5fd4f4 }
+.is-after { --hue: #9be564 }
 .is-unclear { --hue: #e9ebf0 }
 
 .workshop { max-width: 1680px; margin: auto; padding: 0 1.25rem 1.25rem }

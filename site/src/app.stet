@@ -24,7 +24,7 @@ view Page() {
       <Ledger tally={Tally(bench.findings.journal.entries)}/>
     </header>
     <main class="bench">
-      <div class="table-side"><Playfield/></div>
+      <div class="table-side"><Playfield focus={@focus}/></div>
       <Dossier focus={@focus} minutes={edit @minutes}/>
       <SuspectList/>
     </main>

@@ -34,3 +34,10 @@ test "the ledger accounts for every closure that the machine logged" {
   )
   expect bounces > phantoms > unclear > 0
 }
+
+test "lines run into the selected switch from what fired before, and out to what fired after" {
+  tab = open_tab("/")
+  tab.click("Orbit top")
+  expect tab.attribute(css(".traffic.is-before"), "d") == "M26 360 C22 200 16 96 130 42"
+  expect tab.count(css(".traffic.is-after[d^='M130 42']")) == 3
+}

@@ -75,6 +75,13 @@ pub fn line(start: Point, end: Point) -> Curve {
   Curve { start, pulls: (start.toward(end, 0.25), start.toward(end, 0.75)), end }
 }
 
+// This bows to one side, so that a way there and a way back don't cover each other.
+pub fn arc(start: Point, end: Point) -> Curve {
+  middle = start.toward(end, 0.5)
+  pull = Point(middle.x + (end.y - start.y) / 8.0, middle.y - (end.x - start.x) / 8.0)
+  Curve { start, pulls: (pull, pull), end }
+}
+
 // The lane, ramp or subway that runs from one switch to the other.
 pub fn guide(from: Switch, to: Switch) -> Curve {
   pulls = bend(from, to) else return line(place(from), place(to))

@@ -1,6 +1,6 @@
 figure { margin: 0 0 .8rem }
 figcaption { display: flex; flex-wrap: wrap; align-items: baseline; gap: 0 .5rem; margin: 0 }
-h3 { margin: 0; color: var(--foreground); font-size: .88rem }
+h3 { margin: 0; color: var(--hue, var(--foreground)); font-size: .88rem }
 small { color: var(--muted-foreground); font-size: .72rem }
 
 .pair { display: grid; grid-template-columns: repeat(auto-fit, minmax(14rem, 1fr)); gap: 0 1.5rem }

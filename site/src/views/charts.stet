@@ -32,7 +32,7 @@ view Neighbors(focus: Focus, side: Side) {
   others = @found[shown..]
 
   <figure class={side.name}>
-    <figcaption><h3>"What fired {side.name}"</h3><small>"with one ball in play"</small></figcaption>
+    <figcaption><h3 class="is-{side.name}">"What fired {side.name}"</h3><small>"with one ball in play"</small></figcaption>
     <div class="neighbors">
       for neighbor in @found[..shown] {
         <button

@@ -1,5 +1,5 @@
-.playfield { display: block; width: 100% }
-.legend { justify-content: center }
+.playfield { display: block; width: 100%; overflow: visible }
+.legend { justify-content: center; max-width: 18rem; margin: auto }
 
 .lamp { cursor: pointer; outline: none }
 .lamp text { fill: #10131c; font-size: 14px; font-weight: 700; text-anchor: middle; dominant-baseline: central; user-select: none }

@@ -2,16 +2,22 @@
 import ../bench
 import ../replay
 import ../machine/layout { place }
+import ../rules/figures { Focus, Side }
 import ../rules/suspects { Symptom }
 import ../rules/switches { Switch }
+import ./flows { Flows }
 import ./replay_layer { Pinball, Trail }
 import ./scenery { Scenery }
 import ./wording { clock }
 
-pub view Playfield() {
+pub view Playfield(focus: Focus) {
   <svg id="playfield" class="playfield" viewBox="0 0 400 800" role="group" aria-label="Playfield">
     <Scenery/>
-    if replay.showing is some(sequence) { <Trail steps={sequence.steps}/> }
+    if replay.showing is some(sequence) {
+      <Trail steps={sequence.steps}/>
+    } else {
+      for side in Side.all { <Flows focus={focus} side={side}/> }
+    }
     for switch in Switch.all { <Lamp switch={switch}/> }
     if replay.showing is some(sequence) { <Pinball steps={sequence.steps}/> }
   </svg>
@@ -24,6 +30,7 @@ pub view Playfield() {
   } else {
     <ul class="legend">
       for symptom in Symptom.all { <li class="is-{symptom.name}">{symptom.label}</li> }
+      for side in Side.all { <li class="is-{side.name}">"Fired {side.name}"</li> }
     </ul>
   }
 }
