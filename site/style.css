@@ -41,3 +41,17 @@ html, body, .workshop { background: #0b0e17 }
 /* A switch's number, drawn like its lamp on the playfield. */
 .token { display: inline-grid; flex: none; place-items: center; width: 2em; height: 2em; border-radius: 50%; background: var(--hue); color: #10131c; font-size: .72rem; font-weight: 700; line-height: 1 }
 .token.large { font-size: 1.1rem }
+
+@media (width < 1100px) {
+  .bench { grid-template-columns: clamp(230px, 50vh - 70px, 34vw) minmax(0, 1fr) }
+  .table-side { grid-row: span 2 }
+}
+
+@media (width < 700px) {
+  .workshop { padding-inline: .6rem }
+  .bench { grid-template-columns: minmax(0, 1fr) }
+  .table-side { position: static; grid-row: auto; width: min(100%, 320px); margin: auto }
+
+  /* The suspects go next to the playfield, where their sequences are replayed. */
+  .dossier { order: 1 }
+}

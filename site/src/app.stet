@@ -24,7 +24,12 @@ view Page() {
       <Ledger tally={Tally(bench.findings.journal.entries)}/>
     </header>
     <main class="bench">
-      <div class="table-side"><Playfield focus={@focus}/></div>
+      <div class="table-side">
+        <Playfield focus={@focus}/>
+        <button class="narrow-only" on.click={Window.scroll_to("dossier")}>
+          "Go to the charts of {bench.selected.label}"
+        </button>
+      </div>
       <Dossier focus={@focus} minutes={edit @minutes}/>
       <SuspectList/>
     </main>

@@ -41,3 +41,18 @@ test "lines run into the selected switch from what fired before, and out to what
   expect tab.attribute(css(".traffic.is-before"), "d") == "M26 360 C22 200 16 96 130 42"
   expect tab.count(css(".traffic.is-after[d^='M130 42']")) == 3
 }
+
+test "every sheet fits a phone and a tablet" {
+  set_time_limit(120s)
+  tab = open_tab("/")
+  tab.resize(each(360, 720), 800)
+  for sheet in ["Log", "Matrix", "Method", "Charts"] {
+    tab.click(sheet)
+    expect not tab.overflows_horizontally(css("html"))
+  }
+}
+
+test "nothing that's clicked or typed at random breaks the page" {
+  set_time_limit(120s)
+  open_tab("/").run_random_steps(150)
+}

@@ -1,7 +1,7 @@
 .part { flex-basis: 0; background: var(--hue) }
 .across { display: flex; height: .8rem; overflow: hidden; border-radius: 2px }
 
-.plot { container-type: inline-size; display: flex; height: clamp(5rem, 50vh - 310px, 11rem); margin: 1.4rem 16px 1.5rem; border-bottom: 1px solid var(--input) }
+.plot { container-type: inline-size; display: flex; height: clamp(5rem, 50vh - 290px, 11rem); margin: 1.4rem 16px 1.5rem; border-bottom: 1px solid var(--input) }
 .column { position: relative; display: flex; flex: 1; align-items: end; padding: 0 1.5px }
 .column:hover { background: #ffffff0d }
 .upright { position: relative; display: flex; flex: 1; flex-direction: column-reverse }

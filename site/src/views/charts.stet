@@ -13,16 +13,16 @@ import ./wording { lapse }
 const most_neighbors = 5
 
 pub view Charts(focus: Focus, edit minutes: Range) {
+  <ul class="legend">
+    for mark in Mark.all { <li class="is-{mark.name}">{mark.label}</li> }
+    <li class="multiball">"multiball, when no miss is counted"</li>
+  </ul>
   <div class="pair">
     <Neighbors focus={focus} side={:before}/>
     <Neighbors focus={focus} side={:after}/>
   </div>
   <Gaps focus={focus}/>
   <Minutes switch={focus.switch} minutes={edit @minutes}/>
-  <ul class="legend">
-    for mark in Mark.all { <li class="is-{mark.name}">{mark.label}</li> }
-    <li class="multiball">"multiball, when no miss is counted"</li>
-  </ul>
 }
 
 view Neighbors(focus: Focus, side: Side) {
@@ -32,7 +32,9 @@ view Neighbors(focus: Focus, side: Side) {
   others = @found[shown..]
 
   <figure class={side.name}>
-    <figcaption><h3 class="is-{side.name}">"What fired {side.name}"</h3><small>"with one ball in play"</small></figcaption>
+    <figcaption>
+      <h3 class="is-{side.name}">"What fired {side.name}"</h3><small>"with one ball in play"</small>
+    </figcaption>
     <div class="neighbors">
       for neighbor in @found[..shown] {
         <button
@@ -72,7 +74,8 @@ view Gaps(focus: Focus) {
 
   <figure class="gaps">
     <figcaption>
-      <h3>"Gaps between hits"</h3><small>"a hump on the left is too quick to be a ball"</small>
+      <h3>"Gaps between hits"</h3>
+      <small>"since this switch last closed, so bounces pile up on the left"</small>
     </figcaption>
     <Columns columns={List.filled_by(@bars.size, i => gap_column(i, @bars[i]))}/>
   </figure>

@@ -1,7 +1,7 @@
 // Every raw closure of the selected switch, with what was made of it.
 import browser
 import icons { Icon }
-import extra/data_table { DataTable, column }
+import extra/data_table { column }
 import ../bench
 import ../rules/figures { Focus }
 import ../rules/log_rows { LogRow, log_as_csv, log_row }
@@ -23,16 +23,22 @@ fn download() {
 
 pub view ClosureLog(focus: Focus) {
   live columns = [
-    column("at", "Time", searchable: false),
+    column("at", "Time"),
     column("previous", "Came after"),
-    column("gap", "Gap", searchable: false),
-    column("balls", "Balls", searchable: false),
+    column("gap", "Gap"),
+    column("balls", "Balls"),
     column("verdict", "Verdict", filter: true),
   ]
   live rows = rows_in_focus(bench.findings.journal, focus)
   live table = data_table.table(@rows, row => "{row.number}", @columns, default_sort: "at")
 
-  <DataTable
+  <div class="row">
+    <data_table.Filter table={@table} field="verdict"/>
+    <button class="ghost end" on.click={download()}>
+      <Icon name={icons.download}/>"Download the whole log as CSV"
+    </button>
+  </div>
+  <data_table.Table
     class="log"
     table={@table}
     label="Closures"
@@ -47,14 +53,6 @@ pub view ClosureLog(focus: Focus) {
         else => "{@table.cell_text(row, field)}"
       }
     }
-    view buttons() {
-      <button
-        aria-label="Download the whole log as CSV"
-        data-tip="Every switch's closures"
-        on.click={download()}
-      >
-        <Icon name={icons.download}/>"CSV"
-      </button>
-    }
-  </DataTable>
+  </data_table.Table>
+  <data_table.Footer class="paging" table={@table}/>
 }

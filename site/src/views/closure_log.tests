@@ -13,6 +13,15 @@ test "the log lists the selected switch's closures, each with its verdict" {
   expect tab.has_text(css(".dossier"), "of 307")
 }
 
+test "the log can be narrowed to one verdict" {
+  tab = open_tab("/")
+  tab.click("Left inlane")
+  tab.click("Log")
+  tab.click("Filter by Verdict")
+  tab.click("Bounce")
+  expect tab.has_text(css(".paging"), "of 91")
+}
+
 test "the log keeps to the chosen minutes" {
   tab = open_tab("/")
   tab.click("Orbit top")

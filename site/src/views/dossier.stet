@@ -28,7 +28,7 @@ pub view Dossier(focus: Focus, edit minutes: Range) {
 
   switch = focus.switch
 
-  <section class="panel dossier" aria-label="Selected switch">
+  <section id="dossier" class="panel dossier" aria-label="Selected switch">
     <header>
       <span class="token large is-{bench.findings.symptom_of(switch)?.name else "sound"}">
         "{switch.number}"

@@ -6,6 +6,7 @@ li { margin: 0 }
 .chain { display: flex; align-items: center; gap: .5rem; width: 100%; padding: .4rem .5rem }
 time { flex: none; width: 2.4rem; color: var(--muted-foreground); font: .72rem var(--font-digits) }
 .tokens { display: flex; flex: 1; flex-wrap: wrap; align-items: center; gap: 4px 8px }
+.tokens small { color: var(--muted-foreground); font-size: .7rem }
 .token { position: relative }
 .token + .token::before { content: ""; position: absolute; right: 100%; width: 8px; border-top: 2px solid #4a5678 }
 .token.is-accepted { background: #2b3756; color: #d5dcee }

@@ -15,3 +15,8 @@ dd { margin: 0; color: var(--hue); font: 700 1.5rem/1.15 var(--font-digits); tex
 .equals::before { content: "=" }
 .plus::before { content: "+" }
 .plus { padding-right: 1.1rem; border-right: 1px solid #4a3418 }
+
+@media (width < 560px) {
+  .ledger { display: grid; flex: 1 0 100%; grid-template-columns: repeat(3, 1fr); gap: .5rem 2rem; white-space: nowrap }
+  .equals, .plus { margin: 0; padding: 0; border: 0 }
+}
