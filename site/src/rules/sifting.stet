@@ -17,7 +17,7 @@ pub data Entry { at: Int, switch: Switch, verdict: Verdict }
 
 pub data Journal { entries: List<Entry>, balls: List<Ball> }
 
-fn is_repeat(earlier: [Closure], closure: Closure, window: Int) -> Bool {
+fn is_repeat(earlier: [Entry], closure: Closure, window: Int) -> Bool {
   for other in reverse earlier {
     if closure.at - other.at > window { return false }
     if other.switch == closure.switch { return true }
@@ -26,15 +26,17 @@ fn is_repeat(earlier: [Closure], closure: Closure, window: Int) -> Bool {
   false
 }
 
-fn judge(earlier: [Closure], closure: Closure, balls: [Ball], windows: Windows) -> Verdict {
+fn judge(earlier: [Entry], closure: Closure, balls: [Ball], windows: Windows) -> Verdict {
   previous = earlier.last() else return :accepted
   if is_repeat(earlier, closure, windows.bounce) { return :bounce }
   if previous.switch == closure.switch or closure.at - previous.at > windows.phantom {
     return :accepted
   }
 
-  // One ball can't be in two places, but two balls can.
-  if is_single_ball(balls, previous.at, closure.at) { :phantom } else { :unclear }
+  // One ball can't be in two places, but two balls can. And only an accepted hit says where a ball
+  // was.
+  is_elsewhere = previous.verdict == :accepted and is_single_ball(balls, previous.at, closure.at)
+  if is_elsewhere { :phantom } else { :unclear }
 }
 
 pub fn sift(recording: Recording, windows: Windows) -> Journal {
@@ -47,8 +49,8 @@ pub fn sift(recording: Recording, windows: Windows) -> Journal {
   claim result.balls == recording.balls
 
   var entries = List<Entry>()
-  for i, closure in recording.closures {
-    verdict = judge(recording.closures[..i], closure, recording.balls, windows)
+  for closure in recording.closures {
+    verdict = judge(entries, closure, recording.balls, windows)
     entries.push(Entry { at: closure.at, switch: closure.switch, verdict })
   }
 
@@ -69,6 +71,7 @@ pub type Tally {
 // Each figure is counted for itself, and none is worked out from the others.
 pub fn Tally.new(entries: [Entry]) -> Tally {
   claim result.raw == entries.size
+  claim result.accepted == entries.count(entry => entry.verdict == :accepted)
 
   Tally {
     raw: entries.size,

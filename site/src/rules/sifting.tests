@@ -22,6 +22,11 @@ test "with two balls in play, it's unclear whether the later was a phantom" {
   expect verdicts(journal) == [:accepted, :unclear]
 }
 
+test "a hit that comes with the bounce of a ball that has drained isn't called a phantom" {
+  journal = journal_of([(100, :outhole), (109, :outhole), (112, :scoop)], [(0, 100), (0, 900)])
+  expect verdicts(journal) == [:accepted, :bounce, :unclear]
+}
+
 test "a switch is never its own phantom" {
   recording = recorded([(0, :scoop), (5, :scoop)], one_ball)
   expect verdicts(sift(recording, Windows { bounce: 2, phantom: 8 })) == [:accepted, :accepted]

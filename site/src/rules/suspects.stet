@@ -4,8 +4,10 @@ import ./recording { balls_in_play }
 import ./sifting { Entry, Journal }
 import ./switches { Switch }
 
-// Anything that's seen less often than this may be chance.
-pub const sightings_for_a_pattern = 3
+// A pattern has to reach both of these. Anything less may be chance, as when two balls hit a busy
+// bumper together.
+const sightings_for_a_pattern = 3
+const percent_for_a_pattern = 3
 
 pub table Symptom | label: Str {
   miss            | "Misses balls"
@@ -22,7 +24,10 @@ pub data Charge { symptom: Symptom, switch: Switch, partner: Switch? = none }
 // `chances` is how many times the symptom could have been seen.
 pub data Suspect { charge: Charge, sightings: List<Sighting>, chances: Int }
 
-pub fn Suspect.is_pattern(self) -> Bool { @sightings.size >= sightings_for_a_pattern }
+pub fn Suspect.is_pattern(self) -> Bool {
+  @sightings.size >= sightings_for_a_pattern
+    and 100 * @sightings.size >= percent_for_a_pattern * @chances
+}
 
 pub data Findings { journal: Journal, hops: List<Hop>, misses: List<Miss>, suspects: List<Suspect> }
 

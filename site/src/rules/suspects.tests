@@ -33,6 +33,13 @@ test "a hit in multiball was no chance to see a miss or a phantom" {
   ]
 }
 
+test "three bounces are a pattern in 100 hits, but not in more" {
+  (hits, bounces, expected) = each((100, 3, true), (101, 3, false), (5, 2, false))
+  closures = List.filled_by(hits, i => (i * 1000, Switch.low_bumper))
+    + List.filled_by(bounces, i => (i * 1000 + 9, Switch.low_bumper))
+  expect investigate(journal_of(closures, one_ball)).suspects[0].is_pattern() == expected
+}
+
 test "the patterns are just the faults that were planted" {
   session = run_session(each(1..=20), [])
   patterns = investigate(sift(session.recording, Windows {})).suspects.filter(it => it.is_pattern())

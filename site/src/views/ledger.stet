@@ -25,7 +25,7 @@ pub view Ledger(tally: Tally) {
       label="Unclear"
       count={tally.unclear}
       tabindex="0"
-      data-tip="It closed along with another switch in multiball, so it may have been a second ball."
+      data-tip="It closed along with another switch, but a ball may have been there, as in multiball."
     />
   </dl>
 }
