@@ -58,3 +58,14 @@ test "the slider narrows the charts to some minutes, or to none" {
   tab.click("Show all minutes")
   expect tab.texts(css(".before .number")) == ["123"]
 }
+
+test "multiball and the neighbors' bars are drawn to scale" {
+  tab = open_tab("/")
+  tab.click("Orbit top")
+  expect tab.attribute(css(".after .neighbor:nth-child(2) .across"), "style") == "width: 19.0476%;"
+
+  // The first multiball runs from 1:55.942 to 2:43.509.
+  expect tab.count(css(".strip span")) == 13
+  expect tab.attribute(css(".strip span:first-child"), "style")
+    == "left: 2.14707%; width: 0.88087%;"
+}
