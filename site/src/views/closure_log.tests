@@ -10,6 +10,8 @@ test "the log lists the selected switch's closures, each with its verdict" {
     == ["Accepted", "Accepted", "Accepted", "Bounce", "Bounce", "Bounce"]
   expect tab.texts(css(".log tbody tr:nth-child(4) :is(th, td)"))
     == ["1:24.069", "Left inlane", "4 ms", "1", "Bounce"]
+  expect tab.texts(css(".log tbody tr:nth-child(8) :is(th, td)"))
+    == ["2:01.521", "Low bumper", "110 ms", "3", "Accepted"]
   expect tab.has_text(css(".dossier"), "of 307")
 }
 

@@ -28,6 +28,13 @@ test "following a suspect selects its switch, and shows its cause and sequences"
   expect tab.texts(css(".sequence:first-child .token.is-miss")) == ["46"]
 }
 
+test "a bounce that came in multiball says so" {
+  tab = open_tab("/")
+  tab.click("Left inlane")
+  expect tab.texts(css(".sequence :is(time, small)"))
+    == ["1:24", "2:01", "in multiball", "2:23", "in multiball"]
+}
+
 test "the pages of sequences hold every sighting once" {
   tab = open_tab("/")
   var times = tab.texts(css(".sequence time"))
