@@ -21,7 +21,14 @@ html, body, .workshop { background: #0b0e17 }
 
 .workshop { max-width: 1680px; margin: auto; padding: 0 1.25rem 1.25rem }
 
-.masthead { display: flex; flex-wrap: wrap; align-items: center; justify-content: space-between; gap: .75rem 1.25rem; padding: .9rem 0 }
+.masthead {
+  display: flex;
+  flex-wrap: wrap;
+  align-items: center;
+  justify-content: space-between;
+  gap: .75rem 1.25rem;
+  padding: .9rem 0;
+}
 .masthead h1 { font-size: 1.45rem }
 .masthead p { margin: 0; font-size: .8rem }
 
@@ -32,14 +39,48 @@ html, body, .workshop { background: #0b0e17 }
 }
 .table-side { position: sticky; top: .75rem; display: grid; gap: .5rem }
 
-.legend { display: flex; flex-wrap: wrap; gap: .1rem .8rem; margin: 0; padding: 0; list-style: none; color: var(--muted-foreground); font-size: .72rem }
+.legend {
+  display: flex;
+  flex-wrap: wrap;
+  gap: .1rem .8rem;
+  margin: 0;
+  padding: 0;
+  list-style: none;
+  color: var(--muted-foreground);
+  font-size: .72rem;
+}
 .legend li { margin: 0 }
-.legend li::before { content: ""; display: inline-block; width: .6rem; height: .6rem; margin-right: .3rem; border-radius: 2px; background: var(--hue) }
+.legend li::before {
+  content: "";
+  display: inline-block;
+  width: .6rem;
+  height: .6rem;
+  margin-right: .3rem;
+  border-radius: 2px;
+  background: var(--hue);
+}
 
-.panel { padding: .9rem 1rem; border: 1px solid #262e45; border-radius: var(--radius); background: var(--panel) }
+.panel {
+  padding: .9rem 1rem;
+  border: 1px solid #262e45;
+  border-radius: var(--radius);
+  background: var(--panel);
+}
 
 /* A switch's number, drawn like its lamp on the playfield. */
-.token { display: inline-grid; flex: none; place-items: center; width: 2em; height: 2em; border-radius: 50%; background: var(--hue); color: #10131c; font-size: .72rem; font-weight: 700; line-height: 1 }
+.token {
+  display: inline-grid;
+  flex: none;
+  place-items: center;
+  width: 2em;
+  height: 2em;
+  border-radius: 50%;
+  background: var(--hue);
+  color: #10131c;
+  font-size: .72rem;
+  font-weight: 700;
+  line-height: 1;
+}
 .token.large { font-size: 1.1rem }
 
 @media (width < 1100px) {

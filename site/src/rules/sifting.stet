@@ -33,8 +33,7 @@ fn judge(earlier: [Entry], closure: Closure, balls: [Ball], windows: Windows) ->
     return :accepted
   }
 
-  // One ball can't be in two places, but two balls can. And only an accepted hit says where a ball
-  // was.
+  // A closure is only a phantom if the one ball in play is known to have been somewhere else.
   is_elsewhere = previous.verdict == :accepted and is_single_ball(balls, previous.at, closure.at)
   if is_elsewhere { :phantom } else { :unclear }
 }

@@ -5,7 +5,15 @@ small { color: var(--muted-foreground); font-size: .72rem }
 
 .pair { display: grid; grid-template-columns: repeat(auto-fit, minmax(14rem, 1fr)); gap: 0 1.5rem }
 .neighbors { min-height: 8rem; margin-top: .2rem }
-.neighbor { display: grid; grid-template-columns: 6.6rem 1fr 1.7rem; align-items: center; gap: .3rem; width: 100%; height: 1.35rem; font-size: .78rem }
+.neighbor {
+  display: grid;
+  grid-template-columns: 6.6rem 1fr 1.7rem;
+  align-items: center;
+  gap: .3rem;
+  width: 100%;
+  height: 1.35rem;
+  font-size: .78rem;
+}
 .neighbor:hover { background: #ffffff0d }
 .name { white-space: nowrap }
 .number { text-align: right }

@@ -14,8 +14,8 @@ pub view Method() {
     />
     <h3 class="is-phantom">"2. So are phantoms"</h3>
     <p>
-      "One ball can't be in two places, so if two switches close within this window, the later is a "
-      "phantom. In multiball it could be a second ball, so it's set aside as unclear."
+      "One ball can't be in two places, so if two switches close within this window, the later "
+      "is a phantom. In multiball it could be a second ball, so it's set aside as unclear."
     </p>
     <WindowSlider
       label="Phantom window"
@@ -25,12 +25,13 @@ pub view Method() {
     />
     <h3 class="is-miss">"3. What's left is the ball's path"</h3>
     <p>
-      "A switch has missed only if every route from one accepted hit to the next crosses it. A ball "
-      "that leaves the left ramp has been over its top, but one that only entered may have rolled back."
+      "A switch has missed only if every route from one accepted hit to the next crosses it. A "
+      "ball that leaves the left ramp has been over its top, but one that only entered may have "
+      "rolled back."
     </p>
     <p>
-      "Nothing counts as a miss if a second ball was in play at any moment between the two hits. So a "
-      "bad switch usually misses more balls than can be shown."
+      "Nothing counts as a miss if a second ball was in play at any moment between the two "
+      "hits. So a bad switch usually misses more balls than can be shown."
     </p>
   </div>
 }

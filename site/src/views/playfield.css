@@ -2,7 +2,14 @@
 .legend { justify-content: center; max-width: 18rem; margin: auto }
 
 .lamp { cursor: pointer; outline: none }
-.lamp text { fill: #10131c; font-size: 14px; font-weight: 700; text-anchor: middle; dominant-baseline: central; user-select: none }
+.lamp text {
+  fill: #10131c;
+  font-size: 14px;
+  font-weight: 700;
+  text-anchor: middle;
+  dominant-baseline: central;
+  user-select: none;
+}
 .bulb { fill: var(--hue); filter: drop-shadow(0 0 7px var(--hue)) }
 .halo { fill: transparent; stroke-width: 3 }
 

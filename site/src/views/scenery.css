@@ -9,6 +9,12 @@ path, circle { fill: none; stroke-linecap: round; stroke-linejoin: round }
 .ramp-rails { stroke: #50699f; stroke-width: 22 }
 .ramp { stroke: #1c2d55; stroke-width: 18 }
 .guide { stroke: #7487b5; stroke-width: 2; stroke-dasharray: 0.5 7 }
-.bumper { fill: #24355f; stroke: #c9cfdd; stroke-width: 3; stroke-dasharray: 8 5.09; stroke-linecap: butt }
+.bumper {
+  fill: #24355f;
+  stroke: #c9cfdd;
+  stroke-width: 3;
+  stroke-dasharray: 8 5.09;
+  stroke-linecap: butt;
+}
 .target { fill: #c9cfdd }
 .hole { fill: #05070e; stroke: #50699f; stroke-width: 2 }

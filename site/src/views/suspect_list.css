@@ -6,15 +6,35 @@ h2 { margin: 0; font-size: 1.05rem }
 .suspect.open { border-color: var(--hue) }
 .suspect.stray { --hue: #97a0b5 }
 
-.heading { display: grid; grid-template-columns: auto 1fr auto; align-items: center; gap: 0 .6rem; width: 100%; padding: .45rem .75rem; line-height: 1.35 }
+.heading {
+  display: grid;
+  grid-template-columns: auto 1fr auto;
+  align-items: center;
+  gap: 0 .6rem;
+  width: 100%;
+  padding: .45rem .75rem;
+  line-height: 1.35;
+}
 .heading .token { grid-row: span 2; font-size: .85rem }
 .heading strong { font-size: .88rem }
 .symptom { color: var(--hue); font-size: .72rem; font-weight: 600 }
 .summary { grid-column: span 2; color: var(--muted-foreground); font-size: .76rem }
 
-.details { display: grid; grid-template-columns: minmax(0, 1fr); gap: .5rem; padding: .1rem .75rem .75rem }
+.details {
+  display: grid;
+  grid-template-columns: minmax(0, 1fr);
+  gap: .5rem;
+  padding: .1rem .75rem .75rem;
+}
 .advice { margin: 0; font-size: .8rem; line-height: 1.4 }
 
 .alert { margin: 0 }
-.serviced { display: flex; align-items: center; gap: .5rem; margin: 0 0 0 .75rem; color: var(--success); font-size: .8rem }
+.serviced {
+  display: flex;
+  align-items: center;
+  gap: .5rem;
+  margin: 0 0 0 .75rem;
+  color: var(--success);
+  font-size: .8rem;
+}
 .serviced span { flex: 1 }
