@@ -32,6 +32,15 @@ test "the case is closed once every pattern has been serviced" {
   expect tab.count(css(".serviced")) == 5 and tab.count(css(".lamp.is-sound")) == 28
 }
 
+test "a switch that two balls hit at once isn't offered a second service" {
+  tab = open_tab("/")
+  tab.click("Next machine")
+  tab.click("Right bumper")
+  tab.click("Service it and retest")
+  expect tab.texts(css(".suspect.open :is(.symptom, small)")) == ["Maybe chance", "in multiball"]
+  expect not tab.is_visible("Service it and retest")
+}
+
 test "another machine starts with its own faults and no repairs" {
   tab = open_tab("/")
   expect tab.is_visible("38 invented test games in 90 minutes")

@@ -54,7 +54,7 @@ fn summary(suspect: Suspect) -> Text {
 fn advice(cause: Cause, switch: Switch) -> Text {
   part = switch.kind.label
   match cause {
-    :chance => "That's too seldom to call a fault. Even a sound switch slips now and then."
+    :chance => "That's too seldom to call a fault. A sound switch can slip, or meet two balls at once."
     :heat(minute) => "No miss is seen until minute {minute}, so heat is likely. Look for a cracked solder joint at the {part}."
     :adjustment =>
       "The ball can get past without closing it. Check the travel and gap of the {part}."
@@ -89,9 +89,11 @@ view Card(suspect: Suspect) {
       <div class="details">
         <p class="advice">{advice(likely_cause(bench.findings.journal, suspect), switch)}</p>
         <Evidence key={suspect.sightings} sightings={suspect.sightings}/>
-        <button class="primary" on.click={service(switch)}>
-          <Icon name={icons.wrench}/>"Service it and retest"
-        </button>
+        if not bench.serviced.has(switch) {
+          <button class="primary" on.click={service(switch)}>
+            <Icon name={icons.wrench}/>"Service it and retest"
+          </button>
+        }
       </div>
     }
   </article>
