@@ -36,7 +36,8 @@ The map itself is taken as given, and so are the machine's times for serving and
 
 ## What's only tested
 
-- That every miss which those rules allow is found. It's compared with plain, slow models.
+- That every miss which those rules allow is found, and that nothing is blamed between two hits that
+  no route joins. Both are compared with plain, slow models.
 - Which closures are bounces and phantoms, and how they're gathered into suspects and sequences.
 - That the invented balls keep to the map, and that on a sample of machines the suspects are the
   faults that were planted, and each miss and phantom really happened.
