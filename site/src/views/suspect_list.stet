@@ -54,7 +54,8 @@ fn summary(suspect: Suspect) -> Text {
 fn advice(cause: Cause, switch: Switch) -> Text {
   part = switch.kind.label
   match cause {
-    :chance => "That's too seldom to call a fault. A sound switch can slip, or meet two balls at once."
+    :chance =>
+      "That's too seldom to call a fault. A sound switch can slip, or meet two balls at once."
     :heat(minute) => "No miss is seen until minute {minute}, so heat is likely. Look for a cracked solder joint at the {part}."
     :adjustment =>
       "The ball can get past without closing it. Check the travel and gap of the {part}."
