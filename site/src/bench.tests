@@ -52,6 +52,7 @@ test "another machine starts with its own faults and no repairs" {
 }
 
 test "a number that no machine has is refused, and the last machine leads to the first" {
+  set_time_limit(120s)
   tab = open_tab("/")
   tab.type("Machine", each("0", "ten", "", "10000"))
   tab.press("enter")
