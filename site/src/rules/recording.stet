@@ -8,7 +8,7 @@ pub const session_minutes = 90
 pub data Closure { at: Int, switch: Switch }
 
 // A ball is in play from when it's served until it has drained, including both of those moments.
-pub data Ball { game: Int, served: Int, drained: Int }
+pub data Ball { game: Int, served: Int, drained: Int } where served <= drained
 
 pub data Recording { closures: List<Closure>, balls: List<Ball> }
   where every i in 1..closures.size { closures[i - 1].at <= closures[i].at }
@@ -17,21 +17,37 @@ pub fn Ball.is_in_play(self, at: Int) -> Bool { @served <= at <= @drained }
 
 pub fn balls_in_play(balls: [Ball], at: Int) -> Int { balls.count(ball => ball.is_in_play(at)) }
 
-// One and the same ball, and no other, is in play at every moment of the stretch.
+pub spec fn is_alone(balls: [Ball], only: Int, at: Int) -> Bool {
+  every i, ball in balls { ball.is_in_play(at) == (i == only) }
+}
+
+// One and the same ball, and no other, is in play at every moment of the stretch. One that ends
+// before it begins has no moments, and mustn't pass for that reason.
 pub spec fn has_one_ball(balls: [Ball], from: Int, to: Int) -> Bool {
-  any only in 0..balls.size {
-    every at in from..=to {
-      every i, ball in balls { ball.is_in_play(at) == (i == only) }
-    }
+  from <= to and any only in 0..balls.size {
+    every at in from..=to { is_alone(balls, only, at) }
   }
 }
 
+// The log's count of balls in play agrees with that.
+pub proof fn one_ball_at(balls: [Ball], from: Int, to: Int, at: Int) {
+  claim if has_one_ball(balls, from, to) and from <= at <= to { balls_in_play(balls, at) == 1 }
+}
+
 pub fn is_single_ball(balls: [Ball], from: Int, to: Int) -> Bool {
-  claim if result { has_one_ball(balls, from, to) }
+  claim result == has_one_ball(balls, from, to)
+
+  if to < from { return false }
+  prove if has_one_ball(balls, from, to) {
+    any only in 0..balls.size { is_alone(balls, only, from) and is_alone(balls, only, to) }
+  }
 
   only = balls.find_where(ball => ball.served <= from and to <= ball.drained) else return false
   for i, ball in balls {
-    if i != only and ball.served <= to and from <= ball.drained { return false }
+    if i != only and ball.served <= to and from <= ball.drained {
+      prove every other in 0..balls.size { not is_alone(balls, other, max(from, ball.served)) }
+      return false
+    }
   }
 
   true

@@ -15,4 +15,10 @@ test "nor is one that passes from one ball to the next, or has no ball" {
   expect not is_single_ball(balls, 99, 200)
 }
 
+test "nor is one that ends before it begins" {
+  expect is_single_ball(balls, 200, 200)
+  expect not is_single_ball(balls, 200, 199)
+  expect not is_single_ball(balls[..1], 900, 0)
+}
+
 expect [99, 100, 300, 500, 501].map(at => balls_in_play(balls, at)) == [0, 1, 2, 2, 1]

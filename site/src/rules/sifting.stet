@@ -15,7 +15,11 @@ pub data Windows { bounce: Int = 40, phantom: Int = 8 }
 
 pub data Entry { at: Int, switch: Switch, verdict: Verdict }
 
-pub data Journal { entries: List<Entry>, balls: List<Ball> }
+// Only `sift` makes a journal, so no other module can change its verdicts or its balls.
+pub type Journal { pub readonly entries: List<Entry>, pub readonly balls: List<Ball> }
+  claim every later in 0..@entries.size {
+    every earlier in 0..later { @entries[earlier].at <= @entries[later].at }
+  }
 
 fn is_repeat(earlier: [Entry], closure: Closure, window: Int) -> Bool {
   for other in reverse earlier {
