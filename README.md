@@ -47,8 +47,9 @@ The map itself is taken as given, and so are the machine's times for serving and
 
 - A **bounce** is a closure within 40 ms of the same switch's last one. In multiball, two balls can
   occasionally look like one.
-- A **phantom** is a closure within 8 ms after another switch's accepted hit, with one ball in play.
-  Any other such coincidence, as in multiball, is set aside as **unclear** and blames nobody.
+- A **phantom** is the next closure after another switch's accepted hit, within 8 ms and with one
+  ball in play. Any other closure within 8 ms of another switch's, as in multiball, is set aside as
+  **unclear** and blames nobody. A closure that's a bounce is neither.
 - The Method tab changes both windows. Narrow ones let false closures into the recorded path, so
   sound switches get blamed, and the page warns of that.
 - A suspect that's seen fewer than 3 times, or on under 3% of its chances, is marked "Maybe chance".

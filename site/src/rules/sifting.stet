@@ -1,5 +1,5 @@
 // Sorts the raw closures into accepted hits and those that are set aside.
-import ./recording { Ball, Closure, Recording, is_single_ball }
+import ./recording { Ball, Closure, Recording, has_one_ball, is_single_ball }
 import ./switches { Switch }
 
 pub table Verdict | label: Str {
@@ -15,30 +15,84 @@ pub data Windows { bounce: Int = 40, phantom: Int = 8 }
 
 pub data Entry { at: Int, switch: Switch, verdict: Verdict }
 
-// Only `sift` makes a journal, so no other module can change its verdicts or its balls.
-pub type Journal { pub readonly entries: List<Entry>, pub readonly balls: List<Ball> }
-  claim every later in 0..@entries.size {
-    every earlier in 0..later { @entries[earlier].at <= @entries[later].at }
-  }
+// Whether the same switch closed no more than `window` before.
+pub spec fn follows_itself(earlier: [Entry], switch: Switch, at: Int, window: Int) -> Bool {
+  any other in earlier { other.switch == switch and at - other.at <= window }
+}
 
-fn is_repeat(earlier: [Entry], closure: Closure, window: Int) -> Bool {
+// Whether another switch did.
+pub spec fn follows_another(earlier: [Entry], switch: Switch, at: Int, window: Int) -> Bool {
+  any other in earlier { other.switch != switch and at - other.at <= window }
+}
+
+// Whether the closure just before was the one ball's accepted hit on another switch.
+pub spec fn is_ball_elsewhere(earlier: [Entry], switch: Switch, at: Int, balls: [Ball]) -> Bool {
+  previous = earlier.last() else return false
+  previous.verdict == :accepted
+    and previous.switch != switch
+    and has_one_ball(balls, previous.at, at)
+}
+
+pub spec fn is_judged(earlier: [Entry], entry: Entry, balls: [Ball], windows: Windows) -> Bool {
+  is_repeat = follows_itself(earlier, entry.switch, entry.at, windows.bounce)
+  is_coincidence = follows_another(earlier, entry.switch, entry.at, windows.phantom)
+  is_elsewhere = is_ball_elsewhere(earlier, entry.switch, entry.at, balls)
+  match entry.verdict {
+    :accepted => not is_repeat and not is_coincidence
+    :bounce => is_repeat
+    :phantom => not is_repeat and is_coincidence and is_elsewhere
+    :unclear => not is_repeat and is_coincidence and not is_elsewhere
+  }
+}
+
+pub spec fn is_in_time_order(entries: [Entry]) -> Bool {
+  every later in 0..entries.size {
+    every earlier in 0..later { entries[earlier].at <= entries[later].at }
+  }
+}
+
+// Only `sift` makes a journal, so no other module can change its verdicts or its balls.
+pub type Journal {
+  pub readonly entries: List<Entry>,
+  pub readonly balls: List<Ball>,
+  pub readonly windows: Windows,
+}
+  claim is_in_time_order(@entries)
+  // Each closure has the one verdict that the windows and the balls allow.
+  claim every i, entry in @entries { is_judged(@entries[..i], entry, @balls, @windows) }
+
+// The switches that closed no more than `window` before are at the end of `earlier`.
+fn any_recent(earlier: [Entry], at: Int, window: Int, matches: fn(Switch) -> Bool) -> Bool {
+  proved require is_in_time_order(earlier)
+  claim result == any other in earlier { matches(other.switch) and at - other.at <= window }
+
   for other in reverse earlier {
-    if closure.at - other.at > window { return false }
-    if other.switch == closure.switch { return true }
+    if at - other.at > window { return false }
+    if matches(other.switch) { return true }
   }
 
   false
 }
 
 fn judge(earlier: [Entry], closure: Closure, balls: [Ball], windows: Windows) -> Verdict {
+  proved require is_in_time_order(earlier)
+  claim is_judged(
+    earlier,
+    Entry { at: closure.at, switch: closure.switch, verdict: result },
+    balls,
+    windows,
+  )
+
   previous = earlier.last() else return :accepted
-  if is_repeat(earlier, closure, windows.bounce) { return :bounce }
-  if previous.switch == closure.switch or closure.at - previous.at > windows.phantom {
+  if any_recent(earlier, closure.at, windows.bounce, it => it == closure.switch) { return :bounce }
+  if not any_recent(earlier, closure.at, windows.phantom, it => it != closure.switch) {
     return :accepted
   }
 
   // A closure is only a phantom if the one ball in play is known to have been somewhere else.
-  is_elsewhere = previous.verdict == :accepted and is_single_ball(balls, previous.at, closure.at)
+  is_elsewhere = previous.verdict == :accepted
+    and previous.switch != closure.switch
+    and is_single_ball(balls, previous.at, closure.at)
   if is_elsewhere { :phantom } else { :unclear }
 }
 
@@ -49,7 +103,7 @@ pub fn sift(recording: Recording, windows: Windows) -> Journal {
     recording.closures[i] == Closure { at: entry.at, switch: entry.switch }
   }
 
-  claim result.balls == recording.balls
+  claim result.balls == recording.balls and result.windows == windows
 
   var entries = List<Entry>()
   for closure in recording.closures {
@@ -57,7 +111,26 @@ pub fn sift(recording: Recording, windows: Windows) -> Journal {
     entries.push(Entry { at: closure.at, switch: closure.switch, verdict })
   }
 
-  Journal { entries, balls: recording.balls }
+  Journal { entries, balls: recording.balls, windows }
+}
+
+// The recorded path never has a ball in two places at once, or back on a switch too soon.
+pub proof fn hits_are_apart(journal: Journal, earlier: Size, later: Size) {
+  require earlier < later < journal.entries.size, journal.entries[later].verdict == :accepted
+
+  spec gap = journal.entries[later].at - journal.entries[earlier].at
+  spec is_same = journal.entries[later].switch == journal.entries[earlier].switch
+  claim if is_same { gap > journal.windows.bounce } else { gap > journal.windows.phantom }
+}
+
+// No hit is lost to the path unless something closed just before it.
+pub proof fn quiet_closures_are_accepted(journal: Journal, i: Size) {
+  require i < journal.entries.size
+
+  spec window = max(journal.windows.bounce, journal.windows.phantom)
+  claim if i == 0 or journal.entries[i].at - journal.entries[i - 1].at > window {
+    journal.entries[i].verdict == :accepted
+  }
 }
 
 pub type Tally {
@@ -75,6 +148,8 @@ pub type Tally {
 pub fn Tally.new(entries: [Entry]) -> Tally {
   claim result.raw == entries.size
   claim result.accepted == entries.count(entry => entry.verdict == :accepted)
+  claim result.bounces == entries.count(entry => entry.verdict == :bounce)
+  claim result.phantoms == entries.count(entry => entry.verdict == :phantom)
 
   Tally {
     raw: entries.size,

@@ -32,6 +32,23 @@ test "a switch is never its own phantom" {
   expect verdicts(sift(recording, Windows { bounce: 2, phantom: 8 })) == [:accepted, :accepted]
 }
 
+test "a closure that comes with another switch isn't accepted for having closed twice" {
+  recording = recorded([(0, :scoop), (2, :lane_a), (8, :lane_a), (11, :lane_a)], one_ball)
+  expect verdicts(sift(recording, Windows { bounce: 2, phantom: 8 }))
+    == [:accepted, :phantom, :unclear, :accepted]
+}
+
+test "a hit gets the blame for one phantom at most" {
+  journal = journal_of([(0, :scoop), (2, :lane_a), (4, :lane_b)], one_ball)
+  expect verdicts(journal) == [:accepted, :phantom, :unclear]
+}
+
+test "closures at the same moment keep their order, even with windows of nothing" {
+  recording = recorded([(5, :scoop), (5, :lane_a), (5, :scoop), (6, :scoop)], one_ball)
+  expect verdicts(sift(recording, Windows { bounce: 0, phantom: 0 }))
+    == [:accepted, :phantom, :bounce, :accepted]
+}
+
 test "a tally counts each verdict" {
   counts = [(Verdict.accepted, 5), (:bounce, 3), (:phantom, 2), (:unclear, 1)]
   entries =
