@@ -1,6 +1,6 @@
 // Follows a lone ball from hit to hit, and finds the switches that stayed silent as it crossed
 // them.
-import ./paths { is_unavoidable, unavoidable_between }
+import ./paths { had_to_cross, unavoidable_between }
 import ./recording { has_one_ball, is_single_ball }
 import ./sifting { Journal }
 import ./switches { Switch }
@@ -10,24 +10,68 @@ pub data Hop { from: Int, to: Int }
 
 pub data Miss { switch: Switch, hop: Hop }
 
-spec fn joins_two_hits(journal: Journal, hop: Hop) -> Bool {
+pub spec fn joins_two_hits(journal: Journal, hop: Hop) -> Bool {
   0 <= hop.from < hop.to < journal.entries.size
     and journal.entries[hop.from].verdict == :accepted
     and journal.entries[hop.to].verdict == :accepted
     and every i in hop.from + 1..hop.to { journal.entries[i].verdict != :accepted }
 }
 
-spec fn is_lone_ball_hop(journal: Journal, hop: Hop) -> Bool {
+pub spec fn is_lone_ball_hop(journal: Journal, hop: Hop) -> Bool {
   joins_two_hits(journal, hop)
     and has_one_ball(journal.balls, journal.entries[hop.from].at, journal.entries[hop.to].at)
 }
 
+// The lone ball had to cross the switch to get from the one hit to the next.
+pub spec fn is_miss(journal: Journal, miss: Miss) -> Bool {
+  is_lone_ball_hop(journal, miss.hop)
+    and had_to_cross(
+      miss.switch,
+      journal.entries[miss.hop.from].switch,
+      journal.entries[miss.hop.to].switch,
+    )
+}
+
+pub spec fn are_the_hops(journal: Journal, hops: [Hop]) -> Bool {
+  (every hop in hops { is_lone_ball_hop(journal, hop) })
+    and every hop: Hop {
+      if is_lone_ball_hop(journal, hop) { hops.has(hop) }
+    }
+    and every j in 0..hops.size {
+      every i in 0..j { hops[i].to <= hops[j].from }
+    }
+}
+
+// Each miss is listed once, in time order, and nothing else is listed.
+pub spec fn are_the_misses(journal: Journal, misses: [Miss]) -> Bool {
+  (every miss in misses { is_miss(journal, miss) })
+    and every miss: Miss {
+      if is_miss(journal, miss) { misses.has(miss) }
+    }
+    and every j in 0..misses.size {
+      every i in 0..j { comes_before(misses[i], misses[j]) }
+    }
+}
+
+pub spec fn comes_before(a: Miss, b: Miss) -> Bool {
+  a.hop.to <= b.hop.from or (a.hop == b.hop and a.switch != b.switch)
+}
+
 // With several balls in play, two hits in a row may come from different balls, so they're no hop.
 pub fn find_hops(journal: Journal) -> List<Hop> {
-  claim every hop in result { is_lone_ball_hop(journal, hop) }
+  claim are_the_hops(journal, result)
 
   var hops = List<Hop>()
   for to, entry in journal.entries {
+    invariant every hop in hops { is_lone_ball_hop(journal, hop) and hop.to < to }
+    invariant every hop: Hop {
+      if is_lone_ball_hop(journal, hop) and hop.to < to { hops.has(hop) }
+    }
+
+    invariant every j in 0..hops.size {
+      every i in 0..j { hops[i].to <= hops[j].from }
+    }
+
     if entry.verdict != :accepted { continue }
     from = journal.entries[..to].find_last_where(other => other.verdict == :accepted) else continue
     if is_single_ball(journal.balls, journal.entries[from].at, entry.at) {
@@ -39,20 +83,22 @@ pub fn find_hops(journal: Journal) -> List<Hop> {
 }
 
 pub fn find_misses(journal: Journal) -> List<Miss> {
-  // Every route between the two recorded hits crosses the switch that's blamed.
-  claim every miss in result {
-    is_lone_ball_hop(journal, miss.hop)
-      and is_unavoidable(
-        miss.switch,
-        journal.entries[miss.hop.from].switch,
-        journal.entries[miss.hop.to].switch,
-      )
-  }
+  claim are_the_misses(journal, result)
 
   var misses = List<Miss>()
-  for hop in find_hops(journal) {
+  hops = find_hops(journal)
+  for done, hop in hops {
+    invariant every miss in misses { is_miss(journal, miss) and hops[..done].has(miss.hop) }
+    invariant every miss: Miss {
+      if is_miss(journal, miss) and hops[..done].has(miss.hop) { misses.has(miss) }
+    }
+
+    invariant every j in 0..misses.size {
+      every i in 0..j { comes_before(misses[i], misses[j]) }
+    }
+
     (from, to) = (journal.entries[hop.from].switch, journal.entries[hop.to].switch)
-    for switch in unavoidable_between(from, to) { misses.push(Miss { switch, hop }) }
+    misses.append(unavoidable_between(from, to).map(switch => Miss { switch, hop }))
   }
 
   misses

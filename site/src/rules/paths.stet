@@ -1,6 +1,8 @@
 // Where a ball can go, and which switches it can't avoid on the way.
 import ./switches { Switch }
 
+part proofs/paths
+
 // Whether a ball that has crossed `from` can come to `to` without crossing another switch.
 pub fn leads_to(from: Switch, to: Switch) -> Bool {
   is_guided(from, to) or (lets_ball_loose(from) and is_in_the_open(to))
@@ -50,17 +52,30 @@ pub spec fn is_unavoidable(switch: Switch, from: Switch, to: Switch) -> Bool {
   }
 }
 
-// Whether `reached` has every switch that a ball can come to straight from this one.
-spec fn has_all_after(reached: [Switch], switch: Switch) -> Bool {
-  every next: Switch {
-    if leads_to(switch, next) { reached.has(next) }
-  }
+pub spec fn is_joined(from: Switch, to: Switch) -> Bool {
+  any between: List<Switch> { is_route(from, between, to) }
+}
+
+// Where no route joins two switches, every switch is unavoidable, and that mustn't count.
+pub spec fn had_to_cross(switch: Switch, from: Switch, to: Switch) -> Bool {
+  is_joined(from, to) and is_unavoidable(switch, from, to)
+}
+
+spec fn is_detour(from: Switch, between: [Switch], to: Switch, blocked: Switch?) -> Bool {
+  is_route(from, between, to) and every switch in between { switch != blocked }
+}
+
+spec fn can_reach(from: Switch, to: Switch, blocked: Switch?) -> Bool {
+  any between: List<Switch> { is_detour(from, between, to, blocked) }
 }
 
 fn add_all_after(edit reached: List<Switch>, switch: Switch) {
+  proved require reached.all_distinct(it => it)
   claim has_all_after(reached, switch)
   claim reached.size >= old reached.size
   claim every i, earlier in old reached { reached[i] == earlier }
+  claim every i in old reached.size..reached.size { leads_to(switch, reached[i]) }
+  claim reached.all_distinct(it => it)
 
   fresh = Switch.all.filter(next => leads_to(switch, next) and not reached.has(next))
   reached.append(fresh)
@@ -68,55 +83,48 @@ fn add_all_after(edit reached: List<Switch>, switch: Switch) {
 
 // The switches that a ball can come to after `from` if it's stopped at `blocked`, nearest first.
 fn reachable(from: Switch, blocked: Switch?) -> List<Switch> {
-  claim has_all_after(result, from)
-  claim every switch in result { switch == blocked or has_all_after(result, switch) }
+  claim every to: Switch { result.has(to) == can_reach(from, to, blocked) }
+  claim result.all_distinct(it => it)
 
   var reached = List<Switch>(), done = 0
   add_all_after(edit reached, from)
   while done < reached.size {
+    invariant are_led_to(reached, from, blocked)
+    invariant every i in 0..done { reached[i] == blocked or has_all_after(reached, reached[i]) }
+
     switch = reached[done]
     if switch != blocked { add_all_after(edit reached, switch) }
     done += 1
   }
 
+  proof pigeonhole_in_range(reached, it => Int(it), 0, Switch.all.size)
+  prove every to: Switch { reached.has(to) == can_reach(from, to, blocked) } by {
+    search_is_exact(reached, from, to, blocked)
+  }
+
   reached
 }
 
-proof fn detours_are_reached(
-  reached: [Switch],
-  blocked: Switch,
-  from: Switch,
-  between: [Switch],
-  to: Switch,
-) {
-  require has_all_after(reached, from)
-  require every switch in reached { switch == blocked or has_all_after(reached, switch) }
-  claim if is_route(from, between, to) and not between.has(blocked) { reached.has(to) }
-
-  if between.last() is some(last) {
-    detours_are_reached(reached, blocked, from, between[..between.size - 1], last)
-  }
-}
-
 fn cuts_off(switch: Switch, from: Switch, to: Switch) -> Bool {
-  claim if result { is_unavoidable(switch, from, to) }
+  claim result == not can_reach(from, to, switch)
 
-  reached = reachable(from, switch)
-  prove every between: List<Switch> {
-    if is_route(from, between, to) and not between.has(switch) { reached.has(to) }
-  } by {
-    detours_are_reached(reached, switch, from, between, to)
-  }
-
-  not reached.has(to)
+  not reachable(from, switch).has(to)
 }
 
 // The switches that a ball had to cross between these two, in the order that it met them. If no
 // route joins the two, nothing can be said of where the ball went, so there are none.
 pub fn unavoidable_between(from: Switch, to: Switch) -> List<Switch> {
-  claim every switch in result { is_unavoidable(switch, from, to) }
+  claim every switch: Switch { result.has(switch) == had_to_cross(switch, from, to) } by {
+    blocking_tells(switch, from, to)
+  }
 
-  if leads_to(from, to) { return [] }
+  claim result.all_distinct(it => it)
+
+  if leads_to(from, to) {
+    prove is_route(from, [], to)
+    return []
+  }
+
   onward = reachable(from, none)
   if not onward.has(to) { return [] }
   onward.filter(switch => cuts_off(switch, from, to))
