@@ -103,13 +103,3 @@ pub fn find_misses(journal: Journal) -> List<Miss> {
 
   misses
 }
-
-// Take any moment at which two balls are in play. No miss rests on a stretch that includes it.
-pub proof fn multiball_blames_nobody(journal: Journal, at: Int, first: Size, second: Size) {
-  require first < second < journal.balls.size
-  require journal.balls[first].served <= at <= journal.balls[first].drained
-  require journal.balls[second].served <= at <= journal.balls[second].drained
-  claim every miss in find_misses(journal) {
-    at < journal.entries[miss.hop.from].at or journal.entries[miss.hop.to].at < at
-  }
-}

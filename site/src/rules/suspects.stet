@@ -1,5 +1,5 @@
 // Gathers the misses, bounces and phantoms into a list of suspects.
-import ./misses { Hop, Miss, find_hops, find_misses }
+import ./misses { Hop, Miss, are_the_hops, are_the_misses, find_hops, find_misses }
 import ./recording { balls_in_play }
 import ./sifting { Entry, Journal }
 import ./switches { Switch }
@@ -29,7 +29,15 @@ pub fn Suspect.is_pattern(self) -> Bool {
     and 100 * @sightings.size >= percent_for_a_pattern * @chances
 }
 
-pub data Findings { journal: Journal, hops: List<Hop>, misses: List<Miss>, suspects: List<Suspect> }
+// Only `investigate` makes these, and whatever the page shows is read from them.
+pub type Findings {
+  pub readonly journal: Journal,
+  pub readonly hops: List<Hop>,
+  pub readonly misses: List<Miss>,
+  pub readonly suspects: List<Suspect>,
+}
+  claim are_the_hops(@journal, @hops)
+  claim are_the_misses(@journal, @misses)
 
 // A burst of bounces is one sighting, which begins at the closure that set it off.
 fn find_bursts(journal: Journal) -> List<Sighting> {
@@ -91,6 +99,8 @@ fn count_chances(journal: Journal, charge: Charge, sightings: Int) -> Int {
 
 // Patterns come before stray sightings. Misses lead, since those are what cost the player points.
 pub fn investigate(take journal: Journal) -> Findings {
+  claim identical(result.journal, old journal)
+
   misses = find_misses(journal)
   suspects = find_sightings(journal, misses)
     .map((charge, sightings) => Suspect {
@@ -100,6 +110,19 @@ pub fn investigate(take journal: Journal) -> Findings {
     })
     .sorted_by(it => (not it.is_pattern(), Int(it.charge.symptom), -it.sightings.size))
   Findings { hops: find_hops(journal), journal, misses, suspects }
+}
+
+// Take any moment at which two balls are in play. No miss rests on a stretch that includes it.
+pub proof fn multiball_blames_nobody(findings: Findings, at: Int, first: Size, second: Size) {
+  spec journal = findings.journal
+
+  require first < second < journal.balls.size
+  require journal.balls[first].served <= at <= journal.balls[first].drained
+  require journal.balls[second].served <= at <= journal.balls[second].drained
+
+  claim every miss in findings.misses {
+    at < journal.entries[miss.hop.from].at or journal.entries[miss.hop.to].at < at
+  }
 }
 
 // The first symptom that the switch shows as a pattern.
