@@ -1,7 +1,7 @@
 // The faults that are hidden in a machine.
 import random { Rng }
+import ../rules/clues { Charge }
 import ../rules/recording { Closure, minute }
-import ../rules/suspects { Charge }
 import ../rules/switches { Switch }
 
 pub type Trouble =

@@ -1,8 +1,9 @@
 // Tells the story of one sighting, as a run of switches.
+import ./clues { Sighting }
 import ./marks { Mark, mark_of }
 import ./recording { is_single_ball }
 import ./sifting { Entry }
-import ./suspects { Findings, Sighting }
+import ./suspects { Findings }
 import ./switches { Switch }
 
 // `gap` is the time since the closure before. The first step has none, and nor does a miss.

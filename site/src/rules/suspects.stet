@@ -1,4 +1,5 @@
 // Gathers the misses, bounces and phantoms into a list of suspects.
+import ./clues { Charge, Sighting, Symptom, find_clues }
 import ./misses { Hop, Miss, are_the_hops, are_the_misses, find_hops, find_misses }
 import ./recording { balls_in_play }
 import ./sifting { Entry, Journal }
@@ -8,18 +9,6 @@ import ./switches { Switch }
 // bumper together.
 const sightings_for_a_pattern = 3
 const percent_for_a_pattern = 3
-
-pub table Symptom | label: Str {
-  miss            | "Misses balls"
-  bounce          | "Bounces"
-  phantom         | "Phantom hits"
-}
-
-// The run of the journal's entries that shows a symptom once, including both ends.
-pub data Sighting { first: Int, last: Int }
-
-// `partner` is the switch that a phantom fires with.
-pub data Charge { symptom: Symptom, switch: Switch, partner: Switch? = none }
 
 // `chances` is how many times the symptom could have been seen.
 pub data Suspect { charge: Charge, sightings: List<Sighting>, chances: Int }
@@ -38,47 +27,6 @@ pub type Findings {
 }
   claim are_the_hops(@journal, @hops)
   claim are_the_misses(@journal, @misses)
-
-// A burst of bounces is one sighting, which begins at the closure that set it off.
-fn find_bursts(journal: Journal) -> List<Sighting> {
-  var starts = Map<Switch, Int>(), bursts = Map<Int, Sighting>()
-  for i, entry in journal.entries {
-    if entry.verdict == :bounce {
-      first = starts.get(entry.switch) else panic("a bounce follows a closure of its switch")
-      bursts[first] = Sighting { first, last: i }
-    } else {
-      starts[entry.switch] = i
-    }
-  }
-
-  bursts.values()
-}
-
-fn find_sightings(journal: Journal, misses: [Miss]) -> Map<Charge, List<Sighting>> {
-  var found = Map<Charge, List<Sighting>>()
-  for miss in misses {
-    charge = Charge { symptom: :miss, switch: miss.switch }
-    found.get_or_insert(charge, []).push(Sighting { first: miss.hop.from, last: miss.hop.to })
-  }
-
-  for burst in find_bursts(journal) {
-    charge = Charge { symptom: :bounce, switch: journal.entries[burst.first].switch }
-    found.get_or_insert(charge, []).push(burst)
-  }
-
-  for i, entry in journal.entries {
-    if entry.verdict != :phantom { continue }
-    charge = Charge {
-      symptom: :phantom,
-      switch: entry.switch,
-      partner: journal.entries[i - 1].switch,
-    }
-
-    found.get_or_insert(charge, []).push(Sighting { first: i - 1, last: i })
-  }
-
-  found
-}
 
 pub fn lone_ball_hits(journal: Journal, switch: Switch?) -> List<Entry> {
   journal.entries.filter(
@@ -102,11 +50,12 @@ pub fn investigate(take journal: Journal) -> Findings {
   claim identical(result.journal, old journal)
 
   misses = find_misses(journal)
-  suspects = find_sightings(journal, misses)
-    .map((charge, sightings) => Suspect {
+  suspects = find_clues(journal, misses)
+    .group_by(clue => clue.charge)
+    .map((charge, clues) => Suspect {
       charge,
-      sightings,
-      chances: count_chances(journal, charge, sightings.size),
+      sightings: clues.map(clue => clue.sighting),
+      chances: count_chances(journal, charge, clues.size),
     })
     .sorted_by(it => (not it.is_pattern(), Int(it.charge.symptom), -it.sightings.size))
   Findings { hops: find_hops(journal), journal, misses, suspects }

@@ -3,8 +3,8 @@ import icons { Icon }
 import extra/data_table/pagination { Pagination }
 import ../bench
 import ../replay
+import ../rules/clues { Sighting }
 import ../rules/sequences { Sequence, Step, sequence_of }
-import ../rules/suspects { Sighting }
 import ./wording { clock, lapse }
 
 const page_size = 3

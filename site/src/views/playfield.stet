@@ -2,8 +2,8 @@
 import ../bench
 import ../replay
 import ../machine/layout { place }
+import ../rules/clues { Symptom }
 import ../rules/figures { Focus, Side }
-import ../rules/suspects { Symptom }
 import ../rules/switches { Switch }
 import ./flows { Flows }
 import ./replay_layer { Pinball, Trail }
