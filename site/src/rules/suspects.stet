@@ -1,9 +1,13 @@
 // Gathers the misses, bounces and phantoms into a list of suspects.
-import ./clues { Charge, Sighting, Symptom, find_clues }
+import ./clues {
+  Charge, Clue, Sighting, Symptom, are_sound, find_clues, has_closure, has_miss, shows,
+}
 import ./misses { Hop, Miss, are_the_hops, are_the_misses, find_hops, find_misses }
-import ./recording { balls_in_play }
+import ./recording { balls_in_play, one_ball_at }
 import ./sifting { Entry, Journal }
 import ./switches { Switch }
+
+part proofs/suspects
 
 // A pattern has to reach both of these. Anything less may be chance, as when two balls hit a busy
 // bumper together.
@@ -11,7 +15,12 @@ const sightings_for_a_pattern = 3
 const percent_for_a_pattern = 3
 
 // `chances` is how many times the symptom could have been seen.
-pub data Suspect { charge: Charge, sightings: List<Sighting>, chances: Int }
+pub type Suspect {
+  pub readonly charge: Charge,
+  pub readonly sightings: List<Sighting>,
+  pub readonly chances: Int,
+}
+  claim 1 <= @sightings.size <= @chances
 
 pub fn Suspect.is_pattern(self) -> Bool {
   @sightings.size >= sightings_for_a_pattern
@@ -27,6 +36,49 @@ pub type Findings {
 }
   claim are_the_hops(@journal, @hops)
   claim are_the_misses(@journal, @misses)
+  claim @suspects.all_distinct(suspect => suspect.charge)
+  claim every suspect in @suspects { is_supported(@journal, suspect.charge, suspect.sightings) }
+  claim every suspect in @suspects {
+    suspect.chances == chances_of(@journal, suspect.charge, suspect.sightings.size)
+  }
+  // Nothing that was found is left out of the evidence.
+  claim every miss in @misses {
+    any suspect in @suspects {
+      any sighting in suspect.sightings { has_miss(suspect.charge, sighting, miss) }
+    }
+  }
+  claim every i, entry in @journal.entries {
+    if entry.verdict is :bounce | :phantom {
+      any suspect in @suspects {
+        any sighting in suspect.sightings {
+          has_closure(suspect.charge, sighting, @journal.entries, i)
+        }
+      }
+    }
+  }
+
+// There's a sighting, each one is true, and they're in time order and don't overlap.
+pub spec fn is_supported(journal: Journal, charge: Charge, sightings: [Sighting]) -> Bool {
+  sightings.size > 0
+    and (every sighting in sightings { shows(journal, charge, sighting) })
+    and every j in 0..sightings.size {
+      every i in 0..j { sightings[i].last <= sightings[j].first }
+    }
+}
+
+pub spec fn is_lone_ball_hit(journal: Journal, entry: Entry, switch: Switch?) -> Bool {
+  entry.switch == switch
+    and entry.verdict == :accepted
+    and balls_in_play(journal.balls, entry.at) == 1
+}
+
+pub spec fn chances_of(journal: Journal, charge: Charge, sightings: Int) -> Int {
+  match charge.symptom {
+    :miss => sightings + journal.entries.count(it => is_lone_ball_hit(journal, it, charge.switch))
+    :bounce => journal.entries.count(it => it.switch == charge.switch and it.verdict != :bounce)
+    :phantom => journal.entries.count(it => is_lone_ball_hit(journal, it, charge.partner))
+  }
+}
 
 pub fn lone_ball_hits(journal: Journal, switch: Switch?) -> List<Entry> {
   journal.entries.filter(
@@ -37,6 +89,8 @@ pub fn lone_ball_hits(journal: Journal, switch: Switch?) -> List<Entry> {
 }
 
 fn count_chances(journal: Journal, charge: Charge, sightings: Int) -> Int {
+  claim result == chances_of(journal, charge, sightings)
+
   match charge.symptom {
     :miss => lone_ball_hits(journal, charge.switch).size + sightings
     :bounce =>
@@ -45,18 +99,56 @@ fn count_chances(journal: Journal, charge: Charge, sightings: Int) -> Int {
   }
 }
 
+fn sightings_by_charge(journal: Journal, clues: [Clue]) -> Map<Charge, List<Sighting>> {
+  proved require are_sound(journal, clues)
+  claim every charge, sightings in result { is_supported(journal, charge, sightings) }
+  claim every clue in clues {
+    result.has(clue.charge) and result[clue.charge].has(clue.sighting)
+  }
+
+  var found = Map<Charge, List<Sighting>>()
+  for done, clue in clues {
+    invariant every charge, sightings in found { is_supported(journal, charge, sightings) }
+    invariant every charge, sightings in found {
+      every sighting in sightings { clues[..done].has(Clue { charge, sighting }) }
+    }
+
+    invariant every earlier in clues[..done] {
+      found.has(earlier.charge) and found[earlier.charge].has(earlier.sighting)
+    }
+
+    found.get_or_insert(clue.charge, []).push(clue.sighting)
+  }
+
+  found
+}
+
+fn gather(journal: Journal, clues: [Clue]) -> List<Suspect> {
+  proved require are_sound(journal, clues)
+  claim result.all_distinct(suspect => suspect.charge)
+  claim every suspect in result {
+    is_supported(journal, suspect.charge, suspect.sightings)
+      and suspect.chances == chances_of(journal, suspect.charge, suspect.sightings.size)
+  }
+
+  claim every clue in clues {
+    any suspect in result {
+      suspect.charge == clue.charge and suspect.sightings.has(clue.sighting)
+    }
+  }
+
+  sightings_by_charge(journal, clues).map((charge, sightings) => {
+    proof each_sighting_was_a_chance(journal, charge, sightings)
+    Suspect { charge, sightings, chances: count_chances(journal, charge, sightings.size) }
+  })
+}
+
 // Patterns come before stray sightings. Misses lead, since those are what cost the player points.
 pub fn investigate(take journal: Journal) -> Findings {
   claim identical(result.journal, old journal)
 
   misses = find_misses(journal)
-  suspects = find_clues(journal, misses)
-    .group_by(clue => clue.charge)
-    .map((charge, clues) => Suspect {
-      charge,
-      sightings: clues.map(clue => clue.sighting),
-      chances: count_chances(journal, charge, clues.size),
-    })
+  suspects = gather(journal, find_clues(journal, misses))
     .sorted_by(it => (not it.is_pattern(), Int(it.charge.symptom), -it.sightings.size))
   Findings { hops: find_hops(journal), journal, misses, suspects }
 }
@@ -71,6 +163,35 @@ pub proof fn multiball_blames_nobody(findings: Findings, at: Int, first: Size, s
 
   claim every miss in findings.misses {
     at < journal.entries[miss.hop.from].at or journal.entries[miss.hop.to].at < at
+  }
+}
+
+// Whether a suspect has a sighting at this place in its evidence.
+pub spec fn is_place(findings: Findings, place: (Int, Int)) -> Bool {
+  0 <= place.0 < findings.suspects.size and 0 <= place.1 < findings.suspects[place.0].sightings.size
+}
+
+pub spec fn clue_at(findings: Findings, place: (Int, Int)) -> Clue {
+  require is_place(findings, place)
+
+  suspect = findings.suspects[place.0]
+  Clue { charge: suspect.charge, sighting: suspect.sightings[place.1] }
+}
+
+// No miss, bounce or phantom is in the evidence twice, whether of one suspect or of two.
+pub proof fn nothing_counts_twice(findings: Findings, one: (Int, Int), other: (Int, Int)) {
+  require is_place(findings, one), is_place(findings, other), one != other
+
+  spec a = clue_at(findings, one)
+  spec b = clue_at(findings, other)
+  spec entries = findings.journal.entries
+  claim every miss: Miss {
+    not (has_miss(a.charge, a.sighting, miss) and has_miss(b.charge, b.sighting, miss))
+  }
+
+  claim every i in 0..entries.size {
+    not (has_closure(a.charge, a.sighting, entries, i)
+      and has_closure(b.charge, b.sighting, entries, i))
   }
 }
 

@@ -1,0 +1,58 @@
+// Shows that a suspect has no more sightings than chances.
+part of suspects
+
+// Sightings that don't overlap begin at different entries.
+proof fn starts_are_counted(
+  entries: [Entry],
+  sightings: [Sighting],
+  end: Int,
+  counts: fn(Entry) -> Bool,
+) {
+  require 0 <= end <= entries.size
+  require every it in sightings {
+    0 <= it.first < end and it.first < it.last and counts(entries[it.first])
+  }
+
+  require every j in 0..sightings.size {
+    every i in 0..j { sightings[i].last <= sightings[j].first }
+  }
+
+  claim sightings.size <= entries[..end].count(counts)
+  decreases end
+
+  if sightings.last() is some(latest) {
+    rest = if latest.first == end - 1 { sightings[..sightings.size - 1] } else { sightings }
+    starts_are_counted(entries, rest, end - 1, counts)
+  }
+}
+
+// A burst begins at a closure that's no bounce, and a phantom at its partner's hit by a lone ball.
+proof fn each_sighting_was_a_chance(journal: Journal, charge: Charge, sightings: [Sighting]) {
+  require is_supported(journal, charge, sightings)
+  claim sightings.size <= chances_of(journal, charge, sightings.size)
+
+  entries = journal.entries
+  match charge.symptom {
+    :miss => {}
+    :bounce => starts_are_counted(
+      entries,
+      sightings,
+      entries.size,
+      it => it.switch == charge.switch and it.verdict != :bounce,
+    )
+    :phantom => {
+      prove every it in sightings {
+        is_lone_ball_hit(journal, entries[it.first], charge.partner)
+      } by {
+        one_ball_at(journal.balls, entries[it.first].at, entries[it.last].at, entries[it.first].at)
+      }
+
+      starts_are_counted(
+        entries,
+        sightings,
+        entries.size,
+        it => is_lone_ball_hit(journal, it, charge.partner),
+      )
+    }
+  }
+}
