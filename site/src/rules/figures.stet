@@ -1,7 +1,8 @@
 // The numbers behind the charts of one switch.
 import ./marks { Mark, mark_of }
+import ./misses { Miss }
 import ./recording { Ball, balls_in_play, minute, session_minutes }
-import ./sifting { Entry }
+import ./sifting { Entry, Verdict }
 import ./suspects { Findings }
 import ./switches { Switch }
 
@@ -24,7 +25,13 @@ pub data Bar { marks: List<Mark> = [] }
 
 pub fn Bar.total(self) -> Int { @marks.size }
 
+pub spec fn Bar.count(self, mark: Mark) -> Int { @marks.count(other => other == mark) }
+
 pub fn Bar.parts(self) -> List<(Mark, Int)> {
+  claim every part in result { part.1 == @count(part.0) }
+  claim every mark: Mark { @count(mark) == 0 or result.has((mark, @count(mark))) }
+  claim result.all_distinct(part => part.0)
+
   Mark.all.map(mark => (mark, Int(@marks.count(other => other == mark)))).filter(part => part.1 > 0)
 }
 
@@ -32,19 +39,58 @@ pub type Side = before | after
 
 pub data Neighbor { key switch: Switch, bar: Bar }
 
+// Whether the miss is in focus, and the hit on that side of it was on `neighbor`.
+pub spec fn is_beside(
+  findings: Findings,
+  miss: Miss,
+  focus: Focus,
+  side: Side,
+  neighbor: Switch,
+) -> Bool {
+  from = findings.journal.entries.get(miss.hop.from) else return false
+  to = findings.journal.entries.get(miss.hop.to) else return false
+  focus.has(miss.switch, from.at)
+    and neighbor == match side {
+      :before => from.switch
+      :after => to.switch
+    }
+}
+
 // What fired on one side of the switch's hits and misses, and what it fired with, commonest first.
 // Only single-ball play counts, since in multiball the next closure may be another ball's.
 pub fn neighbors(findings: Findings, focus: Focus, side: Side) -> List<Neighbor> {
+  // The bars have each of the switch's misses in those minutes once, and no other miss.
+  claim result.all_distinct(it => it.switch)
+  claim every it in result {
+    it.bar.count(:miss)
+      == findings.misses.count(miss => is_beside(findings, miss, focus, side, it.switch))
+  }
+
+  claim every miss in findings.misses {
+    every switch: Switch {
+      if is_beside(findings, miss, focus, side, switch) {
+        any it in result { it.switch == switch }
+      }
+    }
+  }
+
   entries = findings.journal.entries
   var bars = Map<Switch, Bar>()
   for (earlier, later, mark) in linked_entries(findings) {
+    invariant every _, bar in bars { bar.count(:miss) == 0 }
+
     (own, other) = if side == :before { (later, earlier) } else { (earlier, later) }
     if focus.has(entries[own].switch, entries[own].at) {
       bars.get_or_insert(entries[other].switch, Bar {}).marks.push(mark)
     }
   }
 
-  for miss in findings.misses {
+  for done, miss in findings.misses {
+    invariant every switch: Switch {
+      (if bars.get(switch) is some(bar) { bar.count(:miss) } else { 0 })
+        == findings.misses[..done].count(it => is_beside(findings, it, focus, side, switch))
+    }
+
     other = if side == :before { miss.hop.from } else { miss.hop.to }
     if focus.has(miss.switch, findings.time_of(miss)) {
       bars.get_or_insert(entries[other].switch, Bar {}).marks.push(:miss)
@@ -58,6 +104,8 @@ pub fn neighbors(findings: Findings, focus: Focus, side: Side) -> List<Neighbor>
 
 // Each hop, and each phantom after the closure that it came with.
 fn linked_entries(findings: Findings) -> List<(Int, Int, Mark)> {
+  claim every link in result { link.2 != :miss }
+
   var links = findings.hops.map(hop => (hop.from, hop.to, Mark.accepted))
   for i, entry in findings.journal.entries {
     if entry.verdict == :phantom { links.push((i - 1, i, :phantom)) }
@@ -68,6 +116,8 @@ fn linked_entries(findings: Findings) -> List<(Int, Int, Mark)> {
 
 // The switch's closures, by how long it was since its last one.
 pub fn gaps(entries: [Entry], focus: Focus) -> List<Bar> {
+  claim every bar in result { bar.count(:miss) == 0 }
+
   var bars = List.filled(gap_edges.size, Bar {})
   own = entries.filter(entry => entry.switch == focus.switch)
   for i, entry in own {
@@ -79,8 +129,27 @@ pub fn gaps(entries: [Entry], focus: Focus) -> List<Bar> {
   bars
 }
 
+pub spec fn is_in_column(at: Int, column: Int) -> Bool {
+  column * minutes_per_column * minute <= at < (column + 1) * minutes_per_column * minute
+}
+
 // The switch's closures and misses over the whole session.
 pub fn by_minute(findings: Findings, switch: Switch) -> List<Bar> {
+  claim result.size * minutes_per_column == session_minutes
+  claim every column, bar in result {
+    bar.count(:miss) == findings.misses.count(
+      it => it.switch == switch and is_in_column(findings.journal.entries[it.hop.from].at, column)
+    )
+  }
+
+  claim every column, bar in result {
+    every verdict: Verdict {
+      bar.count(mark_of(verdict)) == findings.journal.entries.count(
+        it => it.switch == switch and it.verdict == verdict and is_in_column(it.at, column)
+      )
+    }
+  }
+
   width = minutes_per_column * minute
   var bars = List.filled(session_minutes / minutes_per_column, Bar {})
   for entry in findings.journal.entries {

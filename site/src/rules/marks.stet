@@ -15,3 +15,6 @@ pub table mark_of(verdict: Verdict) -> Mark {
   :phantom  => :phantom
   :unclear  => :unclear
 }
+
+// A closure is shown as what it was judged to be, so never as a miss.
+claim every verdict: Verdict { mark_of(verdict).name == verdict.name }

@@ -5,7 +5,7 @@ import ./switches { Switch }
 pub const minute = 60_000
 pub const session_minutes = 90
 
-pub data Closure { at: Int, switch: Switch }
+pub data Closure { at: Int, switch: Switch } where at >= 0
 
 // A ball is in play from when it's served until it has drained, including both of those moments.
 pub data Ball { game: Int, served: Int, drained: Int } where served <= drained

@@ -13,7 +13,7 @@ pub table Verdict | label: Str {
 // `phantom` milliseconds.
 pub data Windows { bounce: Int = 40, phantom: Int = 8 }
 
-pub data Entry { at: Int, switch: Switch, verdict: Verdict }
+pub data Entry { at: Int, switch: Switch, verdict: Verdict } where at >= 0
 
 // Whether the same switch closed no more than `window` before.
 pub spec fn follows_itself(earlier: [Entry], switch: Switch, at: Int, window: Int) -> Bool {
