@@ -52,3 +52,29 @@ pub fn is_single_ball(balls: [Ball], from: Int, to: Int) -> Bool {
 
   true
 }
+
+pub spec fn has_two_balls(balls: [Ball], at: Int) -> Bool {
+  any j in 0..balls.size {
+    any i in 0..j { balls[i].is_in_play(at) and balls[j].is_in_play(at) }
+  }
+}
+
+pub spec fn has_multiball(balls: [Ball], from: Int, to: Int) -> Bool {
+  any at in from..=to { has_two_balls(balls, at) }
+}
+
+// This isn't the opposite of `is_single_ball`, since a stretch may have no ball for part of it.
+pub fn meets_multiball(balls: [Ball], from: Int, to: Int) -> Bool {
+  claim result == has_multiball(balls, from, to)
+
+  for j, ball in balls {
+    (start, end) = (max(from, ball.served), min(to, ball.drained))
+    if start > end { continue }
+    if balls[..j].first_where(it => it.served <= end and start <= it.drained) is some(other) {
+      prove has_two_balls(balls, max(start, other.served))
+      return true
+    }
+  }
+
+  false
+}

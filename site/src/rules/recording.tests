@@ -21,4 +21,10 @@ test "nor is one that ends before it begins" {
   expect not is_single_ball(balls[..1], 900, 0)
 }
 
+test "a stretch with no ball, or one ball after another, doesn't meet multiball" {
+  expect meets_multiball(balls, 100, 300) and meets_multiball(balls, 500, 900)
+  expect not meets_multiball(balls, 0, 299)
+  expect not meets_multiball(balls, 501, 1000)
+}
+
 expect [99, 100, 300, 500, 501].map(at => balls_in_play(balls, at)) == [0, 1, 2, 2, 1]

@@ -1,7 +1,7 @@
 // Tells the story of one sighting, as a run of switches.
 import ./clues { Sighting }
 import ./marks { Mark, mark_of }
-import ./recording { is_single_ball }
+import ./recording { has_multiball, meets_multiball }
 import ./sifting { Entry }
 import ./suspects { Findings }
 import ./switches { Switch }
@@ -18,9 +18,17 @@ fn step_for(entries: [Entry], i: Int) -> Step {
 
 // The sighting, along with the ball's hit before it and its hit after, where those are known.
 pub fn sequence_of(findings: Findings, sighting: Sighting) -> Sequence {
+  require 0 <= sighting.first < sighting.last < findings.journal.entries.size
+  spec journal = findings.journal
+  claim result.is_multiball == has_multiball(
+    journal.balls,
+    journal.entries[sighting.first].at,
+    journal.entries[sighting.last].at,
+  )
+
   entries = findings.journal.entries
   start = entries[sighting.first]
-  if not is_single_ball(findings.journal.balls, start.at, entries[sighting.last].at) {
+  if meets_multiball(findings.journal.balls, start.at, entries[sighting.last].at) {
     // Only a bounce is seen in multiball, and other balls' hits are no part of it.
     own = entries[sighting.first..=sighting.last].filter(entry => entry.switch == start.switch)
     steps = List.filled_by(own.size, i => step_for(own, i))

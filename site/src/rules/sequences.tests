@@ -36,3 +36,12 @@ test "a bounce in multiball is shown without the other balls' hits" {
   expect first_sequence(closures, [(0, 900), (0, 2000)])
     == [(:lane_a, :accepted, none), (:lane_a, :bounce, 30)]
 }
+
+test "a bounce of the outhole after the only ball has drained isn't said to be in multiball" {
+  closures = [(0, Switch.left_outlane), (500, :outhole), (509, :outhole), (4000, :shooter)]
+  findings = investigate(journal_of(closures, [(0, 500), (4000, 9000)]))
+  sequence = sequence_of(findings, findings.suspects[0].sightings[0])
+  expect not sequence.is_multiball
+  expect sequence.steps.map(it => (it.switch, it.mark))
+    == [(:left_outlane, :accepted), (:outhole, :accepted), (:outhole, :bounce)]
+}
