@@ -1,6 +1,7 @@
 // Tells the story of one sighting, as a run of switches.
 import ./clues { Sighting }
 import ./marks { Mark, mark_of }
+import ./misses { Hop, Miss }
 import ./recording { has_multiball, meets_multiball }
 import ./sifting { Entry }
 import ./suspects { Findings }
@@ -16,6 +17,14 @@ fn step_for(entries: [Entry], i: Int) -> Step {
   Step { switch: entries[i].switch, mark: mark_of(entries[i].verdict), gap }
 }
 
+pub spec fn misses_shown(steps: [Step], switch: Switch) -> Int {
+  steps.count(step => step.mark == :miss and step.switch == switch)
+}
+
+pub spec fn touches(hop: Hop, sighting: Sighting) -> Bool {
+  hop.from <= sighting.last and sighting.first <= hop.to
+}
+
 // The sighting, along with the ball's hit before it and its hit after, where those are known.
 pub fn sequence_of(findings: Findings, sighting: Sighting) -> Sequence {
   require 0 <= sighting.first < sighting.last < findings.journal.entries.size
@@ -25,6 +34,16 @@ pub fn sequence_of(findings: Findings, sighting: Sighting) -> Sequence {
     journal.entries[sighting.first].at,
     journal.entries[sighting.last].at,
   )
+
+  // It shows each of the misses that were found in or beside the sighting once, and no other.
+  claim every switch: Switch {
+    misses_shown(result.steps, switch)
+      == if result.is_multiball {
+        0
+      } else {
+        findings.misses.count(miss => miss.switch == switch and touches(miss.hop, sighting))
+      }
+  }
 
   entries = findings.journal.entries
   start = entries[sighting.first]
@@ -37,21 +56,67 @@ pub fn sequence_of(findings: Findings, sighting: Sighting) -> Sequence {
 
   lead_in = findings.hops.first_where(hop => hop.from < sighting.first <= hop.to)
   lead_out = findings.hops.first_where(hop => hop.from <= sighting.last < hop.to)
-  steps =
-    steps_between(findings, lead_in?.from else sighting.first, lead_out?.to else sighting.last)
-  Sequence { at: start.at, steps, is_multiball: false }
+  (first, last) = (lead_in?.from else sighting.first, lead_out?.to else sighting.last)
+  prove every miss in findings.misses { findings.hops.has(miss.hop) }
+  prove every miss in findings.misses {
+    touches(miss.hop, sighting) == (first < miss.hop.to <= last)
+  }
+
+  Sequence { at: start.at, steps: steps_between(findings, first, last), is_multiball: false }
+}
+
+spec fn misses_ending(misses: [Miss], switch: Switch, after: Int, last: Int) -> Int {
+  misses.count(miss => miss.switch == switch and after < miss.hop.to <= last)
+}
+
+proof fn misses_add_up(misses: [Miss], switch: Switch, first: Int, middle: Int, last: Int) {
+  require first <= middle <= last
+  claim misses_ending(misses, switch, first, last)
+    == misses_ending(misses, switch, first, middle) + misses_ending(misses, switch, middle, last)
 }
 
 fn steps_between(findings: Findings, first: Int, last: Int) -> List<Step> {
+  claim every switch: Switch {
+    misses_shown(result, switch) == misses_ending(findings.misses, switch, first, last)
+  }
+
   run = findings.journal.entries[first..=last]
   var steps: List<Step> = [step_for(run, 0)]
   for i in 1..run.size {
-    for miss in findings.misses {
+    invariant every switch: Switch {
+      misses_shown(steps, switch) == misses_ending(findings.misses, switch, first, first + i - 1)
+    }
+
+    spec before = steps
+    for done, miss in findings.misses {
+      invariant every switch: Switch {
+        misses_shown(steps, switch)
+          == misses_shown(before, switch)
+            + misses_ending(findings.misses[..done], switch, first + i - 1, first + i)
+      }
+
       if miss.hop.to == first + i { steps.push(Step { switch: miss.switch, mark: :miss }) }
+    }
+
+    prove every switch: Switch {
+      misses_shown(steps, switch) == misses_ending(findings.misses, switch, first, first + i)
+    } by {
+      misses_add_up(findings.misses, switch, first, first + i - 1, first + i)
     }
 
     steps.push(step_for(run, i))
   }
 
   steps
+}
+
+// The sequence that's offered as evidence of a miss does show that miss.
+pub proof fn evidence_shows_its_miss(findings: Findings, miss: Miss) {
+  require findings.misses.has(miss)
+  claim if sequence_of(findings, Sighting {
+    first: miss.hop.from,
+    last: miss.hop.to,
+  }) returns sequence {
+    not sequence.is_multiball and misses_shown(sequence.steps, miss.switch) >= 1
+  }
 }
