@@ -89,9 +89,11 @@ fn reachable(from: Switch, blocked: Switch?) -> List<Switch> {
   var reached = List<Switch>(), done = 0
   add_all_after(edit reached, from)
   while done < reached.size {
+    decreases Switch.all.size - done
     invariant are_led_to(reached, from, blocked)
     invariant every i in 0..done { reached[i] == blocked or has_all_after(reached, reached[i]) }
 
+    proof pigeonhole_in_range(reached, it => Int(it), 0, Switch.all.size)
     switch = reached[done]
     if switch != blocked { add_all_after(edit reached, switch) }
     done += 1

@@ -97,6 +97,9 @@ fn judge(earlier: [Entry], closure: Closure, balls: [Ball], windows: Windows) ->
 }
 
 pub fn sift(recording: Recording, windows: Windows) -> Journal {
+  claim never panics
+  claim terminates
+
   // Each raw closure gets one entry, so none is lost, changed or made up.
   claim result.entries.size == recording.closures.size
   claim every i, entry in result.entries {

@@ -145,6 +145,8 @@ fn gather(journal: Journal, clues: [Clue]) -> List<Suspect> {
 
 // Patterns come before stray sightings. Misses lead, since those are what cost the player points.
 pub fn investigate(take journal: Journal) -> Findings {
+  claim never panics
+  claim terminates
   claim identical(result.journal, old journal)
 
   misses = find_misses(journal)
@@ -197,6 +199,12 @@ pub proof fn nothing_counts_twice(findings: Findings, one: (Int, Int), other: (I
 
 // The first symptom that the switch shows as a pattern.
 pub fn Findings.symptom_of(self, switch: Switch) -> Symptom? {
+  claim (result is none)
+    == every it in @suspects { it.charge.switch != switch or not it.is_pattern() }
+  claim result is none or any it in @suspects {
+    it.charge.switch == switch and it.is_pattern() and it.charge.symptom == result
+  }
+
   @suspects.first_where(it => it.charge.switch == switch and it.is_pattern())?.charge.symptom
 }
 
