@@ -35,3 +35,13 @@ test "the games fill the session, use every switch, and drain every ball" {
   expect Set.of(games.closures.map(closure => closure.switch)).size == 28
   expect games.closures.count(closure => closure.switch == :outhole) == games.balls.size
 }
+
+// The detective takes these times as given, so the rule about multiball rests on them.
+test "each ball is in play from its closure of the shooter lane to one of the outhole" {
+  games = games_of(each(1..=5))
+  serves = games.closures.filter(it => it.switch == :shooter).map(it => it.at)
+  drains = games.closures.filter(it => it.switch == :outhole).map(it => it.at)
+  expect games.balls.map(ball => ball.served).sorted() == serves
+  expect games.balls.map(ball => ball.drained).sorted() == drains
+  expect games.closures.all(it => balls_in_play(games.balls, it.at) >= 1)
+}

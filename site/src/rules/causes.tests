@@ -1,6 +1,8 @@
 import ../machine/session { run_session }
+import ./samples { Play, journal_of, one_ball }
 import ./sifting { Windows, sift }
 import ./suspects { investigate }
+import ./switches { Switch }
 
 test "each planted fault gets the cause that fits it" {
   session = run_session(each(1..=20), [])
@@ -17,4 +19,21 @@ test "each planted fault gets the cause that fits it" {
       :fires_with(_) => expect cause == :vibration
     }
   }
+}
+
+test "any suspect gets a cause, and only a stray is put down to chance" (play: Play) {
+  findings = investigate(play.journal())
+  for suspect in findings.suspects {
+    expect (likely_cause(findings.journal, suspect) == :chance) == not suspect.is_pattern()
+  }
+}
+
+test "a phantom's cause goes by its partner's coil, and then by the wiring" {
+  (partner, expected) =
+    each((Switch.left_sling, Cause.vibration), (:shooter, :shared_row), (:scoop, :stray_wire))
+  closures = [0, 1000, 2000].flat_map(at => [(at, partner), (at + 2, Switch.lane_a)])
+  findings = investigate(journal_of(closures, one_ball))
+  suspect = findings.suspects.first_where(it => it.charge.symptom == :phantom)
+    else panic("there's a phantom")
+  expect likely_cause(findings.journal, suspect) == expected
 }

@@ -1,4 +1,4 @@
-import ./samples { journal_of, recorded }
+import ./samples { Play, journal_of, recorded }
 import ./suspects { investigate }
 
 // The scoop is hit twice, bounces, sets off a phantom, misses a ball, and is hit in multiball.
@@ -48,4 +48,56 @@ test "a multiball stretch lasts until one ball is left" {
   balls = recorded([], [(0, 50), (10, 90), (20, 60), (100, 200), (200, 300)]).balls
   expect multiball_stretches(balls)
     == [Stretch { from: 10, to: 60 }, Stretch { from: 200, to: 200 }]
+}
+
+test "a moment is in the multiball strip just if several balls are in play" (
+  stays: List<(u8, u8)>,
+) {
+  balls = stays.map(((a, b)) => (Int(min(a, b)), Int(max(a, b))))
+  stretches = multiball_stretches(recorded([], balls).balls)
+  for at in 0..=256 {
+    is_crowded = balls.count(((served, drained)) => served <= at <= drained) > 1
+    expect stretches.count(it => it.from <= at <= it.to) == Int(is_crowded)
+  }
+}
+
+test "the neighbors' hits and phantoms agree with a plain count" (
+  play: Play,
+  side: Side,
+  is_late: Bool,
+) {
+  findings = investigate(play.journal())
+  (entries, from_minute) = (findings.journal.entries, Int(is_late))
+  var links = findings.hops.map(hop => (entries[hop.from], entries[hop.to]))
+  for i in 1..max(1, entries.size) {
+    if entries[i].verdict == :phantom { links.push((entries[i - 1], entries[i])) }
+  }
+
+  var expected = List<(Switch, Text)>()
+  for (earlier, later) in links {
+    (own, other) = match side {
+      :before => (later, earlier)
+      :after => (earlier, later)
+    }
+
+    if own.switch == :scoop and from_minute * 60_000 <= own.at < 180_000 {
+      expected.push((other.switch, "{later.verdict.name}"))
+    }
+  }
+
+  found = neighbors(findings, Focus { switch: :scoop, from_minute, to_minute: 3 }, side)
+  shown = found.flat_map(
+    it => it.bar.marks.filter(mark => mark != :miss).map(mark => (it.switch, "{mark.name}"))
+  )
+  expect shown.sorted_by(it => (Int(it.0), it.1[..]))
+    == expected.sorted_by(it => (Int(it.0), it.1[..]))
+  totals = found.map(it => it.bar.total())
+  expect totals == totals.sorted().reversed()
+}
+
+test "a gap on the edge of two columns belongs to the later one" {
+  column = each(1..gap_edges.size)
+  edge = gap_edges[column]
+  entries = journal_of([(0, :scoop), (edge - 1, :scoop), (2 * edge - 1, :scoop)], []).entries
+  expect filled(gaps(entries, whole)).map(it => (it.0, it.1.size)) == [(column - 1, 1), (column, 1)]
 }

@@ -1,4 +1,4 @@
-// Helpers for writing small recordings by hand.
+// Helpers for writing small recordings by hand, and for generating them.
 import ./recording { Ball, Closure, Recording }
 import ./sifting { Journal, Windows, sift }
 import ./switches { Switch }
@@ -17,4 +17,35 @@ pub fn recorded(closures: [(Int, Switch)], balls: [(Int, Int)]) -> Recording {
 
 pub fn journal_of(closures: [(Int, Switch)], balls: [(Int, Int)]) -> Journal {
   sift(recorded(closures, balls), Windows {})
+}
+
+// With so few switches and pauses, a short log has misses, bounces and phantoms that run together.
+const few_switches = [Switch.left_sling, :scoop, :popper, :left_ramp_exit]
+const pauses = [0, 2, 8, 9, 10, 40, 41, 1000, 60_000, 120_000]
+
+type Beat = (u8, u8)
+type Beats = List<Beat> where it.size <= 30
+
+// `stays` has the beats at which each extra ball is served and drained.
+pub type Play { beats: Beats, stays: List<(u8, u8)>, bounce: u8, phantom: u8 }
+
+// The first ball drains at the closure before the last.
+pub fn Play.journal(self) -> Journal {
+  var closures = List<(Int, Switch)>(), at = 0
+  for (pause, switch) in @beats {
+    at += pauses[Int(pause) % pauses.size]
+    closures.push((at, few_switches[Int(switch) % few_switches.size]))
+  }
+
+  times = [0] + closures.map(closure => closure.0)
+  var balls: List<(Int, Int)> = [(0, times[max(0, times.size - 2)])]
+  for (one, other) in @stays[..min(2, @stays.size)] {
+    (a, b) = (times[Int(one) % times.size], times[Int(other) % times.size])
+    balls.push((min(a, b), max(a, b)))
+  }
+
+  sift(recorded(closures, balls), Windows {
+    bounce: (Int(@bounce) + 40) % 81,
+    phantom: (Int(@phantom) + 8) % 21,
+  })
 }

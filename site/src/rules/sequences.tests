@@ -1,4 +1,5 @@
-import ./samples { journal_of, one_ball }
+import ./paths { unavoidable_between }
+import ./samples { Play, journal_of, one_ball }
 import ./suspects { investigate }
 
 fn first_sequence(closures: [(Int, Switch)], balls: [(Int, Int)]) -> List<(Switch, Mark, Int?)> {
@@ -44,4 +45,47 @@ test "a bounce of the outhole after the only ball has drained isn't said to be i
   expect not sequence.is_multiball
   expect sequence.steps.map(it => (it.switch, it.mark))
     == [(:left_outlane, :accepted), (:outhole, :accepted), (:outhole, :bounce)]
+}
+
+test "every sequence is a piece of the log, with each miss just before the hit that showed it" (
+  play: Play,
+) {
+  findings = investigate(play.journal())
+  entries = findings.journal.entries
+  for sighting in findings.suspects.flat_map(suspect => suspect.sightings) {
+    sequence = sequence_of(findings, sighting)
+    expect sequence.at == entries[sighting.first].at
+
+    var shown =
+      List.filled_by(entries.size, i => Int(i)).filter(i => sighting.first <= i <= sighting.last)
+    if sequence.is_multiball {
+      shown.retain(i => entries[i].switch == entries[sighting.first].switch)
+    } else {
+      var first = sighting.first, last = sighting.last
+      for hop in findings.hops.filter(
+        hop => hop.from <= sighting.last and sighting.first <= hop.to
+      ) {
+        first = min(first, hop.from)
+        last = max(last, hop.to)
+      }
+
+      shown = List.filled_by(last - first + 1, i => first + i)
+    }
+
+    var expected = List<(Switch, Text, Int?)>()
+    for k, i in shown {
+      if k > 0
+          and not sequence.is_multiball
+          and findings.hops.first_where(hop => hop.to == i) is some(hop) {
+        for switch in unavoidable_between(entries[hop.from].switch, entries[i].switch) {
+          expected.push((switch, "miss", none))
+        }
+      }
+
+      gap = if k > 0 { some(entries[i].at - entries[shown[k - 1]].at) } else { none }
+      expected.push((entries[i].switch, "{entries[i].verdict.name}", gap))
+    }
+
+    expect sequence.steps.map(it => (it.switch, "{it.mark.name}", it.gap)) == expected
+  }
 }
