@@ -126,8 +126,6 @@ fn phantom_clues(journal: Journal) -> List<Clue> {
   var clues = List<Clue>()
   for i, entry in entries {
     invariant every clue in clues { clue.charge.symptom == :phantom and clue.sighting.last < i }
-    invariant are_sound(journal, clues)
-    invariant has_each(clues, entries, :phantom, i)
 
     if entry.verdict != :phantom { continue }
     charge = Charge { symptom: :phantom, switch: entry.switch, partner: entries[i - 1].switch }

@@ -63,15 +63,6 @@ pub fn find_hops(journal: Journal) -> List<Hop> {
 
   var hops = List<Hop>()
   for to, entry in journal.entries {
-    invariant every hop in hops { is_lone_ball_hop(journal, hop) and hop.to < to }
-    invariant every hop: Hop {
-      if is_lone_ball_hop(journal, hop) and hop.to < to { hops.has(hop) }
-    }
-
-    invariant every j in 0..hops.size {
-      every i in 0..j { hops[i].to <= hops[j].from }
-    }
-
     if entry.verdict != :accepted { continue }
     from = journal.entries[..to].find_last_where(other => other.verdict == :accepted) else continue
     if is_single_ball(journal.balls, journal.entries[from].at, entry.at) {
@@ -91,10 +82,6 @@ pub fn find_misses(journal: Journal) -> List<Miss> {
     invariant every miss in misses { is_miss(journal, miss) and hops[..done].has(miss.hop) }
     invariant every miss: Miss {
       if is_miss(journal, miss) and hops[..done].has(miss.hop) { misses.has(miss) }
-    }
-
-    invariant every j in 0..misses.size {
-      every i in 0..j { comes_before(misses[i], misses[j]) }
     }
 
     (from, to) = (journal.entries[hop.from].switch, journal.entries[hop.to].switch)

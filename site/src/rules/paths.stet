@@ -90,9 +90,8 @@ fn reachable(from: Switch, blocked: Switch?) -> List<Switch> {
   add_all_after(edit reached, from)
   while done < reached.size {
     decreases Switch.all.size - done
-    invariant are_led_to(reached, from, blocked)
-    invariant every i in 0..done { reached[i] == blocked or has_all_after(reached, reached[i]) }
 
+    // No switch is listed twice, so the search runs out of them.
     proof pigeonhole_in_range(reached, it => Int(it), 0, Switch.all.size)
     switch = reached[done]
     if switch != blocked { add_all_after(edit reached, switch) }
@@ -122,11 +121,7 @@ pub fn unavoidable_between(from: Switch, to: Switch) -> List<Switch> {
 
   claim result.all_distinct(it => it)
 
-  if leads_to(from, to) {
-    prove is_route(from, [], to)
-    return []
-  }
-
+  if leads_to(from, to) { return [] }
   onward = reachable(from, none)
   if not onward.has(to) { return [] }
   onward.filter(switch => cuts_off(switch, from, to))

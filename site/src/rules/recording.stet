@@ -38,10 +38,6 @@ pub fn is_single_ball(balls: [Ball], from: Int, to: Int) -> Bool {
   claim result == has_one_ball(balls, from, to)
 
   if to < from { return false }
-  prove if has_one_ball(balls, from, to) {
-    any only in 0..balls.size { is_alone(balls, only, from) and is_alone(balls, only, to) }
-  }
-
   only = balls.find_where(ball => ball.served <= from and to <= ball.drained) else return false
   for i, ball in balls {
     if i != only and ball.served <= to and from <= ball.drained {

@@ -3,7 +3,7 @@ import ./clues {
   Charge, Clue, Sighting, Symptom, are_sound, find_clues, has_closure, has_miss, shows,
 }
 import ./misses { Hop, Miss, are_the_hops, are_the_misses, find_hops, find_misses }
-import ./recording { balls_in_play, one_ball_at }
+import ./recording { balls_in_play }
 import ./sifting { Entry, Journal }
 import ./switches { Switch }
 

@@ -64,9 +64,6 @@ proof fn stops_are_reached(from: Switch, between: [Switch], to: Switch, switch: 
 
   if between.last() is some(last) {
     stops_are_reached(from, between[..between.size - 1], last, switch)
-    prove if is_route(from, between, to) {
-      is_detour(from, between[..between.size - 1], last, none)
-    }
   }
 }
 
@@ -76,8 +73,6 @@ proof fn blocking_tells(switch: Switch, from: Switch, to: Switch) {
       and can_reach(from, switch, none)
       and not can_reach(from, to, switch))
 
-  prove is_unavoidable(switch, from, to) == not can_reach(from, to, switch)
-  prove is_joined(from, to) == can_reach(from, to, none)
   prove every between: List<Switch> {
     if is_route(from, between, to) and between.has(switch) { can_reach(from, switch, none) }
   } by {

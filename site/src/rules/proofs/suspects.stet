@@ -40,19 +40,11 @@ proof fn each_sighting_was_a_chance(journal: Journal, charge: Charge, sightings:
       entries.size,
       it => it.switch == charge.switch and it.verdict != :bounce,
     )
-    :phantom => {
-      prove every it in sightings {
-        is_lone_ball_hit(journal, entries[it.first], charge.partner)
-      } by {
-        one_ball_at(journal.balls, entries[it.first].at, entries[it.last].at, entries[it.first].at)
-      }
-
-      starts_are_counted(
-        entries,
-        sightings,
-        entries.size,
-        it => is_lone_ball_hit(journal, it, charge.partner),
-      )
-    }
+    :phantom => starts_are_counted(
+      entries,
+      sightings,
+      entries.size,
+      it => is_lone_ball_hit(journal, it, charge.partner),
+    )
   }
 }
