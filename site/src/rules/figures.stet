@@ -49,7 +49,8 @@ pub spec fn is_beside(
 ) -> Bool {
   from = findings.journal.entries.get(miss.hop.from) else return false
   to = findings.journal.entries.get(miss.hop.to) else return false
-  focus.has(miss.switch, from.at)
+  miss.switch == focus.switch
+    and focus.from_minute <= from.at / minute < focus.to_minute
     and neighbor == match side {
       :before => from.switch
       :after => to.switch

@@ -113,10 +113,9 @@ fn steps_between(findings: Findings, first: Int, last: Int) -> List<Step> {
 // The sequence that's offered as evidence of a miss does show that miss.
 pub proof fn evidence_shows_its_miss(findings: Findings, miss: Miss) {
   require findings.misses.has(miss)
-  claim if sequence_of(findings, Sighting {
-    first: miss.hop.from,
-    last: miss.hop.to,
-  }) returns sequence {
+
+  spec sighting = Sighting { first: miss.hop.from, last: miss.hop.to }
+  claim if sequence_of(findings, sighting) returns sequence {
     not sequence.is_multiball and misses_shown(sequence.steps, miss.switch) >= 1
   }
 }
