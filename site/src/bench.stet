@@ -22,6 +22,11 @@ pub live serviced = @job.value.serviced
 pub live session = run_session(@machine, @serviced)
 pub live findings = investigate(sift(@session.recording, @windows))
 
+// The proofs start from the recording and the windows that they're given, so those must be these.
+tested claim @findings.journal.balls == @session.recording.balls
+  and @findings.journal.entries.size == @session.recording.closures.size
+  and @findings.journal.windows == @windows
+
 pub var selected = prime_suspect()
 
 fn prime_suspect() -> Switch {
