@@ -22,25 +22,60 @@ Chromium. These commands need Node 22.15 or later.
 
 ## The rules, and what's proved
 
-These are proved for every log, whatever the timing windows.
+These are proved for every log, whatever the timing windows. They hold of the `Journal` and the
+`Findings` that the page reads, which only `sift` and `investigate` make, and which no other file
+can change. The first three are the brief's.
 
 1. **A miss is counted only when the ball's recorded path had to cross that switch.** Each miss lies
-   between two accepted hits in a row, and every route between those two on the playfield's map
-   crosses the switch that's blamed.
+   between two accepted hits in a row. Some route on the playfield's map joins those two, and every
+   route that does crosses the switch that's blamed.
 2. **Stretches with several balls in play are never evidence of misses.** One and the same ball, and
    no other, is in play at every moment from the first of those hits to the second.
 3. **Raw closures always equal accepted hits plus those set aside.** Each closure gets exactly one
-   verdict, none is lost or made up, and every tally adds up.
+   verdict, none is lost or made up, they stay in time order, and every tally adds up.
+4. **Every miss that rules 1 and 2 allow is found,** and is counted once.
+5. **A closure is set aside just when the decisions below say so,** as a bounce, a phantom or
+   unclear. So no hit is accepted within the window of a closure before it, and a closure with none
+   so near before it is always accepted.
+6. **Each miss, bounce and phantom is in the evidence of just one suspect, once, on the right
+   switch,** and the evidence has nothing else. A burst of bounces is one sighting. No suspect is
+   listed twice.
+7. **A suspect's "N of M" has N from 1 to M.** N is its sightings. For misses, M is those plus the
+   switch's hits by a lone ball. For bounces it's the switch's closures that weren't bounces, and for
+   phantoms it's the partner's hits by a lone ball.
 
-The map itself is taken as given, and so are the machine's times for serving and draining each ball.
+These are proved of the figures that the views are given.
+
+- The charts of what fired before and after, and of the minutes, count each of the switch's misses
+  once, in the right bar, and no other miss. The chart of minutes does that for its closures too.
+- A sequence says "in multiball" just when two balls were in play at some moment of its sighting,
+  and then it shows no miss. Otherwise it shows just the misses that were found in or next to its
+  sighting. A miss's own sequence always shows it.
+- A switch is given a symptom for its lamp just when one of its suspects is marked as a pattern.
+
+### Where the proofs stop
+
+- The map is taken as given, and so are the machine's times for serving and draining each ball.
+- Sifting and investigating are proved to end without a panic, taking some claims of Stet's library
+  on trust. The claims on charts and sequences are only about calls that return. The chart of
+  minutes would panic at a closure past the 90 minutes, which none of the 9,999 machines makes.
+- No proof covers a view, or what the page passes to these functions.
+
+## What's checked at run time
+
+A recording has to be in time order, with no closure before power-on and no ball that drains before
+it's served. One that isn't can't be made, and trying panics.
 
 ## What's only tested
 
-- That every miss which those rules allow is found, and that nothing is blamed between two hits that
-  no route joins. Both are compared with plain, slow models.
-- Which closures are bounces and phantoms, and how they're gathered into suspects and sequences.
-- That the invented balls keep to the map, and that on a sample of machines the suspects are the
-  faults that were planted, and each miss and phantom really happened.
+- That the page investigates the session and the windows that are on the bench. Their balls, number
+  of closures and windows are compared after every event of every page test.
+- The order and timing of a sequence's steps, the neighbors' hits and phantoms, the multiball strip,
+  and which switches can show misses at all. These are compared with plain, slow models.
+- The chart of gaps, the log's rows, the order of the suspects, the line between a pattern and
+  chance, and the likely causes.
+- That the invented balls keep to the map and to their times in play, and that on a sample of
+  machines the suspects are the faults that were planted, and each miss and phantom really happened.
 - Everything that's drawn. Page tests read back the figures, lists and charts of machine 1.
 
 ## Decisions where the brief is silent
@@ -49,7 +84,7 @@ The map itself is taken as given, and so are the machine's times for serving and
   occasionally look like one.
 - A **phantom** is the next closure after another switch's accepted hit, within 8 ms and with one
   ball in play. Any other closure within 8 ms of another switch's, as in multiball, is set aside as
-  **unclear** and blames nobody. A closure that's a bounce is neither.
+  **unclear** and blames nobody. A bounce is neither of these.
 - The Method tab changes both windows. Narrow ones let false closures into the recorded path, so
   sound switches get blamed, and the page warns of that.
 - A suspect that's seen fewer than 3 times, or on under 3% of its chances, is marked "Maybe chance".
@@ -64,7 +99,7 @@ The map itself is taken as given, and so are the machine's times for serving and
 
 | In site/src | |
 |-|-|
-| rules/ | The detective: the map, sifting, misses, suspects and chart figures. The claims are here. |
+| rules/ | The detective: the map, sifting, misses, clues, suspects and chart figures. The claims are here, and the longer lemmas are in rules/proofs/. |
 | machine/ | The invented machine: its games, its faults and its geometry. |
 | bench.stet, replay.stet | The page's state. |
 | app.stet, views/ | What's drawn. |
