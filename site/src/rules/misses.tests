@@ -22,6 +22,25 @@ test "closures that are set aside are no part of the path" {
   expect find_misses(journal) == []
 }
 
+test "a switch that closed as the ball went by didn't miss it, though the closure is unclear" {
+  // The entry's gate is still chattering when the ball comes to the top of the ramp.
+  chatter = List.filled_by(20, i => (Int(i) * 20, Switch.left_ramp_entry))
+  journal = journal_of(chatter + [(385, :left_ramp_top), (900, :left_ramp_exit)], one_ball)
+  expect journal.entries[20].verdict == :unclear
+  expect find_misses(journal) == []
+}
+
+test "but another on the same trip that stayed silent did" {
+  closures = [
+    (0, Switch.left_sling),
+    (30, :left_sling),
+    (35, :left_ramp_top),
+    (900, :left_ramp_exit),
+  ]
+  expect find_misses(journal_of(closures, one_ball))
+    == [Miss { switch: :left_ramp_entry, hop: Hop { from: 0, to: 3 } }]
+}
+
 expect find_misses(journal_of([], [])) == []
 
 test "every miss that a plain model finds is found" (
