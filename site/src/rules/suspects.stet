@@ -168,6 +168,17 @@ pub proof fn multiball_blames_nobody(findings: Findings, at: Int, first: Size, s
   }
 }
 
+// Take any raw closure, whatever was made of it. Its switch isn't said to have missed the ball
+// between the hit before and the hit after.
+pub proof fn closing_is_never_missing(findings: Findings, closure: Size) {
+  require closure < findings.journal.entries.size
+
+  claim every miss in findings.misses {
+    miss.switch != findings.journal.entries[closure].switch
+      or not (miss.hop.from < closure < miss.hop.to)
+  }
+}
+
 // Whether a suspect has a sighting at this place in its evidence.
 pub spec fn is_place(findings: Findings, place: (Int, Int)) -> Bool {
   0 <= place.0 < findings.suspects.size and 0 <= place.1 < findings.suspects[place.0].sightings.size
