@@ -28,7 +28,8 @@ can change. The first three are the brief's.
 
 1. **A miss is counted only when the ball's recorded path had to cross that switch.** Each miss lies
    between two accepted hits in a row. Some route on the playfield's map joins those two, and every
-   route that does crosses the switch that's blamed.
+   route that does crosses the switch that's blamed. That switch has no closure between the two, not
+   even one that was set aside.
 2. **Stretches with several balls in play are never evidence of misses.** One and the same ball, and
    no other, is in play at every moment from the first of those hits to the second.
 3. **Raw closures always equal accepted hits plus those set aside.** Each closure gets exactly one

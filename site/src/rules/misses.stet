@@ -22,9 +22,10 @@ pub spec fn is_lone_ball_hop(journal: Journal, hop: Hop) -> Bool {
     and has_one_ball(journal.balls, journal.entries[hop.from].at, journal.entries[hop.to].at)
 }
 
-// The lone ball had to cross the switch to get from the one hit to the next.
+// The lone ball had to cross the switch to get from the one hit to the next, and it didn't close.
 pub spec fn is_miss(journal: Journal, miss: Miss) -> Bool {
   is_lone_ball_hop(journal, miss.hop)
+    and (every i in miss.hop.from + 1..miss.hop.to { journal.entries[i].switch != miss.switch })
     and had_to_cross(
       miss.switch,
       journal.entries[miss.hop.from].switch,
@@ -73,6 +74,17 @@ pub fn find_hops(journal: Journal) -> List<Hop> {
   hops
 }
 
+// A closure that was set aside is no part of the path, but it may still have been the ball's.
+fn silent_switches(journal: Journal, hop: Hop) -> List<Switch> {
+  proved require is_lone_ball_hop(journal, hop)
+  claim every switch: Switch { result.has(switch) == is_miss(journal, Miss { switch, hop }) }
+  claim result.all_distinct(it => it)
+
+  set_aside = journal.entries[hop.from + 1..hop.to]
+  unavoidable_between(journal.entries[hop.from].switch, journal.entries[hop.to].switch)
+    .filter(switch => set_aside.all(entry => entry.switch != switch))
+}
+
 pub fn find_misses(journal: Journal) -> List<Miss> {
   claim are_the_misses(journal, result)
 
@@ -84,8 +96,7 @@ pub fn find_misses(journal: Journal) -> List<Miss> {
       if is_miss(journal, miss) and hops[..done].has(miss.hop) { misses.has(miss) }
     }
 
-    (from, to) = (journal.entries[hop.from].switch, journal.entries[hop.to].switch)
-    misses.append(unavoidable_between(from, to).map(switch => Miss { switch, hop }))
+    misses.append(silent_switches(journal, hop).map(switch => Miss { switch, hop }))
   }
 
   misses

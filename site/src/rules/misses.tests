@@ -1,4 +1,5 @@
 import ./samples { journal_of, one_ball }
+import ./sifting { Entry }
 
 const skipped_top = [(1000, Switch.left_ramp_entry), (2000, :left_ramp_exit)]
 
@@ -51,18 +52,27 @@ test "every miss that a plain model finds is found" (
     .map(((served, drained)) => (Int(served), Int(drained)))
     .filter(((served, drained)) => served <= drained)
   journal = journal_of(steps.map(((at, switch)) => (Int(at), switch)), balls)
-  hits = journal.entries.filter(entry => entry.verdict == :accepted)
 
-  var expected = List<Switch>()
-  for i in 1..max(1, hits.size) {
-    var is_alone = true
-    for at in hits[i - 1].at..=hits[i].at {
-      if balls.count(((served, drained)) => served <= at <= drained) > 1 { is_alone = false }
+  var expected = List<Switch>(), last_hit: Entry? = none, closed_since = List<Switch>()
+  for entry in journal.entries {
+    if entry.verdict != :accepted {
+      closed_since.push(entry.switch)
+      continue
     }
 
-    if is_alone {
-      expected.append(unavoidable_between(hits[i - 1].switch, hits[i].switch))
+    if last_hit is some(hit) {
+      var is_alone = true
+      for at in hit.at..=entry.at {
+        if balls.count(((served, drained)) => served <= at <= drained) > 1 { is_alone = false }
+      }
+
+      for switch in unavoidable_between(hit.switch, entry.switch) {
+        if is_alone and not closed_since.has(switch) { expected.push(switch) }
+      }
     }
+
+    last_hit = entry
+    closed_since.clear()
   }
 
   expect find_misses(journal).map(miss => miss.switch) == expected

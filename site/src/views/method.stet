@@ -25,9 +25,9 @@ pub view Method() {
     />
     <h3 class="is-miss">"3. What's left is the ball's path"</h3>
     <p>
-      "A switch has missed only if every route from one accepted hit to the next crosses it. A "
-      "ball that leaves the left ramp has been over its top, but one that only entered may have "
-      "rolled back."
+      "A switch has missed only if every route from one accepted hit to the next crosses it, and "
+      "it didn't close in between. A ball that leaves the left ramp has been over its top, but one "
+      "that only entered may have rolled back."
     </p>
     <p>
       "Nothing counts as a miss if a second ball was in play at any moment between the two "
