@@ -32,6 +32,20 @@ test "the case is closed once every pattern has been serviced" {
   expect tab.count(css(".serviced")) == 5 and tab.count(css(".lamp.is-sound")) == 28
 }
 
+test "the case isn't closed while a narrow window hides a bad switch" {
+  tab = open_tab("/")
+  tab.click("Method")
+  tab.type("Bounce window", "0")
+  for _ in 0..4 {
+    tab.click(css(".suspect:first-of-type .heading"))
+    tab.click("Service it and retest")
+  }
+
+  expect tab.count(css(".suspect")) == 0 and not tab.has_text(css(".suspects"), "Case closed")
+  tab.click("Reset the windows")
+  expect tab.texts(css(".suspect:not(.stray) strong")) == ["Left inlane"]
+}
+
 test "a switch that two balls hit at once isn't offered a second service" {
   tab = open_tab("/")
   tab.click("Next machine")
