@@ -219,5 +219,8 @@ pub fn Findings.symptom_of(self, switch: Switch) -> Symptom? {
   @suspects.first_where(it => it.charge.switch == switch and it.is_pattern())?.charge.symptom
 }
 
+// Whether the restorer can be told that the machine is well.
+pub fn Findings.is_all_clear(self) -> Bool { not @suspects.any(suspect => suspect.is_pattern()) }
+
 // A silent switch leaves no time in the log, so a miss goes by the hit before it.
 pub fn Findings.time_of(self, miss: Miss) -> Int { @journal.entries[miss.hop.from].at }

@@ -13,7 +13,7 @@ pub view SuspectList() {
   <section class="suspects" aria-labelledby="suspects-title" tabindex="-1">
     <header><h2 id="suspects-title">"Suspects"</h2><AnswerKey/></header>
     <WindowsWarning/>
-    if not bench.findings.suspects.any(suspect => suspect.is_pattern()) {
+    if bench.findings.is_all_clear() {
       <p class="alert success">
         "Case closed. No switch shows a pattern of trouble in these games."
       </p>
