@@ -77,6 +77,7 @@ it's served. One that isn't can't be made, and trying panics.
   chance, and the likely causes.
 - That the invented balls keep to the map and to their times in play, and that on a sample of
   machines the suspects are the faults that were planted, and each miss and phantom really happened.
+- That on a sample of machines, "Case closed" isn't shown while a planted fault is left.
 - Everything that's drawn. Page tests read back the figures, lists and charts of machine 1.
 
 ## Decisions where the brief is silent
@@ -87,7 +88,8 @@ it's served. One that isn't can't be made, and trying panics.
   ball in play. Any other closure within 8 ms of another switch's, as in multiball, is set aside as
   **unclear** and blames nobody. A bounce is neither of these.
 - The Method tab changes both windows. Narrow ones let false closures into the recorded path, so
-  sound switches get blamed, and the page warns of that.
+  bad switches go unnoticed and sound ones get blamed. The page warns of that, and doesn't say "Case
+  closed" while either window is narrower than it began.
 - A suspect that's seen fewer than 3 times, or on under 3% of its chances, is marked "Maybe chance".
   That line and the likely cause are guesses, and on rare machines they're wrong.
 - A ball can always get round some switches, such as the targets. For those, the page says that no

@@ -42,6 +42,7 @@ test "the case isn't closed while a narrow window hides a bad switch" {
   }
 
   expect tab.count(css(".suspect")) == 0 and not tab.has_text(css(".suspects"), "Case closed")
+  expect tab.has_text(css(".suspects"), "bad switches go unnoticed")
   tab.click("Reset the windows")
   expect tab.texts(css(".suspect:not(.stray) strong")) == ["Left inlane"]
 }

@@ -4,7 +4,7 @@ import ./clues {
 }
 import ./misses { Hop, Miss, are_the_hops, are_the_misses, find_hops, find_misses }
 import ./recording { balls_in_play }
-import ./sifting { Entry, Journal }
+import ./sifting { Entry, Journal, Windows }
 import ./switches { Switch }
 
 part proofs/suspects
@@ -219,8 +219,14 @@ pub fn Findings.symptom_of(self, switch: Switch) -> Symptom? {
   @suspects.first_where(it => it.charge.switch == switch and it.is_pattern())?.charge.symptom
 }
 
-// Whether the restorer can be told that the machine is well.
-pub fn Findings.is_all_clear(self) -> Bool { not @suspects.any(suspect => suspect.is_pattern()) }
+// Whether the restorer can be told that the machine is well. A narrowed window lets bounces or
+// phantoms pass for hits, so then it means nothing that no pattern was found.
+pub fn Findings.is_all_clear(self) -> Bool {
+  usual = Windows {}
+  @journal.windows.bounce >= usual.bounce
+    and @journal.windows.phantom >= usual.phantom
+    and not @suspects.any(suspect => suspect.is_pattern())
+}
 
 // A silent switch leaves no time in the log, so a miss goes by the hit before it.
 pub fn Findings.time_of(self, miss: Miss) -> Int { @journal.entries[miss.hop.from].at }

@@ -56,7 +56,7 @@ pub view WindowsWarning() {
   <div class="alert warning">
     <p>
       "The timing windows are changed. If they're too narrow, false closures join the ball's path, "
-      "and sound switches get the blame. "
+      "so bad switches go unnoticed and sound ones get the blame. "
       <button class="link" on.click={bench.set_windows(Windows {})}>"Reset the windows"</button>
     </p>
   </div>
