@@ -66,6 +66,20 @@ test "another machine starts with its own faults and no repairs" {
   expect tab.count(css(".suspect.open:first-of-type")) == 1
 }
 
+test "a machine still has its repairs after a look at another" {
+  tab = open_tab("/")
+  tab.click("Service it and retest")
+  tab.click("Next machine")
+  tab.click("Service it and retest")
+  tab.reload()
+  tab.type("Machine", "1")
+  tab.press("enter")
+  expect tab.texts(css(".serviced span")) == ["Left ramp entry was serviced"]
+  expect tab.texts(css(".suspect.open strong")) == ["Orbit top"]
+  tab.click("Next machine")
+  expect tab.count(css(".serviced")) == 1 and tab.count(css(".lamp.is-miss")) == 1
+}
+
 test "a number that no machine has is refused, and the last machine leads to the first" {
   set_time_limit(120s)
   tab = open_tab("/")
