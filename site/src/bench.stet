@@ -1,19 +1,12 @@
 // The machine that's on the bench, and what the restorer is looking at.
-import json { Json }
 import storage
+import ./job { Job, MachineNumber, machine_count }
 import ./machine/session { run_session }
 import ./rules/sifting { Windows, sift }
 import ./rules/suspects { investigate }
 import ./rules/switches { Switch }
 
-const machine_count = 9999
-
-pub type MachineNumber = Int where 1 <= it <= machine_count, "Machines are numbered from 1 to 9999."
-
-data Job { machine: MachineNumber = 1, serviced: List<Switch> = [] }
-Job is Json
-
-live job = storage.slot("pinball-job", Job {})
+live job = storage.slot("pinball-job", Job())
 
 pub var windows = Windows {}
 
@@ -39,17 +32,15 @@ pub fn set_windows(chosen: Windows) { @windows = chosen }
 
 pub fn load_machine(number: MachineNumber) {
   if number == @machine { return }
-  @job.set(Job { machine: number })
+  @job.change(it => it.load(number))
   @selected = prime_suspect()
 }
 
 pub fn load_next_machine() { load_machine(@machine % machine_count + 1) }
 
-pub fn service(switch: Switch) {
-  @job.change(it => if not it.serviced.has(switch) { it.serviced.push(switch) })
-}
+pub fn service(switch: Switch) { @job.change(it => it.service(switch)) }
 
 pub fn undo_service(switch: Switch) {
-  @job.change(it => it.serviced.retain(other => other != switch))
+  @job.change(it => it.undo_service(switch))
   @selected = switch
 }
