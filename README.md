@@ -10,7 +10,7 @@ balls, bounce, or fire with others.
   through one of them.
 - **Service it and retest** runs the same games with that switch mended.
 - **Next machine** brings five new faults, and the **Answer key** says what was really planted. The
-  browser remembers the machine and its repairs.
+  browser remembers which machine is on the bench, and the repairs of every machine.
 
 It's written in Stet, whose pages are experimental, and has no server. It has only been tried in
 Chromium. These commands need Node 22.15 or later.
@@ -53,6 +53,10 @@ These are proved of the figures that the views are given.
   and then it shows no miss. Otherwise it shows just the misses that were found in or next to its
   sighting. A miss's own sequence always shows it.
 - A switch is given a symptom for its lamp just when one of its suspects is marked as a pattern.
+
+It's also proved that changing machines loses no machine's repairs and gives none to another, and
+that a service or an undo changes just that switch of that machine. Saving them in the browser is
+only tested.
 
 ### Where the proofs stop
 
@@ -102,8 +106,9 @@ it's served. One that isn't can't be made, and trying panics.
 
 | In site/src | |
 |-|-|
-| rules/ | The detective: the map, sifting, misses, clues, suspects and chart figures. The claims are here, and the longer lemmas are in rules/proofs/. |
+| rules/ | The detective: the map, sifting, misses, clues, suspects and chart figures. Its claims are here, and the longer lemmas are in rules/proofs/. |
 | machine/ | The invented machine: its games, its faults and its geometry. |
+| job.stet | What the browser remembers, with its claims. |
 | bench.stet, replay.stet | The page's state. |
 | app.stet, views/ | What's drawn. |
 

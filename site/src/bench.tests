@@ -80,6 +80,14 @@ test "a machine still has its repairs after a look at another" {
   expect tab.count(css(".serviced")) == 1 and tab.count(css(".lamp.is-miss")) == 1
 }
 
+test "a job that was saved with only one machine's repairs is still read" {
+  tab = open_tab("/")
+  tab.store(:local, "pinball-job", `{"machine":2,"serviced":["shooter_gate"]}`)
+  tab.reload()
+  expect tab.value("Machine") == "2"
+  expect tab.texts(css(".serviced span")) == ["Shooter gate was serviced"]
+}
+
 test "a number that no machine has is refused, and the last machine leads to the first" {
   set_time_limit(120s)
   tab = open_tab("/")

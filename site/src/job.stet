@@ -6,13 +6,19 @@ pub const machine_count = 9999
 
 pub type MachineNumber = Int where 1 <= it <= machine_count, "Machines are numbered from 1 to 9999."
 
-pub type Job { pub readonly machine: MachineNumber = 1, pub readonly serviced: List<Switch> = [] }
+// `serviced` has the repairs of the machine on the bench, and `put_away` has those of the others.
+pub type Job {
+  pub readonly machine: MachineNumber = 1,
+  pub readonly serviced: List<Switch> = [],
+  put_away: Map<Int, List<Switch>> = Map(),
+}
 pub Job is Json
 
 pub fn Job.new() -> Job { Job {} }
 
 pub spec fn Job.is_serviced(self, machine: MachineNumber, switch: Switch) -> Bool {
-  machine == @machine and @serviced.has(switch)
+  if machine == @machine { return @serviced.has(switch) }
+  @put_away.get(machine) is some(repairs) and repairs.has(switch)
 }
 
 pub fn Job.load(edit self, number: MachineNumber) {
@@ -25,8 +31,9 @@ pub fn Job.load(edit self, number: MachineNumber) {
     }
   }
 
+  @put_away[@machine] = @serviced
+  @serviced = @put_away.swap_remove(number) else []
   @machine = number
-  @serviced = []
 }
 
 pub fn Job.service(edit self, mended: Switch) {
