@@ -1,5 +1,5 @@
 // The figures here were worked out apart from the page's code, from machine 1's raw log.
-import test_tabs { css, open_tab }
+import test_tabs { css, open_tab, role, wait }
 
 with test_tabs
 
@@ -40,6 +40,21 @@ test "a switch that fails when warm has its misses late in the session" {
   expect tab.attribute(css(".minutes .column:nth-child(11)"), "aria-label")
     == "Minutes 50 to 55: 5 missed, 4 accepted"
   expect tab.attribute(css(".minutes .column:nth-child(11) .is-miss"), "style") == "flex-grow: 5;"
+}
+
+test "the keys can find out what's in a column, as the pointer can" {
+  tab = open_tab("/")
+  tab.click("Orbit top")
+  tab.focus("From minute")
+  tab.press("shift+tab")
+  for key in ["end", "right", "left", "home", "left", "right"] { tab.press(key) }
+  wait(1s)
+  expect tab.texts(role(:tooltip)) == ["Minutes 5 to 10: 1 unclear, 10 accepted"]
+
+  // Each chart is one stop for Tab.
+  tab.press("shift+tab")
+  wait(1s)
+  expect tab.texts(role(:tooltip)) == ["0 ms to under 10 ms: none"]
 }
 
 test "the slider narrows the charts to some minutes, or to none" {
