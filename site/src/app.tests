@@ -1,4 +1,4 @@
-import test_tabs { css, open_tab }
+import test_tabs { BrowserTab, css, open_tab }
 import ./machine/session { run_session }
 
 with test_tabs
@@ -40,6 +40,26 @@ test "lines run into the selected switch from what fired before, and out to what
   tab.click("Orbit top")
   expect tab.attribute(css(".traffic.is-before"), "d") == "M26 360 C22 200 16 96 130 42"
   expect tab.count(css(".traffic.is-after[d^='M130 42']")) == 3
+}
+
+fn focused_tip(tab: BrowserTab) -> Text {
+  ["aria-label", "data-tip"].filter_map(name => tab.attribute(css(":focus"), name)).join(": ")
+}
+
+test "the keys can get to everything that has a tooltip, on every sheet" {
+  set_time_limit(5m)
+  tab = open_tab("/")
+  tab.click(each("Charts", "Log", "Matrix", "Method"))
+  tab.focus("Next machine")
+
+  // Tab goes round the page, and the right arrow goes along whatever has tooltips.
+  var tips = Set<Text>()
+  while not tab.is_focused("Machine") {
+    is_new = tab.count(css("[data-tip]:focus")) == 1 and tips.add(focused_tip(tab))
+    tab.press(if is_new { "right" } else { "tab" })
+  }
+
+  expect tips.size == tab.count(css("[data-tip]")) and tips.size > 28
 }
 
 test "every sheet fits a phone and a tablet" {
