@@ -5,7 +5,8 @@ minutes of test games on such a machine, and works out from the switch log alone
 balls, bounce, or fire with others.
 
 - **Click a switch** on the playfield to chart what fired before and after it, the gaps between its
-  hits, and its minutes since power-on. The tabs have its raw log, the wiring matrix and the method.
+  hits, and its minutes since power-on. Point at a column to see what's in it, or Tab to its chart
+  and use the arrows. The tabs have its raw log, the wiring matrix and the method.
 - **Open a suspect** for its likely cause and the sequences that support it. **Replay** rolls a ball
   through one of them.
 - **Service it and retest** runs the same games with that switch mended.
@@ -112,7 +113,7 @@ it's served. One that isn't can't be made, and trying panics.
 | bench.stet, replay.stet | The page's state. |
 | app.stet, views/ | What's drawn. |
 
-It uses Stet's look, data table, pagination, tabs, dialog, toasts, tooltips, range slider and icons.
-Stet has no part for charts here, so those are plain markup. It leaves out zoomable, since the whole
+It uses Stet's look, data table, pagination, tabs, dialog, toasts, tooltips, range slider, list keys
+and icons. Stet has no part for charts here, so those are plain markup. It leaves out zoomable, since the whole
 playfield fits on the screen, and panes, since the columns have to stack on a phone. The wiring
 matrix is a grid of buttons and not a data table, since its cells have fixed places.

@@ -9,7 +9,7 @@
   border-bottom: 1px solid var(--input);
 }
 .column { position: relative; display: flex; flex: 1; align-items: end; padding: 0 1.5px }
-.column:hover { background: #ffffff0d }
+.column:hover, .column:focus-visible { background: #ffffff0d }
 .upright { position: relative; display: flex; flex: 1; flex-direction: column-reverse }
 .dimmed .upright { opacity: .25 }
 .upright b {

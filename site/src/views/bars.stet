@@ -1,4 +1,5 @@
 // The stacked bars that every chart is made of.
+import widgets/list_keys
 import ../rules/figures { Bar }
 
 pub fn describe(bar: Bar) -> Text {
@@ -21,18 +22,34 @@ pub view RowBar(bar: Bar, most: Int) {
 // `tick` goes under the column's left edge, and `name` says what the whole column covers.
 pub data Column { bar: Bar, tick: Text, name: Text, is_dimmed: Bool = false }
 
-pub view Columns(columns: [Column]) {
+// Tab stops at one column, and the arrows go to the others, so that each one's tooltip can be read.
+pub view Columns(id: Literal, columns: [Column]) {
+  var current: Size = 0
+
   most = max(1, columns.map(column => column.bar.total()).max() else 0)
 
-  <div class="plot">
+  <div
+    class="plot"
+    on.keydown={
+      // With these, an arrow is the browser's Back or Forward.
+      if event.alt or event.meta { return }
+      move = list_keys.move_for(event.key, :row) else return
+      event.prevent_default()
+      next = list_keys.item_after(move, @current, columns.size, :stop, _ => true) else return
+      Window.focus("{id}-{next}")
+    }
+  >
     for i, column in columns key i {
       summary = "{column.name}: {describe(column.bar)}"
       <div
+        id="{id}-{i}"
         class="column"
         class.dimmed={column.is_dimmed}
         role="img"
         aria-label={summary}
         data-tip={summary}
+        tabindex={if i == @current { 0 } else { -1 }}
+        on.focus={@current = i}
       >
         <span class="upright" style.height="{percent_of(column.bar, most)}%">
           if column.bar.total() > 0 { <b>"{column.bar.total()}"</b> }

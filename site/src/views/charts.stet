@@ -77,7 +77,7 @@ view Gaps(focus: Focus) {
       <h3>"Gaps between hits"</h3>
       <small>"since this switch last closed, so bounces pile up on the left"</small>
     </figcaption>
-    <Columns columns={List.filled_by(@bars.size, i => gap_column(i, @bars[i]))}/>
+    <Columns id="gaps" columns={List.filled_by(@bars.size, i => gap_column(i, @bars[i]))}/>
   </figure>
 }
 
@@ -101,7 +101,10 @@ view Minutes(switch: Switch, edit minutes: Range) {
     <figcaption>
       <h3>"Minutes since power-on"</h3><small>"drag the ends to narrow the charts above"</small>
     </figcaption>
-    <Columns columns={List.filled_by(@bars.size, i => minute_column(i, @bars[i], @minutes))}/>
+    <Columns
+      id="minutes"
+      columns={List.filled_by(@bars.size, i => minute_column(i, @bars[i], @minutes))}
+    />
     <div class="strip" role="img" aria-label="{@stretches.size} stretches of multiball">
       for i, stretch in @stretches key i {
         <span

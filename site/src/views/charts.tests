@@ -47,7 +47,7 @@ test "the keys can find out what's in a column, as the pointer can" {
   tab.click("Orbit top")
   tab.focus("From minute")
   tab.press("shift+tab")
-  for key in ["end", "right", "left", "home", "left", "right"] { tab.press(key) }
+  for key in ["end", "right", "left", "home", "left", "alt+right", "right"] { tab.press(key) }
   wait(1s)
   expect tab.texts(role(:tooltip)) == ["Minutes 5 to 10: 1 unclear, 10 accepted"]
 
