@@ -1,5 +1,5 @@
 // Plays a machine's test games through its faulty switches, to get the log that a restorer would.
-import random
+import random { Rng }
 import ../rules/recording { Closure, Recording }
 import ../rules/switches { Switch }
 import ./faults { Fault, plant_faults }
@@ -18,6 +18,16 @@ pub fn run_session(machine: Int, serviced: [Switch]) -> Session {
   var rng = random.new(machine)
   faults = plant_faults(edit rng)
   games = play_games(edit rng)
+  log_games(edit rng, machine, games, faults, serviced)
+}
+
+fn log_games(
+  edit rng: Rng,
+  machine: Int,
+  games: Recording,
+  faults: [Fault],
+  serviced: [Switch],
+) -> Session {
   active = faults.filter(fault => not serviced.has(fault.switch))
 
   var luck = Switch.all.map(switch => random.stream(machine, switch.number))

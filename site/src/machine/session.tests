@@ -1,5 +1,8 @@
+import ../rules/figures { by_minute }
 import ../rules/misses { find_misses }
+import ../rules/samples { recorded }
 import ../rules/sifting { Windows, sift }
+import ../rules/suspects { investigate }
 
 test "a machine's number decides its whole session" {
   expect run_session(7, []) == run_session(7, [])
@@ -28,4 +31,13 @@ test "servicing a switch cures its fault, and leaves the other incidents as they
   expect before.incidents.any(it => it.switch == mended)
   expect after.incidents == before.incidents.filter(it => it.switch != mended)
   expect after.recording.balls == before.recording.balls
+}
+
+test "a ball that drains at the session's last moment is charted, though the outhole bounces" {
+  var rng = random.new(1)
+  games = recorded([(5_399_999, :outhole)], [(0, 5_399_999)])
+  fault = Fault { switch: :outhole, trouble: :chatters, percent: 100 }
+  session = log_games(edit rng, 1, games, [fault], [])
+  bars = by_minute(investigate(sift(session.recording, Windows {})), :outhole)
+  expect bars[17].marks == [:accepted] and session.recording.closures.size == 1
 }
