@@ -12,6 +12,7 @@ pub type Job {
   pub readonly serviced: List<Switch> = [],
   put_away: Map<Int, List<Switch>> = Map(),
 }
+
 pub Job is Json
 
 pub fn Job.new() -> Job { Job {} }

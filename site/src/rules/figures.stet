@@ -20,6 +20,15 @@ pub fn Focus.has(self, switch: Switch, at: Int) -> Bool {
   switch == @switch and @from_minute * minute <= at < @to_minute * minute
 }
 
+// With the range at its widest, a switch's figures and log leave out none of its closures.
+pub proof fn whole_session_has_every_closure(findings: Findings) {
+  claim every entry in findings.journal.entries {
+    (Focus { switch: entry.switch, from_minute: 0, to_minute: session_minutes }).has(
+      entry.switch, entry.at,
+    )
+  }
+}
+
 // A bar of a chart has a mark for each thing that it counts.
 pub data Bar { marks: List<Mark> = [] }
 
@@ -136,6 +145,7 @@ pub spec fn is_in_column(at: Int, column: Int) -> Bool {
 
 // The switch's closures and misses over the whole session.
 pub fn by_minute(findings: Findings, switch: Switch) -> List<Bar> {
+  claim never panics
   claim result.size * minutes_per_column == session_minutes
   claim every column, bar in result {
     bar.count(:miss) == findings.misses.count(
