@@ -50,6 +50,7 @@ These are proved of the figures that the views are given.
 
 - The charts of what fired before and after, and of the minutes, count each of the switch's misses
   once, in the right bar, and no other miss. The chart of minutes does that for its closures too.
+- The widest range of minutes takes in every closure.
 - A sequence says "in multiball" just when two balls were in play at some moment of its sighting,
   and then it shows no miss. Otherwise it shows just the misses that were found in or next to its
   sighting. A miss's own sequence always shows it.
@@ -63,14 +64,14 @@ only tested.
 
 - The map is taken as given, and so are the machine's times for serving and draining each ball.
 - Sifting and investigating are proved to end without a panic, taking some claims of Stet's library
-  on trust. The claims on charts and sequences are only about calls that return. The chart of
-  minutes would panic at a closure past the 90 minutes, which none of the 9,999 machines makes.
+  on trust. The figures for the chart of minutes are proved not to panic either. The other claims
+  on charts and sequences are only about calls that return.
 - No proof covers a view, or what the page passes to these functions.
 
 ## What's checked at run time
 
-A recording has to be in time order, with no closure before power-on and no ball that drains before
-it's served. One that isn't can't be made, and trying panics.
+A recording has to be in time order, with no closure outside the 90 minutes and no ball that drains
+before it's served. One that isn't can't be made, and trying panics.
 
 ## What's only tested
 

@@ -1,7 +1,7 @@
 // Invents test games, as the switches that each ball really crossed. Nothing is faulty yet.
 import random { Rng }
 import ../rules/paths { is_guided, leads_to, lets_ball_loose }
-import ../rules/recording { Ball, Closure, Recording, minute, session_minutes }
+import ../rules/recording { Ball, Closure, Recording, power_off }
 import ../rules/switches { Switch }
 
 const balls_per_game = 3
@@ -59,7 +59,10 @@ fn play_ball(edit rng: Rng, edit crossings: List<Closure>, game: Int, served: In
 
 fn last_drain(balls: [Ball]) -> Int? { balls.map(ball => ball.drained).max() }
 
-fn play_game(edit rng: Rng, game: Int, start: Int) -> Recording {
+// This isn't yet a recording, since it may run on past the end of the session.
+data Game { closures: List<Closure>, balls: List<Ball> }
+
+fn play_game(edit rng: Rng, game: Int, start: Int) -> Game {
   var crossings = List<Closure>(), balls = List<Ball>(), had_multiball = false
   for _ in 0..balls_per_game {
     served = (last_drain(balls) else start) + rng.between(3000, 6000)
@@ -74,7 +77,7 @@ fn play_game(edit rng: Rng, game: Int, start: Int) -> Recording {
     }
   }
 
-  Recording { closures: crossings.sorted_by(crossing => crossing.at), balls }
+  Game { closures: crossings.sorted_by(crossing => crossing.at), balls }
 }
 
 // Plays as many whole games as fit in the session.
@@ -82,9 +85,7 @@ pub fn play_games(edit rng: Rng) -> Recording {
   var closures = List<Closure>(), balls = List<Ball>(), game = 1
   loop {
     played = play_game(edit rng, game, (last_drain(balls) else 0) + rng.between(8000, 25_000))
-    if played.balls.any(ball => ball.drained >= session_minutes * minute) {
-      return Recording { closures, balls }
-    }
+    if played.balls.any(ball => ball.drained >= power_off) { return Recording { closures, balls } }
 
     closures.extend(played.closures)
     balls.extend(played.balls)

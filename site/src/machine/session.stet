@@ -1,6 +1,6 @@
 // Plays a machine's test games through its faulty switches, to get the log that a restorer would.
 import random { Rng }
-import ../rules/recording { Closure, Recording }
+import ../rules/recording { Closure, Recording, power_off }
 import ../rules/switches { Switch }
 import ./faults { Fault, plant_faults }
 import ./games { play_games }
@@ -47,6 +47,8 @@ fn log_games(
     }
   }
 
+  // The last ball's bounces may come too late to be logged.
+  closures.retain(closure => closure.at < power_off)
   closures.sort_by(closure => closure.at)
   Session { recording: Recording { closures, balls: games.balls }, faults, incidents }
 }

@@ -4,6 +4,7 @@ import ./switches { Switch }
 // Every time is in milliseconds since power-on.
 pub const minute = 60_000
 pub const session_minutes = 90
+pub const power_off = session_minutes * minute
 
 pub data Closure { at: Int, switch: Switch } where at >= 0
 
@@ -12,6 +13,7 @@ pub data Ball { game: Int, served: Int, drained: Int } where served <= drained
 
 pub data Recording { closures: List<Closure>, balls: List<Ball> }
   where every i in 1..closures.size { closures[i - 1].at <= closures[i].at }
+    and every closure in closures { closure.at < power_off }
 
 pub fn Ball.is_in_play(self, at: Int) -> Bool { @served <= at <= @drained }
 

@@ -1,5 +1,5 @@
 // Sorts the raw closures into accepted hits and those that are set aside.
-import ./recording { Ball, Closure, Recording, has_one_ball, is_single_ball }
+import ./recording { Ball, Closure, Recording, has_one_ball, is_single_ball, power_off }
 import ./switches { Switch }
 
 pub table Verdict | label: Str {
@@ -58,6 +58,7 @@ pub type Journal {
   pub readonly windows: Windows,
 }
   claim is_in_time_order(@entries)
+  claim every entry in @entries { entry.at < power_off }
   // Each closure has the one verdict that the windows and the balls allow.
   claim every i, entry in @entries { is_judged(@entries[..i], entry, @balls, @windows) }
 

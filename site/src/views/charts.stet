@@ -5,7 +5,7 @@ import ../rules/figures {
   Bar, Focus, Side, by_minute, gap_edges, gaps, minutes_per_column, multiball_stretches, neighbors,
 }
 import ../rules/marks { Mark }
-import ../rules/recording { minute, session_minutes }
+import ../rules/recording { power_off, session_minutes }
 import ../rules/switches { Switch }
 import ./bars { Column, Columns, RowBar, describe }
 import ./wording { lapse }
@@ -91,7 +91,7 @@ fn minute_column(i: Int, bar: Bar, minutes: Range) -> Column {
   }
 }
 
-fn percent_of_session(time: Int) -> F64 { 100.0 * F64(time) / F64(session_minutes * minute) }
+fn percent_of_session(time: Int) -> F64 { 100.0 * F64(time) / F64(power_off) }
 
 view Minutes(switch: Switch, edit minutes: Range) {
   live bars = by_minute(bench.findings, switch)
