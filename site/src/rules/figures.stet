@@ -21,11 +21,10 @@ pub fn Focus.has(self, switch: Switch, at: Int) -> Bool {
 }
 
 // With the range at its widest, a switch's figures and log leave out none of its closures.
-pub proof fn whole_session_has_every_closure(findings: Findings) {
+pub proof fn whole_session_has_every_closure(findings: Findings, switch: Switch) {
+  spec widest = Focus { switch, from_minute: 0, to_minute: session_minutes }
   claim every entry in findings.journal.entries {
-    (Focus { switch: entry.switch, from_minute: 0, to_minute: session_minutes }).has(
-      entry.switch, entry.at,
-    )
+    widest.has(entry.switch, entry.at) == (entry.switch == switch)
   }
 }
 
