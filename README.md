@@ -21,6 +21,25 @@ Chromium. These commands need Node 22.15 or later.
     stet prove          # proves the claims
     stet release        # writes the site to site/dist
 
+## Open questions for the owner
+
+The brief doesn't settle these, and the claims allow each of them. The counts are from one run of
+all 9,999 machines, at the usual windows.
+
+1. **Should a bounce in multiball be evidence?** It is now, though two balls on one switch look the
+   same. On 518 machines a chattering switch is charged with more bounces than it made, as on
+   machine 9. On machine 6778 the sound Top lane C is lit, for two stray bounces and one in
+   multiball. Calling these unclear would stop that, and would drop the real bounces of multiball.
+2. **Should the windows be allowed so narrow that sound switches are blamed?** They are now, with a
+   warning. With no phantom window, machine 1's sound Orbit entry "misses" 29 balls. The sliders
+   could stop at 22 ms and 4 ms, the longest gaps that the faults make, but would then teach less.
+3. **Is the likely cause right often enough?** On 15 machines, such as 508, a fault that was there
+   from the start is put down to heat. A stricter test would overlook some real heat faults.
+4. **Can one hit set off several phantoms, or one that closes first?** Now only the closure just
+   after a hit is a phantom, and later ones are unclear. One that came first would be taken for the
+   ball. No invented fault does either, but a real machine's could.
+5. **Should a reload keep the windows?** Now it resets them, so that a trial setting isn't forgotten.
+
 ## The rules, and what's proved
 
 These are proved for every log, whatever the timing windows. They hold of the `Journal` and the
@@ -84,12 +103,13 @@ before it's served. One that isn't can't be made, and trying panics.
 - That the invented balls keep to the map and to their times in play, and that on a sample of
   machines the suspects are the faults that were planted, and each miss and phantom really happened.
 - That on a sample of machines, "Case closed" isn't shown while a planted fault is left.
-- Everything that's drawn. Page tests read back the figures, lists and charts of machine 1.
+- Everything that's drawn. Page tests read back the figures, lists and charts of machine 1, and
+  check that the keys reach every tooltip.
 
 ## Decisions where the brief is silent
 
 - A **bounce** is a closure within 40 ms of the same switch's last one. In multiball, two balls can
-  occasionally look like one.
+  occasionally look like one (question 1).
 - A **phantom** is the next closure after another switch's accepted hit, within 8 ms and with one
   ball in play. Any other closure within 8 ms of another switch's, as in multiball, is set aside as
   **unclear** and blames nobody. A bounce is neither of these.
@@ -115,6 +135,6 @@ before it's served. One that isn't can't be made, and trying panics.
 | app.stet, views/ | What's drawn. |
 
 It uses Stet's look, data table, pagination, tabs, dialog, toasts, tooltips, range slider, list keys
-and icons. Stet has no part for charts here, so those are plain markup. It leaves out zoomable, since the whole
-playfield fits on the screen, and panes, since the columns have to stack on a phone. The wiring
-matrix is a grid of buttons and not a data table, since its cells have fixed places.
+and icons. Stet has no part for charts here, so those are plain markup. It leaves out zoomable,
+since the whole playfield fits on the screen, and panes, since the columns have to stack on a phone.
+The wiring matrix is a grid of buttons and not a data table, since its cells have fixed places.
