@@ -21,24 +21,43 @@ Chromium. These commands need Node 22.15 or later.
     stet prove          # proves the claims
     stet release        # writes the site to site/dist
 
-## Open questions for the owner
+## Your own logs
 
-The brief doesn't settle these, and the claims allow each of them. The counts are from one run of
-all 9,999 machines, at the usual windows.
+The file is text, headed `ms,event`. Each later line has whole milliseconds since power-on, a comma,
+and a switch's number, `serve` or `drain`.
 
-1. **Should a bounce in multiball be evidence?** It is now, though two balls on one switch look the
-   same. On 518 machines a chattering switch is charged with more bounces than it made, as on
-   machine 9. On machine 6778 the sound Top lane C is lit, for two stray bounces and one in
-   multiball. Calling these unclear would stop that, and would drop the real bounces of multiball.
-2. **Should the windows be allowed so narrow that sound switches are blamed?** They are now, with a
-   warning. With no phantom window, machine 1's sound Orbit entry "misses" 29 balls. The sliders
-   could stop at 22 ms and 4 ms, the longest gaps that the faults make, but would then teach less.
-3. **Is the likely cause right often enough?** On 15 machines, such as 508, a fault that was there
-   from the start is put down to heat. A stricter test would overlook some real heat faults.
-4. **Can one hit set off several phantoms, or one that closes first?** Now only the closure just
-   after a hit is a phantom, and later ones are unclear. One that came first would be taken for the
-   ball. No invented fault does either, but a real machine's could.
-5. **Should a reload keep the windows?** Now it resets them, so that a trial setting isn't forgotten.
+    ms,event
+    0,serve
+    0,11
+    1500,17
+    6500,drain
+
+- Times never go down, and stay under 8 hours. There are 50,000 events at most, and at least one is
+  a closure. Closures at one time keep the file's order.
+- Blank lines, spaces around fields, Windows line ends and a byte-order mark are ignored.
+- A drain ends the ball that's been in play longest, and there has to be one. A ball that never
+  drains is in play until the last line's time.
+- Any other file is refused, with the reason and its first bad line, and nothing changes.
+- The chart of minutes has 18 columns, each the smallest multiple of 5 minutes that takes in the
+  last line.
+- A loaded log has no answer key, service or "Case closed". It lists the switches that never closed.
+- A saved log loads back with the same verdicts, misses and suspects.
+
+Once there's a retest, each suspect that's a pattern in either log gets one verdict. Both logs are
+judged with the current windows, and one's closures are never evidence in the other.
+
+| Verdict | When |
+|-|-|
+| Still there | It's a pattern in both. |
+| New | It's a pattern only in the retest. |
+| Cured | It's a pattern only in the first log, and the retest meets all four conditions below. |
+| Unproved | Any other. The page says what's lacking. |
+
+1. Its sightings are under 3% of its chances.
+2. It has enough chances that the first log's rate would have given 5 sightings. Where the first log
+   blames heat, only chances from the minute that it names count toward those.
+3. The switch has an accepted hit.
+4. Neither window is narrower than it began.
 
 ## The rules, and what's proved
 
@@ -106,10 +125,27 @@ before it's served. One that isn't can't be made, and trying panics.
 - Everything that's drawn. Page tests read back the figures, lists and charts of machine 1, and
   check that the keys reach every tooltip.
 
+## Decisions that the owner has settled
+
+Each has a known limit. The counts are from one run of all 9,999 machines, at the usual windows.
+
+1. **A bounce in multiball is evidence,** so that the real bounces of multiball aren't dropped. But
+   two balls on one switch look the same. On 518 machines a chattering switch is charged with more
+   bounces than it made, as on machine 9. On machine 6778 the sound Top lane C is lit, for two stray
+   bounces and one in multiball.
+2. **The windows can be narrowed to nothing,** with a warning. Sound switches are then blamed: with
+   no phantom window, machine 1's sound Orbit entry "misses" 29 balls.
+3. **Heat is blamed when a switch's misses start late.** On 15 machines, such as 508, that's said of
+   a fault that was there from the start. A stricter test would overlook some real heat faults.
+4. **Only the closure just after a hit can be a phantom.** Later ones are unclear, and one that came
+   first would be taken for the ball. No invented fault does either, but a real machine's could.
+5. **A reload resets the windows,** so that a trial setting isn't forgotten. One that suits your
+   machine has to be set again.
+
 ## Decisions where the brief is silent
 
 - A **bounce** is a closure within 40 ms of the same switch's last one. In multiball, two balls can
-  occasionally look like one (question 1).
+  occasionally look like one.
 - A **phantom** is the next closure after another switch's accepted hit, within 8 ms and with one
   ball in play. Any other closure within 8 ms of another switch's, as in multiball, is set aside as
   **unclear** and blames nobody. A bounce is neither of these.
