@@ -17,6 +17,7 @@ small { color: var(--muted-foreground); font-size: .72rem }
 .neighbor:hover { background: #ffffff0d }
 .name { white-space: nowrap }
 .number { text-align: right }
+.more { font-size: .72rem }
 
 .multiball { --hue: #3aa893 }
 .strip { position: relative; height: .45rem; margin: 0 16px .2rem; background: #ffffff0d }

@@ -26,10 +26,11 @@ pub view Charts(focus: Focus, edit minutes: Range) {
 }
 
 view Neighbors(focus: Focus, side: Side) {
+  var shows_all = false
   live found = neighbors(bench.findings, focus, side)
 
-  shown = min(@found.size, most_neighbors)
-  others = @found[shown..]
+  others = @found[min(@found.size, most_neighbors)..]
+  shown = if @shows_all { @found.size } else { @found.size - others.size }
 
   <figure class={side.name}>
     <figcaption>
@@ -50,9 +51,13 @@ view Neighbors(focus: Focus, side: Side) {
       }
       if @found.is_empty() { <small>"Nothing, in these minutes."</small> }
       if not others.is_empty() {
-        <small>
-          "and {others.sum(it => it.bar.total())} more, on {others.size.with_noun("other switch", "other switches")}"
-        </small>
+        <button class="link more" aria-expanded={@shows_all} on.click={@shows_all = not @shows_all}>
+          if @shows_all {
+            "Show fewer"
+          } else {
+            "and {others.sum(it => it.bar.total())} more, on {others.size.with_noun("other switch", "other switches")}"
+          }
+        </button>
       }
     </div>
   </figure>

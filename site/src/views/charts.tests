@@ -23,6 +23,16 @@ test "the neighbors that don't fit are added up" {
   expect tab.is_visible("and 77 more, on 13 other switches")
 }
 
+test "the neighbors that don't fit can be opened, and put away again" {
+  tab = open_tab("/")
+  tab.click("and 77 more, on 13 other switches")
+  counts = tab.texts(css(".before .number")).filter_map(text => text.to_int())
+  expect counts.size == 5 + 13 and counts[5..].sum() == 77
+  expect tab.is_focused("Show fewer")
+  tab.press("enter")
+  expect tab.texts(css(".before .number")) == ["17", "16", "15", "14", "13"]
+}
+
 test "a bouncing switch has a hump of short gaps" {
   tab = open_tab("/")
   tab.click("Left inlane")
