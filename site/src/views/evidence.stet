@@ -67,6 +67,13 @@ view Row(sequence: Sequence) {
           </li>
         }
       </ol>
+    } else {
+      <p class="names">
+        for i, step in sequence.steps key i {
+          if i > 0 { " → " }
+          <span class="is-{step.mark.name}">{step.switch.label}</span>
+        }
+      </p>
     }
   </li>
 }

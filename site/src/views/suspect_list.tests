@@ -28,6 +28,16 @@ test "following a suspect selects its switch, and shows its cause and sequences"
   expect tab.texts(css(".sequence:first-child .token.is-miss")) == ["46"]
 }
 
+test "a sequence names its switches without being replayed" {
+  tab = open_tab("/")
+  tab.click("Orbit top")
+  expect tab.texts(css(".sequence:first-child .names span"))[1..4]
+    == ["Orbit entry", "Orbit top", "Top lane A"]
+  expect tab.texts(css(".sequence:first-child .names .is-miss")) == ["Orbit top"]
+  expect tab.count(css(".names span")) == tab.count(css(".sequence .token"))
+  expect tab.count(css(".pinball")) == 0
+}
+
 test "a bounce that came in multiball says so" {
   tab = open_tab("/")
   tab.click("Left inlane")
