@@ -4,14 +4,14 @@ import widgets/tooltips
 import ./bench
 import ./rules/figures { Focus }
 import ./rules/sifting { Tally }
-import ./views/dossier { Dossier, whole_session }
+import ./views/dossier { Dossier }
 import ./views/ledger { Ledger }
 import ./views/machine_picker { MachinePicker }
 import ./views/playfield { Playfield }
 import ./views/suspect_list { SuspectList }
 
 view Page() {
-  var minutes = whole_session
+  var minutes = dossier.whole_session
   live focus = Focus { switch: bench.selected, from_minute: @minutes.low, to_minute: @minutes.high }
 
   <div class="workshop dark">

@@ -2,6 +2,7 @@
 import storage
 import ./job { Job, MachineNumber, machine_count }
 import ./machine/session { run_session }
+import ./rules/figures { minutes_charted }
 import ./rules/sifting { Windows, sift }
 import ./rules/suspects { investigate }
 import ./rules/switches { Switch }
@@ -14,6 +15,9 @@ pub live machine = @job.value.machine
 pub live serviced = @job.value.serviced
 pub live session = run_session(@machine, @serviced)
 pub live findings = investigate(sift(@session.recording, @windows))
+
+// How many minutes the charts cover.
+pub live span = minutes_charted(@findings.journal.end)
 
 // The proofs start from the recording and the windows that they're given, so those must be these.
 tested claim @findings.journal.balls == @session.recording.balls

@@ -1,8 +1,11 @@
 // Invents test games, as the switches that each ball really crossed. Nothing is faulty yet.
 import random { Rng }
 import ../rules/paths { is_guided, leads_to, lets_ball_loose }
-import ../rules/recording { Ball, Closure, Recording, power_off }
+import ../rules/recording { Ball, Closure, Recording, minute }
 import ../rules/switches { Switch }
+
+pub const session_minutes = 90
+const power_off = session_minutes * minute
 
 const balls_per_game = 3
 const scoops_for_multiball = 4
@@ -85,7 +88,9 @@ pub fn play_games(edit rng: Rng) -> Recording {
   var closures = List<Closure>(), balls = List<Ball>(), game = 1
   loop {
     played = play_game(edit rng, game, (last_drain(balls) else 0) + rng.between(8000, 25_000))
-    if played.balls.any(ball => ball.drained >= power_off) { return Recording { closures, balls } }
+    if played.balls.any(ball => ball.drained >= power_off) {
+      return Recording { closures, balls, end: power_off - 1 }
+    }
 
     closures.extend(played.closures)
     balls.extend(played.balls)

@@ -1,5 +1,5 @@
 import ../rules/misses { find_hops, find_misses }
-import ../rules/recording { balls_in_play, minute }
+import ../rules/recording { balls_in_play }
 import ../rules/sifting { Windows, sift }
 
 fn games_of(seed: Int) -> Recording {

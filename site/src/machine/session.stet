@@ -1,6 +1,6 @@
 // Plays a machine's test games through its faulty switches, to get the log that a restorer would.
 import random { Rng }
-import ../rules/recording { Closure, Recording, power_off }
+import ../rules/recording { Closure, Recording }
 import ../rules/switches { Switch }
 import ./faults { Fault, plant_faults }
 import ./games { play_games }
@@ -48,9 +48,9 @@ fn log_games(
   }
 
   // The last ball's bounces may come too late to be logged.
-  closures.retain(closure => closure.at < power_off)
+  closures.retain(closure => closure.at <= games.end)
   closures.sort_by(closure => closure.at)
-  Session { recording: Recording { closures, balls: games.balls }, faults, incidents }
+  Session { recording: Recording { ..games, closures }, faults, incidents }
 }
 
 fn may_stray(switch: Switch, faults: [Fault], serviced: [Switch]) -> Bool {

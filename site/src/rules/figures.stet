@@ -1,12 +1,22 @@
 // The numbers behind the charts of one switch.
 import ./marks { Mark, mark_of }
 import ./misses { Miss }
-import ./recording { Ball, balls_in_play, minute, session_minutes }
+import ./recording { Ball, Time, balls_in_play, minute }
 import ./sifting { Entry, Verdict }
 import ./suspects { Findings }
 import ./switches { Switch }
 
-pub const minutes_per_column = 5
+const minute_columns = 18
+const column_step = 5
+
+// For a recording that ends at `end`, the smallest multiple of 5 with which the chart takes it in.
+pub fn minutes_per_column(end: Time) -> Int {
+  claim result % 5 == 0 and 18 * (result - 5) * minute <= end < 18 * result * minute
+
+  column_step * (end / (minute_columns * column_step * minute) + 1)
+}
+
+pub fn minutes_charted(end: Time) -> Int { minute_columns * minutes_per_column(end) }
 
 // The shortest gap in each column of the chart of gaps. The last column has no upper limit.
 pub const gap_edges = [
@@ -22,7 +32,7 @@ pub fn Focus.has(self, switch: Switch, at: Int) -> Bool {
 
 // With the range at its widest, a switch's figures and log leave out none of its closures.
 pub proof fn whole_session_has_every_closure(findings: Findings, switch: Switch) {
-  spec widest = Focus { switch, from_minute: 0, to_minute: session_minutes }
+  spec widest = Focus { switch, from_minute: 0, to_minute: minutes_charted(findings.journal.end) }
   claim every entry in findings.journal.entries {
     widest.has(entry.switch, entry.at) == (entry.switch == switch)
   }
@@ -138,30 +148,32 @@ pub fn gaps(entries: [Entry], focus: Focus) -> List<Bar> {
   bars
 }
 
-pub spec fn is_in_column(at: Int, column: Int) -> Bool {
-  column * minutes_per_column * minute <= at < (column + 1) * minutes_per_column * minute
+pub spec fn is_in_column(at: Int, column: Int, minutes: Int) -> Bool {
+  column * minutes * minute <= at < (column + 1) * minutes * minute
 }
 
 // The switch's closures and misses over the whole session.
 pub fn by_minute(findings: Findings, switch: Switch) -> List<Bar> {
+  spec minutes = minutes_per_column(findings.journal.end)
   claim never panics
-  claim result.size * minutes_per_column == session_minutes
+  claim result.size == 18
   claim every column, bar in result {
     bar.count(:miss) == findings.misses.count(
-      it => it.switch == switch and is_in_column(findings.journal.entries[it.hop.from].at, column)
+      it => it.switch == switch
+        and is_in_column(findings.journal.entries[it.hop.from].at, column, minutes)
     )
   }
 
   claim every column, bar in result {
     every verdict: Verdict {
       bar.count(mark_of(verdict)) == findings.journal.entries.count(
-        it => it.switch == switch and it.verdict == verdict and is_in_column(it.at, column)
+        it => it.switch == switch and it.verdict == verdict and is_in_column(it.at, column, minutes)
       )
     }
   }
 
-  width = minutes_per_column * minute
-  var bars = List.filled(session_minutes / minutes_per_column, Bar {})
+  width = minutes_per_column(findings.journal.end) * minute
+  var bars = List.filled(minute_columns, Bar {})
   for entry in findings.journal.entries {
     if entry.switch == switch { bars[entry.at / width].marks.push(mark_of(entry.verdict)) }
   }

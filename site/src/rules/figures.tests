@@ -1,4 +1,6 @@
+import ./recording { Closure, Recording }
 import ./samples { Play, journal_of, recorded }
+import ./sifting { Windows, sift }
 import ./suspects { investigate }
 
 // The scoop is hit twice, bounces, sets off a phantom, misses a ball, and is hit in multiball.
@@ -42,6 +44,15 @@ test "gaps are timed from the switch's last closure, even one outside the range"
 test "each closure and miss is in the column for its minute" {
   expect filled(by_minute(sample(), :scoop))
     == [(0, [:accepted, :bounce, :accepted]), (1, [:miss]), (2, [:accepted])]
+}
+
+test "the columns widen until they take in the recording's last moment" {
+  (end, minutes, column) =
+    each((0, 5, 0), (5_399_999, 5, 17), (5_400_000, 10, 9), (28_799_999, 30, 15))
+  recording = Recording { ..recorded([], []), closures: [Closure { at: end, switch: :scoop }], end }
+  bars = by_minute(investigate(sift(recording, Windows {})), :scoop)
+  expect minutes_per_column(end) == minutes and minutes_charted(end) == 18 * minutes
+  expect bars.size == 18 and filled(bars) == [(column, [:accepted])]
 }
 
 test "a multiball stretch lasts until one ball is left" {

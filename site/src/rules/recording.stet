@@ -3,17 +3,19 @@ import ./switches { Switch }
 
 // Every time is in milliseconds since power-on.
 pub const minute = 60_000
-pub const session_minutes = 90
-pub const power_off = session_minutes * minute
+pub const time_limit = 8 * 60 * minute
+
+pub type Time = Int where 0 <= it < time_limit
 
 pub data Closure { at: Int, switch: Switch } where at >= 0
 
 // A ball is in play from when it's served until it has drained, including both of those moments.
 pub data Ball { game: Int, served: Int, drained: Int } where served <= drained
 
-pub data Recording { closures: List<Closure>, balls: List<Ball> }
+// `end` is the last moment that was recorded.
+pub data Recording { closures: List<Closure>, balls: List<Ball>, end: Time }
   where every i in 1..closures.size { closures[i - 1].at <= closures[i].at }
-    and every closure in closures { closure.at < power_off }
+    and every closure in closures { closure.at <= end }
 
 pub fn Ball.is_in_play(self, at: Int) -> Bool { @served <= at <= @drained }
 

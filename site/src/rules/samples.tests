@@ -5,13 +5,14 @@ import ./switches { Switch }
 
 pub const one_ball = [(0, 10_000_000)]
 
-// Each ball is given as the times when it was served and drained.
+// Each ball is given as the times when it was served and drained. The recording lasts 90 minutes.
 pub fn recorded(closures: [(Int, Switch)], balls: [(Int, Int)]) -> Recording {
   Recording {
     closures: closures
       .map(((at, switch)) => Closure { at, switch })
       .sorted_by(closure => closure.at),
     balls: balls.map(((served, drained)) => Ball { game: 1, served, drained }),
+    end: 5_399_999,
   }
 }
 

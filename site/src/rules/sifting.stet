@@ -1,5 +1,5 @@
 // Sorts the raw closures into accepted hits and those that are set aside.
-import ./recording { Ball, Closure, Recording, has_one_ball, is_single_ball, power_off }
+import ./recording { Ball, Closure, Recording, Time, has_one_ball, is_single_ball }
 import ./switches { Switch }
 
 pub table Verdict | label: Str {
@@ -55,10 +55,11 @@ pub spec fn is_in_time_order(entries: [Entry]) -> Bool {
 pub type Journal {
   pub readonly entries: List<Entry>,
   pub readonly balls: List<Ball>,
+  pub readonly end: Time,
   pub readonly windows: Windows,
 }
   claim is_in_time_order(@entries)
-  claim every entry in @entries { entry.at < power_off }
+  claim every entry in @entries { entry.at <= @end }
   // Each closure has the one verdict that the windows and the balls allow.
   claim every i, entry in @entries { is_judged(@entries[..i], entry, @balls, @windows) }
 
@@ -107,7 +108,7 @@ pub fn sift(recording: Recording, windows: Windows) -> Journal {
     recording.closures[i] == Closure { at: entry.at, switch: entry.switch }
   }
 
-  claim result.balls == recording.balls and result.windows == windows
+  claim result.balls == recording.balls and result.end == recording.end and result.windows == windows
 
   var entries = List<Entry>()
   for closure in recording.closures {
@@ -115,7 +116,7 @@ pub fn sift(recording: Recording, windows: Windows) -> Journal {
     entries.push(Entry { at: closure.at, switch: closure.switch, verdict })
   }
 
-  Journal { entries, balls: recording.balls, windows }
+  Journal { entries, balls: recording.balls, end: recording.end, windows }
 }
 
 // The recorded path never has a ball in two places at once, or back on a switch too soon.

@@ -5,7 +5,7 @@ import ../rules/figures {
   Bar, Focus, Side, by_minute, gap_edges, gaps, minutes_per_column, multiball_stretches, neighbors,
 }
 import ../rules/marks { Mark }
-import ../rules/recording { power_off, session_minutes }
+import ../rules/recording { minute }
 import ../rules/switches { Switch }
 import ./bars { Column, Columns, RowBar, describe }
 import ./wording { lapse }
@@ -86,21 +86,23 @@ view Gaps(focus: Focus) {
   </figure>
 }
 
-fn minute_column(i: Int, bar: Bar, minutes: Range) -> Column {
-  start = i * minutes_per_column
+fn minute_column(i: Int, width: Int, bar: Bar, minutes: Range) -> Column {
+  start = i * width
   Column {
     bar,
     tick: "{start}",
-    name: "Minutes {start} to {start + minutes_per_column}",
+    name: "Minutes {start} to {start + width}",
     is_dimmed: not (minutes.low <= start < minutes.high),
   }
 }
 
-fn percent_of_session(time: Int) -> F64 { 100.0 * F64(time) / F64(power_off) }
+fn percent_of_session(time: Int) -> F64 { 100.0 * F64(time) / F64(bench.span * minute) }
 
 view Minutes(switch: Switch, edit minutes: Range) {
   live bars = by_minute(bench.findings, switch)
   live stretches = multiball_stretches(bench.findings.journal.balls)
+
+  width = minutes_per_column(bench.findings.journal.end)
 
   <figure class="minutes">
     <figcaption>
@@ -108,7 +110,7 @@ view Minutes(switch: Switch, edit minutes: Range) {
     </figcaption>
     <Columns
       id="minutes"
-      columns={List.filled_by(@bars.size, i => minute_column(i, @bars[i], @minutes))}
+      columns={List.filled_by(@bars.size, i => minute_column(i, width, @bars[i], @minutes))}
     />
     <div class="strip" role="img" aria-label="{@stretches.size} stretches of multiball">
       for i, stretch in @stretches key i {
@@ -124,8 +126,8 @@ view Minutes(switch: Switch, edit minutes: Range) {
       low_label="From minute"
       high_label="To minute"
       min={0}
-      max={session_minutes}
-      step={minutes_per_column}
+      max={bench.span}
+      step={width}
       value={edit @minutes}
     />
   </figure>

@@ -4,14 +4,13 @@ import widgets/tabs
 import ../bench
 import ../rules/figures { Focus }
 import ../rules/paths { can_show_misses }
-import ../rules/recording { session_minutes }
 import ../rules/sifting { Tally }
 import ./charts { Charts }
 import ./closure_log { ClosureLog }
 import ./matrix { Matrix }
 import ./method { Method }
 
-pub const whole_session = Range { low: 0, high: session_minutes }
+pub live whole_session = Range { low: 0, high: bench.span }
 
 table Sheet | label: Str {
   charts    | "Charts"
@@ -44,8 +43,8 @@ pub view Dossier(focus: Focus, edit minutes: Range) {
           }
         </p>
       </hgroup>
-      if @minutes != whole_session {
-        <button class="small" aria-label="Show all minutes" on.click={@minutes = whole_session}>
+      if @minutes != @whole_session {
+        <button class="small" aria-label="Show all minutes" on.click={@minutes = @whole_session}>
           "Minutes {@minutes.low}–{@minutes.high} ×"
         </button>
       }

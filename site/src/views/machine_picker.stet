@@ -1,9 +1,9 @@
 // Chooses which invented machine is on the bench.
 import ../bench
-import ../rules/recording { session_minutes }
+import ../machine/games { session_minutes }
 
 pub view MachinePicker() {
-  games = bench.session.recording.balls.last()?.game else 0
+  played = bench.session.recording.balls.last()?.game else 0
 
   <div class="picker">
     <label>
@@ -11,6 +11,6 @@ pub view MachinePicker() {
       <input inputmode="numeric" value={bench.machine} on.change={bench.load_machine(value)}/>
     </label>
     <button on.click={bench.load_next_machine()}>"Next machine"</button>
-    <small>"{games} invented test games in {session_minutes} minutes"</small>
+    <small>"{played} invented test games in {session_minutes} minutes"</small>
   </div>
 }
