@@ -50,3 +50,22 @@ pub fn Play.journal(self) -> Journal {
     phantom: (Int(@phantom) + 8) % 21,
   })
 }
+
+// This is log A of the ticket that asked for loaded logs.
+pub const log_a = """
+  ms,event
+  0,serve
+  0,11
+  1500,17
+  2000,31
+  2300,23
+  2304,34
+  3000,41
+  4000,43
+  4500,14
+  4520,14
+  6000,13
+  6500,12
+  6500,drain
+
+  """

@@ -1,0 +1,79 @@
+// A real machine's log, as the serves, drains and closures that it lists.
+import ./recording { Ball, Closure, Recording, Time }
+import ./switches { Switch }
+
+pub const most_events = 50_000
+
+pub type What = serve | drain | closure(Switch)
+
+pub data Event { at: Time, what: What }
+
+// Why an event can't come next.
+pub type Misfit = too_many | backwards | no_ball
+
+pub spec fn times_of(events: [Event], what: What) -> [Time] {
+  events.filter(event => event.what == what).map(event => event.at)
+}
+
+fn Event.as_closure(self) -> Closure? {
+  :closure(switch) = @what else return none
+  Closure { at: @at, switch }
+}
+
+pub type EventLog {
+  pub readonly events: List<Event> = [],
+  serves: List<Time> = [],
+  drains: List<Time> = [],
+}
+  claim @events.size <= most_events
+  claim every j in 0..@events.size {
+    every i in 0..j { @events[i].at <= @events[j].at }
+  }
+  claim @serves == times_of(@events, :serve) and @drains == times_of(@events, :drain)
+  claim @drains.size <= @serves.size and every i, drained in @drains { @serves[i] <= drained }
+
+pub fn EventLog.new() -> EventLog { EventLog {} }
+
+// The time of the last line.
+pub fn EventLog.end(self) -> Time { @events.last()?.at else 0 }
+
+pub fn EventLog.add(edit self, event: Event) {
+  spec earlier = old @events
+  claim succeeds == (earlier.size < 50_000
+    and (every other in earlier { other.at <= event.at })
+    and (event.what != :drain or times_of(earlier, :drain).size < times_of(earlier, :serve).size))
+  claim @events == if succeeds { earlier + [event] } else { earlier }
+
+  if @events.size == most_events { fail Misfit.too_many }
+  if event.at < @end() { fail Misfit.backwards }
+  match event.what {
+    :serve => @serves.push(event.at)
+    :drain if @drains.size < @serves.size => @drains.push(event.at)
+    :drain => fail Misfit.no_ball
+    :closure(_) => {}
+  }
+
+  @events.push(event)
+}
+
+pub fn EventLog.closures(self) -> List<Closure> { @events.filter_map(event => event.as_closure()) }
+
+// A log doesn't say where one game ends and the next begins, so all its balls are of the first.
+pub fn EventLog.recording(self) -> Recording {
+  spec serves = times_of(@events, :serve)
+  spec drains = times_of(@events, :drain)
+  claim result.closures == @closures() and result.end == @end()
+
+  // Balls drain in the order that they were served, and the rest stay in play until the end.
+  claim result.balls.size == serves.size
+  claim every i, ball in result.balls {
+    ball.served == serves[i] and ball.drained == if i < drains.size { drains[i] } else { @end() }
+  }
+
+  end = @end()
+  balls = List.filled_by(
+    @serves.size,
+    i => Ball { game: 1, served: @serves[i], drained: @drains.get(i) else end },
+  )
+  Recording { closures: @closures(), balls, end }
+}

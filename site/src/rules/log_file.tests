@@ -1,0 +1,117 @@
+import ./clues { Charge }
+import ./recording { balls_in_play }
+import ./samples { log_a }
+import ./sifting { Tally, Windows, sift }
+import ./suspects { Findings, investigate }
+
+fn findings_of(file: Str) -> Findings { investigate(sift(read_log(file).recording(), Windows {})) }
+
+fn stays(file: Str) -> List<(Int, Int)> {
+  read_log(file).recording().balls.map(ball => (ball.served, ball.drained))
+}
+
+const missed_top = Charge { symptom: :miss, switch: :left_ramp_top }
+const bounced = Charge { symptom: :bounce, switch: :left_inlane }
+const shaken = Charge { symptom: :phantom, switch: :left_target, partner: :left_bumper }
+
+test "log A has a miss, a bounce and a phantom, with or without its last line" {
+  findings = findings_of(log_a.replace("6500,drain\n", each("6500,drain\n", "")))
+  tally = Tally(findings.journal.entries)
+  expect (tally.raw, tally.accepted, tally.bounces, tally.phantoms) == (11, 9, 1, 1)
+  expect findings.suspects.map(it => (it.charge, it.sightings.size, it.chances))
+    == [(missed_top, 1, 1), (bounced, 1, 1), (shaken, 1, 1)]
+}
+
+test "a second ball takes away the miss, and leaves the ledger" {
+  findings = findings_of(log_a.replace("3000,41\n", "3000,41\n3500,serve\n"))
+  expect Tally(findings.journal.entries) == Tally(findings_of(log_a).journal.entries)
+  expect findings.suspects.map(it => it.charge) == [bounced, shaken]
+}
+
+test "with no ball in play, only a bounce is evidence" {
+  findings = findings_of(log_a.replace("0,serve\n", "").replace("6500,drain\n", ""))
+  expect findings.journal.entries.filter(it => it.switch == :left_target).map(it => it.verdict)
+    == [:unclear]
+  expect findings.suspects.map(it => it.charge) == [bounced]
+}
+
+test "a drain ends the oldest ball, and the others last until the last line" {
+  expect stays("ms,event\n1,serve\n2,serve\n3,serve\n4,drain\n5,11\n9,serve")
+    == [(1, 4), (2, 9), (3, 9), (9, 9)]
+}
+
+test "closures at one time keep the file's order" {
+  expect read_log("ms,event\n5,47\n5,11\n5,serve\n5,23").closures().map(it => it.switch.number)
+    == [47, 11, 23]
+}
+
+test "blank lines, spaces, Windows line ends and a byte-order mark change nothing" {
+  untidy = "\n" + log_a.replace(",", " ,\t ").replace("\n", " \r\n  \r\n ")
+  expect read_log(concat([byte_order_mark, untidy])) == read_log(log_a)
+  expect read_log(log_a.trim()) == read_log(log_a)
+}
+
+test "a bad line is refused with its number" {
+  (line, problem) = each(
+    ("2304,38", Problem.unknown_event),
+    ("2304,", :unknown_event),
+    ("2304,+34", :unknown_event),
+    ("2304,3 4", :unknown_event),
+    ("2304,Serve", :unknown_event),
+    ("2299,34", :misfit(:backwards)),
+    ("2304.5,34", :bad_time),
+    ("+2304,34", :bad_time),
+    ("-1,34", :bad_time),
+    (",34", :bad_time),
+    ("2_304,34", :bad_time),
+    ("ms,event", :bad_time),
+    ("2304", :not_two_fields),
+    ("2304,34,", :not_two_fields),
+    ("99999999999999999999999,34", :too_late),
+  )
+  expect read_log(log_a.replace("2304,34", line)) fails Refusal.bad_line(7, problem)
+}
+
+expect read_log(log_a + "7000,drain") fails Refusal.bad_line(15, :misfit(:no_ball))
+expect read_log(log_a + "28800000,23") fails Refusal.bad_line(15, :too_late)
+expect read_log(log_a + "28799999,23").end() == 28_799_999
+expect read_log("ms,event\n5,drain\n5,serve\n5,11") fails Refusal.bad_line(2, :misfit(:no_ball))
+expect read_log(concat([log_a, "7000,", [0xff]])) fails Refusal.bad_line(15, :unknown_event)
+
+test "the first bad line is the one that's named, and blank lines count" {
+  expect read_log("\r\n\nms,event\n\n0,99\n1,98") fails Refusal.bad_line(5, :unknown_event)
+  expect read_log("\n0,serve\nms,event\n0,11") fails Refusal.bad_line(2, :bad_heading)
+}
+
+test "a file with no closure is refused" {
+  expect read_log(each("", "ms,event", "ms,event\n0,serve\n9,drain\n")) fails Refusal.no_closure
+}
+
+test "the event after the 50,000th is refused" {
+  full = "ms,event\n\n0,serve\n" + "7,11\n".repeat(49_999)
+  expect read_log(full).events.size == 50_000
+  expect read_log(full + "7,drain") fails Refusal.bad_line(50_003, :misfit(:too_many))
+}
+
+test "the balls in play are those served and not yet drained, by a plain count" (
+  steps: List<(u8, u8)>,
+) {
+  var file = "ms,event\n0,11", at = 0, serves = List<Int>(), drains = List<Int>()
+  for i, (pause, choice) in steps {
+    at += Int(pause) % 3
+    word = ["serve", "serve", "drain", "26"][Int(choice) % 4]
+    file.add("\n{at},{word}")
+    if word == "serve" { serves.push(at) }
+    if word == "drain" { drains.push(at) }
+    if drains.size > serves.size {
+      expect read_log(file) fails Refusal.bad_line(i + 3, :misfit(:no_ball))
+      return
+    }
+  }
+
+  balls = read_log(file).recording().balls
+  for moment in 0..=at {
+    expect balls_in_play(balls, moment)
+      == serves.count(it => it <= moment) - drains.count(it => it < moment)
+  }
+}
