@@ -6,6 +6,7 @@ import ./rules/figures { Focus }
 import ./rules/sifting { Tally }
 import ./views/dossier { Dossier }
 import ./views/ledger { Ledger }
+import ./views/log_bar { LogBar }
 import ./views/machine_picker { MachinePicker }
 import ./views/playfield { Playfield }
 import ./views/suspect_list { SuspectList }
@@ -23,6 +24,7 @@ view Page() {
       <MachinePicker/>
       <Ledger tally={Tally(bench.findings.journal.entries)}/>
     </header>
+    <LogBar/>
     <main class="bench">
       <div class="table-side">
         <Playfield focus={@focus}/>

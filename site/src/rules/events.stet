@@ -77,3 +77,12 @@ pub fn EventLog.recording(self) -> Recording {
   )
   Recording { closures: @closures(), balls, end }
 }
+
+// At one moment the serves come first and the drains last, so every drain has its ball. The events
+// don't say which ball drained, but no verdict depends on that.
+pub fn events_of(recording: Recording) -> List<Event> {
+  serves = recording.balls.map(ball => Event { at: ball.served, what: :serve })
+  closures = recording.closures.map(it => Event { at: it.at, what: :closure(it.switch) })
+  drains = recording.balls.map(ball => Event { at: ball.drained, what: :drain })
+  (serves + closures + drains).sorted_by(event => event.at)
+}

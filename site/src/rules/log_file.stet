@@ -66,3 +66,18 @@ pub fn read_log(file: [u8]) -> EventLog {
   if log.closures().is_empty() { fail Refusal.no_closure }
   log
 }
+
+fn word_for(what: What) -> Text {
+  match what {
+    :serve => "serve"
+    :drain => "drain"
+    :closure(switch) => "{switch.number}"
+  }
+}
+
+pub fn write_log(events: [Event]) -> Text {
+  var text = "ms,event\n"
+  for event in events { text.add("{event.at},{word_for(event.what)}\n") }
+
+  text
+}

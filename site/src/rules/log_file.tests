@@ -1,6 +1,8 @@
+import ../machine/session { run_session }
 import ./clues { Charge }
-import ./recording { balls_in_play }
-import ./samples { log_a }
+import ./events { events_of }
+import ./recording { Closure, Recording, balls_in_play }
+import ./samples { Play, log_a }
 import ./sifting { Tally, Windows, sift }
 import ./suspects { Findings, investigate }
 
@@ -114,4 +116,34 @@ test "the balls in play are those served and not yet drained, by a plain count" 
     expect balls_in_play(balls, moment)
       == serves.count(it => it <= moment) - drains.count(it => it < moment)
   }
+}
+
+expect write_log(read_log(log_a).events) == log_a
+
+test "a full log whose ball never drains is saved without a drain, so that it still loads" {
+  full = read_log("ms,event\n0,serve\n" + "7,11\n".repeat(49_999))
+  expect read_log(write_log(full.events)) == full
+}
+
+fn loads_back_the_same(recording: Recording, windows: Windows) -> Bool {
+  before = investigate(sift(recording, windows))
+  after = investigate(sift(read_log(write_log(events_of(recording))).recording(), windows))
+  after.journal.entries == before.journal.entries
+    and after.misses == before.misses
+    and after.suspects == before.suspects
+}
+
+test "an invented machine's log loads back with the same verdicts, misses and suspects" {
+  recording = run_session(each(1..=6), []).recording
+  expect loads_back_the_same(recording, each(Windows {}, Windows { bounce: 0, phantom: 20 }))
+}
+
+test "so does any other, though its balls tie, or drain out of turn" (play: Play) {
+  journal = play.journal()
+  closures = journal.entries.map(it => Closure { at: it.at, switch: it.switch })
+  if closures.is_empty() { return }
+  expect loads_back_the_same(
+    Recording { closures, balls: journal.balls, end: journal.end },
+    journal.windows,
+  )
 }
