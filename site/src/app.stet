@@ -15,6 +15,13 @@ view Page() {
   var minutes = dossier.whole_session
   live focus = Focus { switch: bench.selected, from_minute: @minutes.low, to_minute: @minutes.high }
 
+  // A log of another length has other columns, which the old range wouldn't fit.
+  task follow_span {
+    restart on bench.span
+
+    @minutes = dossier.whole_session
+  }
+
   <div class="workshop dark">
     <header class="masthead">
       <hgroup>

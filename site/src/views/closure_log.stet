@@ -18,7 +18,8 @@ fn rows_in_focus(journal: Journal, focus: Focus) -> List<LogRow> {
 }
 
 fn download() {
-  Files.download(File([log_as_csv(bench.findings.journal)], "machine-{bench.machine}-closures.csv"))
+  stem = bench.loaded.map(it => "{it.name.cut_last('.').0}") else "machine-{bench.machine}"
+  Files.download(File([log_as_csv(bench.findings.journal)], "{stem}-closures.csv"))
 }
 
 pub view ClosureLog(focus: Focus) {

@@ -1,5 +1,7 @@
-import test_tabs { open_tab }
+import test_tabs { css, open_tab, wait }
 import ../machine/session { run_session }
+import ../rules/samples { log_a }
+import ./loading { ledger, load, on_bench }
 
 with test_tabs
 
@@ -11,4 +13,108 @@ test "an invented machine's log is saved with each closure, serve and drain" {
   serves = lines.count(line => line.ends_with(",serve"))
   expect file.name == "machine-1.csv" and lines[0] == "ms,event" and lines.has("84069,14")
   expect serves == run_session(1, []).recording.balls.size and lines.size == 1 + 4352 + 2 * serves
+}
+
+test "a loaded log is investigated under its name, with no answer key, service or all-clear" {
+  tab = open_tab("/")
+  tab.click("Service it and retest")
+  tab.click("Orbit top")
+  expect tab.is_visible("Answer key") and tab.is_visible("Service it and retest")
+  load(tab, "Load a log", "A.csv", log_a)
+  expect on_bench(tab) == ["A.csv"]
+  expect tab.texts(css(".ledger dd")) == ["11", "9", "2", "1", "1", "0"]
+  expect tab.texts(css(".suspect .heading :is(.token, .symptom, .summary)")) == [
+    "42", "Maybe chance", "Missed 1 of 1 known crossings",
+    "14", "Maybe chance", "Bounced on 1 of 1 hits",
+    "34", "Maybe chance", "Fired with Left bumper on 1 of 1 hits",
+  ]
+  for words in ["Answer key", "Service it", "was serviced", "Case closed", "Next machine"] {
+    expect not tab.has_text(css("body"), words)
+  }
+
+  tab.click("Replay 0:03")
+  wait(10s)
+  expect tab.texts(css(".story .is-miss")) == ["Left ramp top stayed silent"]
+  tab.click("Method")
+  tab.type("Bounce window", "19")
+  expect ledger(tab) == "11 = 10 + 1"
+}
+
+test "a refusal names the line, and leaves the bench as it was" {
+  tab = open_tab("/")
+  load(tab, "Load a log", "A.csv", log_a)
+  for (text, why) in [
+    (log_a.replace("2304,34", "2304,38"), "Line 7 has an event that isn't serve, drain or a"),
+    (log_a.replace("2304,34", "2299,34"), "Line 7 has an earlier time"),
+    (log_a.replace("2304,34", "2304.5,34"), "Line 7 has a time that isn't whole"),
+    (log_a + "7000,drain", "Line 15 has a drain with no ball"),
+    (log_a + "28800000,23", "Line 15 has a time of 8 hours"),
+    ("ms,event", "It has no closure"),
+  ] {
+    load(tab, "Load a log", "bad.csv", text)
+    expect tab.has_text(css(".refusal"), "bad.csv wasn't loaded. {why}")
+    expect on_bench(tab) == ["A.csv"] and ledger(tab) == "11 = 9 + 2"
+  }
+
+  load(tab, "Load a log", "bad.csv", "ms,event\n0,11")
+  expect tab.count(css(".refusal")) == 0 and ledger(tab) == "1 = 1 + 0"
+  expect tab.is_visible("No miss, bounce or phantom was found in this log.")
+}
+
+test "the chart of minutes and the range take in the last line" {
+  tab = open_tab("/")
+  for (at, width) in [(5_399_999, 5), (5_400_000, 10), (28_799_999, 30), (5_399_999, 5)] {
+    load(tab, "Load a log", "long.csv", "{log_a}{at},23")
+    tab.click("Left bumper")
+    expect ledger(tab) == "12 = 10 + 2"
+    expect tab.texts(css(".minutes b")) == ["1", "1"] and tab.count(css(".minutes .column")) == 18
+    expect tab.attribute(css(".minutes .column:first-child"), "aria-label")
+      == "Minutes 0 to {width}: 1 accepted"
+    expect tab.value("To minute") == "{18 * width}"
+    expect tab.has_text(css(".dossier hgroup p"), "2 raw = 2 accepted")
+    tab.type("To minute", "{width}")
+    expect tab.has_text(css(".dossier hgroup p"), "1 raw = 1 accepted")
+  }
+}
+
+test "a loaded log is saved as it was, and its closures are downloaded under its name" {
+  tab = open_tab("/")
+  load(tab, "Load a log", "A.txt", log_a)
+  tab.click("Save this log")
+  tab.click("Log")
+  tab.click("Download the whole log as CSV")
+  expect tab.downloads().map(file => file.name) == ["A.txt", "A-closures.csv"]
+  expect tab.downloads()[0].text() == log_a
+}
+
+test "a reload keeps the log and what's on the bench, until the log is removed" {
+  tab = open_tab("/")
+  load(tab, "Load a log", "A.csv", log_a)
+  tab.reload()
+  expect on_bench(tab) == ["A.csv"] and ledger(tab) == "11 = 9 + 2"
+  tab.click("Invented machines")
+  tab.reload()
+  expect ledger(tab) == "4,352 = 4,163 + 189"
+  tab.click("A.csv")
+  tab.click("Remove my logs")
+  expect on_bench(tab) == [] and tab.texts(css(".suspect.open strong")) == ["Left ramp entry"]
+  tab.reload()
+  expect on_bench(tab) == [] and ledger(tab) == "4,352 = 4,163 + 189"
+}
+
+test "if the browser can't store a log, the page says so and carries on" {
+  tab = open_tab("/")
+  tab.set_storage_full(true)
+  load(tab, "Load a log", "A.csv", log_a)
+  expect tab.has_text(css(".unstored"), "couldn't store") and ledger(tab) == "11 = 9 + 2"
+  tab.click("Invented machines")
+  tab.click("A.csv")
+  expect tab.count(css(".unstored")) == 1 and ledger(tab) == "11 = 9 + 2"
+}
+
+test "a stored log that has been damaged gives way to the invented machine" {
+  tab = open_tab("/")
+  tab.store(:local, "pinball-logs", `{"first":{"name":"A.csv","text":"ms"},"on_bench":"first"}`)
+  tab.reload()
+  expect on_bench(tab) == [] and tab.is_visible("Answer key")
 }

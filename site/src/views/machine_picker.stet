@@ -3,6 +3,7 @@ import ../bench
 import ../machine/games { session_minutes }
 
 pub view MachinePicker() {
+  if bench.loaded is not none { return }
   played = bench.session.recording.balls.last()?.game else 0
 
   <div class="picker">

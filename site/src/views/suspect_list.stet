@@ -10,16 +10,25 @@ import ./evidence { Evidence }
 import ./method { WindowsWarning }
 
 pub view SuspectList() {
+  is_invented = bench.source == :machine
+
   <section class="suspects" aria-labelledby="suspects-title" tabindex="-1">
-    <header><h2 id="suspects-title">"Suspects"</h2><AnswerKey/></header>
+    <header>
+      <h2 id="suspects-title">"Suspects"</h2>
+      if is_invented { <AnswerKey/> }
+    </header>
     <WindowsWarning/>
-    if bench.findings.is_all_clear() {
+    if is_invented and bench.findings.is_all_clear() {
       <p class="alert success">
         "Case closed. No switch shows a pattern of trouble in these games."
       </p>
     }
     for suspect in bench.findings.suspects key suspect.charge { <Card suspect={suspect}/> }
-    for switch in bench.serviced { <Serviced switch={switch}/> }
+    if is_invented {
+      for switch in bench.serviced { <Serviced switch={switch}/> }
+    } else if bench.findings.suspects.is_empty() {
+      <p class="muted">"No miss, bounce or phantom was found in this log."</p>
+    }
   </section>
 }
 
@@ -90,7 +99,7 @@ view Card(suspect: Suspect) {
       <div class="details">
         <p class="advice">{advice(likely_cause(bench.findings.journal, suspect), switch)}</p>
         <Evidence key={suspect.sightings} sightings={suspect.sightings}/>
-        if not bench.serviced.has(switch) {
+        if bench.source == :machine and not bench.serviced.has(switch) {
           <button class="primary" on.click={service(switch)}>
             <Icon name={icons.wrench}/>"Service it and retest"
           </button>
