@@ -108,7 +108,9 @@ pub fn sift(recording: Recording, windows: Windows) -> Journal {
     recording.closures[i] == Closure { at: entry.at, switch: entry.switch }
   }
 
-  claim result.balls == recording.balls and result.end == recording.end and result.windows == windows
+  claim result.balls == recording.balls
+    and result.end == recording.end
+    and result.windows == windows
 
   var entries = List<Entry>()
   for closure in recording.closures {
@@ -117,6 +119,15 @@ pub fn sift(recording: Recording, windows: Windows) -> Journal {
   }
 
   Journal { entries, balls: recording.balls, end: recording.end, windows }
+}
+
+// A ball can get round a dead target, so this is the only way that one shows.
+pub fn Journal.never_closed(self) -> List<Switch> {
+  claim every switch: Switch {
+    result.has(switch) == every it in @entries { it.switch != switch }
+  }
+
+  Switch.all.filter(switch => @entries.all(entry => entry.switch != switch))
 }
 
 // The recorded path never has a ball in two places at once, or back on a switch too soon.

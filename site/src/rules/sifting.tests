@@ -49,6 +49,11 @@ test "closures at the same moment keep their order, even with windows of nothing
     == [:accepted, :phantom, :bounce, :accepted]
 }
 
+test "a switch whose only closure was set aside has still closed" {
+  silent = journal_of([(0, :scoop), (3, :left_target)], one_ball).never_closed()
+  expect silent == Switch.all.filter(it => it is not :scoop | :left_target)
+}
+
 test "a tally counts each verdict" {
   counts = [(Verdict.accepted, 5), (:bounce, 3), (:phantom, 2), (:unclear, 1)]
   entries =

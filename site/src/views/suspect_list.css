@@ -38,3 +38,16 @@ h2 { margin: 0; font-size: 1.05rem }
   font-size: .8rem;
 }
 .serviced span { flex: 1 }
+
+.never-closed { padding: .6rem .75rem; font-size: .78rem }
+.never-closed h3 { margin: 0; font-size: .88rem }
+.never-closed p { margin: .1rem 0 .5rem }
+.never-closed ul {
+  display: grid;
+  grid-template-columns: repeat(auto-fill, minmax(8.5rem, 1fr));
+  gap: .25rem;
+  margin: 0;
+  padding: 0;
+  list-style: none;
+}
+.never-closed li { margin: 0 }

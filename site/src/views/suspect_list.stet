@@ -26,10 +26,31 @@ pub view SuspectList() {
     for suspect in bench.findings.suspects key suspect.charge { <Card suspect={suspect}/> }
     if is_invented {
       for switch in bench.serviced { <Serviced switch={switch}/> }
-    } else if bench.findings.suspects.is_empty() {
-      <p class="muted">"No miss, bounce or phantom was found in this log."</p>
+    } else {
+      if bench.findings.suspects.is_empty() {
+        <p class="muted">"No miss, bounce or phantom was found in this log."</p>
+      }
+      <NeverClosed/>
     }
   </section>
+}
+
+view NeverClosed() {
+  live silent = bench.findings.journal.never_closed()
+
+  <div class="panel never-closed">
+    if @silent.is_empty() {
+      <h3>"Every switch has closed"</h3>
+    } else {
+      <h3>"{@silent.size.with_noun("switch", "switches")} never closed"</h3>
+      <p class="muted">"A dead target shows no other way. Try each of these by hand."</p>
+      <ul>
+        for switch in @silent {
+          <li class="is-sound"><span class="token">"{switch.number}"</span>" {switch.label}"</li>
+        }
+      </ul>
+    }
+  </div>
 }
 
 view Serviced(switch: Switch) {

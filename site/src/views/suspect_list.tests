@@ -1,5 +1,7 @@
 // The figures here were worked out apart from the page's code, from machine 1's raw log.
 import test_tabs { css, open_tab }
+import ../rules/samples { log_a }
+import ./loading { load }
 
 with test_tabs
 
@@ -62,4 +64,14 @@ test "a switch that no path forces a ball across isn't said to have no misses" {
   tab.click("Left target")
   expect tab.has_text(css(".dossier hgroup p"), "no path can prove a miss here")
   expect tab.count(css(".sequence")) == 0
+}
+
+test "a loaded log lists the switches that never closed" {
+  tab = open_tab("/")
+  expect tab.count(css(".never-closed")) == 0
+  load(tab, "Load a log", "A.csv", log_a)
+  expect tab.texts(css(".never-closed h3")) == ["18 switches never closed"]
+  expect tab.texts(css(".never-closed .token")).join(" ")
+    == "15 16 21 22 24 25 26 27 32 33 35 36 37 42 44 45 46 47"
+  expect tab.is_visible("42 Left ramp top")
 }
