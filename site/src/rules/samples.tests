@@ -69,3 +69,18 @@ pub const log_a = """
   6500,drain
 
   """
+
+// A log with a trip over the left ramp each minute. On a bad trip, the ramp's top stays silent.
+pub fn trips(count: Int, is_bad: fn(Int) -> Bool) -> Text {
+  var file = "ms,event\n0,serve\n"
+  for trip in 0..count {
+    for second, number in [41, 42, 43, 14] {
+      if number == 42 and is_bad(trip) { continue }
+      file.add("{trip * 60_000 + second * 1000},{number}\n")
+    }
+  }
+
+  file
+}
+
+pub fn good_trips(count: Int) -> Text { trips(count, _ => false) }

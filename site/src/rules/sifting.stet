@@ -13,6 +13,12 @@ pub table Verdict | label: Str {
 // `phantom` milliseconds.
 pub data Windows { bounce: Int = 40, phantom: Int = 8 }
 
+// Whether either window is narrower than it began.
+pub fn Windows.is_narrowed(self) -> Bool {
+  usual = Windows {}
+  @bounce < usual.bounce or @phantom < usual.phantom
+}
+
 pub data Entry { at: Int, switch: Switch, verdict: Verdict } where at >= 0
 
 // Whether the same switch closed no more than `window` before.

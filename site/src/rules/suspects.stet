@@ -4,7 +4,7 @@ import ./clues {
 }
 import ./misses { Hop, Miss, are_the_hops, are_the_misses, find_hops, find_misses }
 import ./recording { balls_in_play }
-import ./sifting { Entry, Journal, Windows }
+import ./sifting { Entry, Journal }
 import ./switches { Switch }
 
 part proofs/suspects
@@ -12,7 +12,7 @@ part proofs/suspects
 // A pattern has to reach both of these. Anything less may be chance, as when two balls hit a busy
 // bumper together.
 const sightings_for_a_pattern = 3
-const percent_for_a_pattern = 3
+pub const percent_for_a_pattern = 3
 
 // `chances` is how many times the symptom could have been seen.
 pub type Suspect {
@@ -88,7 +88,7 @@ pub fn lone_ball_hits(journal: Journal, switch: Switch?) -> List<Entry> {
   )
 }
 
-fn count_chances(journal: Journal, charge: Charge, sightings: Int) -> Int {
+pub fn count_chances(journal: Journal, charge: Charge, sightings: Int) -> Int {
   claim result == chances_of(journal, charge, sightings)
 
   match charge.symptom {
@@ -222,10 +222,7 @@ pub fn Findings.symptom_of(self, switch: Switch) -> Symptom? {
 // Whether the restorer can be told that the machine is well. A narrowed window lets bounces or
 // phantoms pass for hits, so then it means nothing that no pattern was found.
 pub fn Findings.is_all_clear(self) -> Bool {
-  usual = Windows {}
-  @journal.windows.bounce >= usual.bounce
-    and @journal.windows.phantom >= usual.phantom
-    and not @suspects.any(suspect => suspect.is_pattern())
+  not @journal.windows.is_narrowed() and not @suspects.any(suspect => suspect.is_pattern())
 }
 
 // A silent switch leaves no time in the log, so a miss goes by the hit before it.

@@ -1,6 +1,6 @@
 import ../machine/session { run_session }
 import ./samples { journal_of, one_ball }
-import ./sifting { sift }
+import ./sifting { Windows, sift }
 
 test "a burst of bounces is one sighting" {
   closures = [

@@ -1,0 +1,125 @@
+import ./log_file { read_log }
+import ./samples { good_trips, trips }
+import ./sifting { Windows, sift }
+import ./suspects { investigate }
+
+fn compared(first: Str, retest: Str, windows: Windows = Windows {}) -> List<(Text, Outcome)> {
+  compare(findings_of(first, windows), findings_of(retest, windows))
+    .map(it => ("{it.charge.switch.number}: {shown(it.first)}, {shown(it.retest)}", it.outcome))
+}
+
+fn findings_of(file: Str, windows: Windows) -> Findings {
+  investigate(sift(read_log(file).recording(), windows))
+}
+
+fn shown(share: Share) -> Text { "{share.sightings} of {share.chances}" }
+
+fn half_bad() -> Text { trips(10, trip => trip < 5) }
+
+test "it's cured once the old rate would have given five sightings" {
+  expect compared(half_bad(), good_trips(10)) == [("42: 5 of 10, 0 of 10", :cured)]
+  expect compared(half_bad(), good_trips(9))
+    == [("42: 5 of 10, 0 of 9", :unproved([:too_few_chances(1)]))]
+}
+
+test "the chances that are needed are rounded up" {
+  first = trips(10, trip => trip < 3)
+  expect compared(first, good_trips(16))[0].1 == :unproved([:too_few_chances(1)])
+  expect compared(first, good_trips(17))[0].1 == :cured
+}
+
+test "nothing is cured while a window is narrowed, though a wider one will do" {
+  for windows in [Windows { bounce: 39 }, Windows { bounce: 80, phantom: 7 }] {
+    expect compared(half_bad(), good_trips(10), windows)[0].1 == :unproved([:narrow_window])
+  }
+
+  expect compared(half_bad(), good_trips(10), Windows { bounce: 41, phantom: 9 })[0].1 == :cured
+}
+
+test "one bad trip in ten is unproved, and three are still there" {
+  expect compared(half_bad(), trips(10, trip => trip < 1))
+    == [("42: 5 of 10, 1 of 10", :unproved([:still_seen(24)]))]
+  expect compared(half_bad(), trips(10, trip => trip < 3))
+    == [("42: 5 of 10, 3 of 10", :still_there)]
+}
+
+test "a few sightings don't stop a cure if they're under 3%" {
+  expect compared(half_bad(), trips(33, trip => trip < 1))[0].1 == :unproved([:still_seen(1)])
+  expect compared(half_bad(), trips(34, trip => trip < 1))[0].1 == :cured
+  expect compared(half_bad(), trips(100, trip => trip < 3))[0].1 == :still_there
+  expect compared(half_bad(), trips(101, trip => trip < 3))[0].1 == :cured
+}
+
+test "a pattern that's only in the retest is new, and a stray in both isn't listed" {
+  expect compared(good_trips(10), half_bad()) == [("42: 0 of 10, 5 of 10", :new)]
+  expect compared(trips(10, trip => trip < 2), half_bad()) == [("42: 2 of 10, 5 of 10", :new)]
+  expect compared(trips(10, trip => trip < 2), trips(10, trip => trip < 2)) == []
+}
+
+test "where heat is blamed, only the chances from its minute count" {
+  first = trips(40, trip => trip >= 30)
+  expect compared(first, good_trips(49))
+    == [("42: 10 of 40, 0 of 49", :unproved([:too_few_when_warm(1, 30)]))]
+  expect compared(first, good_trips(50)) == [("42: 10 of 40, 0 of 50", :cured)]
+
+  // A miss was a chance too, if it came late enough.
+  expect compared(first, trips(50, trip => trip == 30))[0].1 == :cured
+  expect compared(first, trips(49, trip => trip == 29))[0].1
+    == :unproved([:too_few_when_warm(1, 30)])
+}
+
+test "a retest that never comes near the switch proves nothing" {
+  expect compared(half_bad(), "ms,event\n0,11")
+    == [("42: 5 of 10, 0 of 0", :unproved([:too_few_chances(10), :no_hit]))]
+}
+
+// The bumper is hit once a second, and each time it sets off the left target or doesn't.
+fn bumps(bumper: Int, shakes: Bool) -> Text {
+  var file = "ms,event\n0,serve\n"
+  for second in 0..5 {
+    file.add("{second * 1000},{bumper}\n")
+    if shakes { file.add("{second * 1000 + 2},34\n") }
+  }
+
+  file
+}
+
+test "a target that has stopped firing isn't cured until a ball has closed it" {
+  expect compared(bumps(23, true), bumps(23, false))
+    == [("34: 5 of 5, 0 of 5", :unproved([:no_hit]))]
+  expect compared(bumps(23, true), bumps(23, false) + "9000,34")[0].1 == :cured
+  expect compared(bumps(23, true), bumps(23, false) + "9000,24\n9002,34")[0].1
+    == :unproved([:no_hit])
+}
+
+test "a phantom with another partner is another suspect" {
+  expect compared(bumps(23, true), bumps(24, true)) == [
+    ("34: 5 of 5, 0 of 0", :unproved([:too_few_chances(5), :no_hit])),
+    ("34: 0 of 0, 5 of 5", :new),
+  ]
+}
+
+test "a bounce's chances are the switch's hits, even with no ball in play" {
+  chatter = "ms,event\n0,14\n9,14\n100,14\n109,14\n200,14\n209,14"
+  quiet = "ms,event\n0,14\n100,14\n200,14\n300,14"
+  expect compared(chatter, quiet) == [("14: 3 of 3, 0 of 4", :unproved([:too_few_chances(1)]))]
+  expect compared(chatter, quiet + "\n400,14") == [("14: 3 of 3, 0 of 5", :cured)]
+}
+
+test "playing just the chances that are asked for gets a cure, and one fewer doesn't" (
+  played: u8,
+  bad: u8,
+) {
+  first = trips(12, trip => trip < 3 + Int(bad) % 9)
+  (count, slips) = (Int(played) % 30 + 2, Int(played) % 3)
+  :unproved(lacks) = compared(first, trips(count, trip => trip < slips))[0].1 else return
+  more = lacks
+      .map(lack => match lack {
+        :still_seen(chances) | :too_few_chances(chances) => chances
+        else => 1
+      })
+      .max()
+    else 0
+  expect compared(first, trips(count + more, trip => trip < slips))[0].1 == :cured
+  expect compared(first, trips(count + more - 1, trip => trip < slips))[0].1 != :cured
+}
