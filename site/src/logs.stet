@@ -17,25 +17,46 @@ pub fn LogFile.load(self) -> LoadedLog? {
 }
 
 // Where the log on the bench comes from.
-pub type Source = machine | first
+pub type Source = machine | first | retest
 
 pub Source is Json
 
-pub type Logs { pub readonly first: LogFile? = none, pub readonly on_bench: Source = :machine }
+pub type Logs {
+  pub readonly first: LogFile? = none,
+  pub readonly retest: LogFile? = none,
+  pub readonly on_bench: Source = :machine,
+}
+  claim @retest is none or @first is not none
 
 pub Logs is Json
 
 pub fn Logs.new() -> Logs { Logs {} }
 
 pub fn Logs.load_first(edit self, file: LogFile) {
-  claim @first == file and @on_bench == :first
+  claim @first == file and @retest is none and @on_bench == :first
 
-  @first = file
-  @on_bench = :first
+  self = Logs { first: file, on_bench: :first }
+}
+
+// Returns false if there's no first log, as when another tab has just removed it.
+pub fn Logs.load_retest(edit self, file: LogFile) -> Bool {
+  claim @first == old @first and result == (@first is not none)
+  claim if result { @retest == file and @on_bench == :retest } else { identical(self, old self) }
+
+  if @first is none { return false }
+  @retest = file
+  @on_bench = :retest
+  true
 }
 
 pub fn Logs.show(edit self, source: Source) {
-  claim @first == old @first and @on_bench == source
+  claim @first == old @first and @retest == old @retest and @on_bench == source
 
   @on_bench = source
+}
+
+test "a retest isn't kept without a first log" {
+  var kept = Logs()
+  expect not kept.load_retest(LogFile { name: "B.csv", text: "ms,event\n0,11" })
+  expect kept == Logs()
 }

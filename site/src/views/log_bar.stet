@@ -30,7 +30,7 @@ fn explain(refusal: Refusal) -> Text {
   }
 }
 
-action load(file: File) {
+action load(file: File, is_retest: Bool) {
   queue if running
 
   name = Files.name(file)
@@ -45,7 +45,11 @@ action load(file: File) {
   }
 
   @complaint = none
-  bench.load_log(name, log)
+  if not is_retest {
+    bench.load_log(name, log)
+  } else if not bench.load_retest(name, log) {
+    @complaint = "{name} wasn't loaded. The first log has been removed."
+  }
 }
 
 fn save() {
@@ -64,11 +68,13 @@ pub view LogBar() {
       <div class="segmented" role="group" aria-label="On the bench">
         <Choice source={:machine} label="Invented machines"/>
         <Choice source={:first} label={first.name}/>
+        if bench.retest_log is some(retest) {
+          <Choice source={:retest} label="Retest: {retest.name}"/>
+        }
       </div>
     }
-    <uploads.FileButton class="small" multiple={false} on.files={for file in value { load(file) }}>
-      <Icon name={icons.upload}/>"Load a log"
-    </uploads.FileButton>
+    <LoadButton label="Load a log" is_retest={false}/>
+    if bench.first_log is not none { <LoadButton label="Load a retest" is_retest={true}/> }
     <button class="small" on.click={save()}><Icon name={icons.download}/>"Save this log"</button>
     if bench.first_log is not none {
       <button class="small ghost" on.click={bench.remove_logs()}>"Remove my logs"</button>
@@ -85,6 +91,16 @@ pub view LogBar() {
       </p>
     }
   </div>
+}
+
+view LoadButton(label: Str, is_retest: Bool) {
+  <uploads.FileButton
+    class="small"
+    multiple={false}
+    on.files={for file in value { load(file, is_retest) }}
+  >
+    <Icon name={icons.upload}/>{label}
+  </uploads.FileButton>
 }
 
 view Choice(source: Source, label: Str) {

@@ -1,6 +1,6 @@
 import test_tabs { css, open_tab, wait }
 import ../machine/session { run_session }
-import ../rules/samples { log_a }
+import ../rules/samples { good_trips, log_a }
 import ./loading { ledger, load, on_bench }
 
 with test_tabs
@@ -107,9 +107,18 @@ test "if the browser can't store a log, the page says so and carries on" {
   tab.set_storage_full(true)
   load(tab, "Load a log", "A.csv", log_a)
   expect tab.has_text(css(".unstored"), "couldn't store") and ledger(tab) == "11 = 9 + 2"
+  load(tab, "Load a retest", "B.csv", good_trips(3))
+  expect ledger(tab) == "12 = 12 + 0"
   tab.click("Invented machines")
   tab.click("A.csv")
   expect tab.count(css(".unstored")) == 1 and ledger(tab) == "11 = 9 + 2"
+
+  // Once there's room, the next change stores all of it.
+  tab.set_storage_full(false)
+  tab.click("Retest: B.csv")
+  expect tab.count(css(".unstored")) == 0
+  tab.reload()
+  expect ledger(tab) == "12 = 12 + 0" and tab.is_visible("A.csv")
 }
 
 test "a stored log that has been damaged gives way to the invented machine" {
@@ -117,4 +126,43 @@ test "a stored log that has been damaged gives way to the invented machine" {
   tab.store(:local, "pinball-logs", `{"first":{"name":"A.csv","text":"ms"},"on_bench":"first"}`)
   tab.reload()
   expect on_bench(tab) == [] and tab.is_visible("Answer key")
+}
+
+test "a retest replaces the last one, and a new log drops both" {
+  tab = open_tab("/")
+  expect not tab.is_visible("Load a retest")
+  load(tab, "Load a log", "A.csv", log_a)
+  load(tab, "Load a retest", "B.csv", good_trips(2))
+  load(tab, "Load a retest", "C.csv", good_trips(3))
+  load(tab, each("Load a log", "Load a retest"), "D.csv", "ms,event")
+  expect tab.texts(css(".file-name")) == ["Invented machines", "A.csv", "Retest: C.csv"]
+  expect on_bench(tab) == ["Retest: C.csv"] and ledger(tab) == "12 = 12 + 0"
+  tab.click("Save this log")
+  expect tab.downloads()[0].text() == good_trips(3)
+
+  load(tab, "Load a log", "E.csv", good_trips(1))
+  expect tab.texts(css(".file-name")) == ["Invented machines", "E.csv"]
+}
+
+test "a log and its retest keep their own figures, and the same switch stays selected" {
+  tab = open_tab("/")
+  load(tab, "Load a log", "A.csv", log_a)
+  load(tab, "Load a retest", "B.csv", good_trips(100))
+  tab.click("Left inlane")
+  expect tab.has_text(css(".dossier hgroup p"), "100 raw = 100 accepted + 0 set aside")
+  expect tab.count(css(".suspect")) == 0 and tab.value("To minute") == "180"
+  tab.click("A.csv")
+  expect tab.has_text(css(".dossier hgroup p"), "2 raw = 1 accepted + 1 set aside")
+  expect tab.count(css(".suspect")) == 3 and tab.value("To minute") == "90"
+}
+
+test "two tabs share the logs, and a removal in one reaches the other's replay" {
+  (one, other) = (open_tab("/"), open_tab("/"))
+  load(one, "Load a log", "A.csv", log_a)
+  load(other, "Load a retest", "B.csv", log_a)
+  expect one.texts(css(".file-name")) == ["Invented machines", "A.csv", "Retest: B.csv"]
+  one.click("Left ramp top")
+  one.click("Replay 0:03")
+  other.click("Remove my logs")
+  expect ledger(one) == "4,352 = 4,163 + 189" and one.count(css(".pinball, .file-name")) == 0
 }
