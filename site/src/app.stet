@@ -9,6 +9,7 @@ import ./views/ledger { Ledger }
 import ./views/log_bar { LogBar }
 import ./views/machine_picker { MachinePicker }
 import ./views/playfield { Playfield }
+import ./views/retest_table { RetestTable }
 import ./views/suspect_list { SuspectList }
 
 view Page() {
@@ -32,6 +33,9 @@ view Page() {
       <Ledger tally={Tally(bench.findings.journal.entries)}/>
     </header>
     <LogBar/>
+    if bench.source != :machine and bench.comparisons is some(comparisons) {
+      <RetestTable comparisons={comparisons}/>
+    }
     <main class="bench">
       <div class="table-side">
         <Playfield focus={@focus}/>

@@ -1,0 +1,2 @@
+.comparison { margin-bottom: 1rem }
+h2 { margin: 0 0 .4rem; font-size: 1.05rem }

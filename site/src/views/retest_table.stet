@@ -1,0 +1,94 @@
+// What became of each pattern between the first log and its retest.
+import fields
+import extra/data_table { column }
+import ../bench
+import ../rules/clues { Charge }
+import ../rules/retests { Comparison, Lack, Outcome, Share }
+
+// `place` is the row's position among the comparisons.
+data Row {
+  place: Int,
+  switch: Text,
+  symptom: Text,
+  first: Text,
+  retest: Text,
+  verdict: Text,
+  lacking: Text,
+}
+
+Row is fields.Fields
+
+table verdict_of(outcome: Outcome) -> Str {
+  :still_there => "Still there"
+  :new         => "New"
+  :cured       => "Cured"
+  :unproved(_) => "Unproved"
+}
+
+table tone_of(outcome: Outcome) -> Literal {
+  :still_there or :new => "danger"
+  :cured               => "success"
+  :unproved(_)         => "warning"
+}
+
+fn more_chances(more: Int) -> Text { more.with_noun("more chance", "more chances") }
+
+fn describe(lack: Lack) -> Text {
+  match lack {
+    :still_seen(more) =>
+      "It's still seen, and needs {more_chances(more)} with no sighting to get under 3%."
+    :too_few_chances(more) => "It needs {more_chances(more)}."
+    :too_few_when_warm(more, minute) =>
+      "It needs {more_chances(more)} from minute {minute} on, as heat was blamed."
+    :no_hit => "The switch has no accepted hit in the retest."
+    :narrow_window => "A timing window is narrower than it began."
+  }
+}
+
+fn symptom_of(charge: Charge) -> Text {
+  charge.partner.map(it => "{charge.symptom.label} with {it.label}") else charge.symptom.label
+}
+
+fn share_text(share: Share) -> Text { "{share.sightings} of {share.chances}" }
+
+fn row_for(place: Int, it: Comparison) -> Row {
+  Row {
+    place,
+    switch: "{it.charge.switch.number} {it.charge.switch.label}",
+    symptom: symptom_of(it.charge),
+    first: share_text(it.first),
+    retest: share_text(it.retest),
+    verdict: verdict_of(it.outcome),
+    lacking: if it.outcome is :unproved(lacks) { lacks.map(describe).join(" ") } else { "" },
+  }
+}
+
+pub view RetestTable(comparisons: [Comparison]) {
+  live columns = [
+    column("switch", "Switch"),
+    column("symptom", "Symptom"),
+    column("first", "First log", sortable: false),
+    column("retest", "Retest", sortable: false),
+    column("verdict", "Verdict"),
+    column("lacking", "What's lacking", sortable: false),
+  ]
+  live rows = List.filled_by(comparisons.size, i => row_for(i, comparisons[i]))
+  live table = data_table.table(@rows, row => "{row.switch}/{row.symptom}", @columns)
+
+  <section class="panel comparison" aria-labelledby="comparison-title">
+    <h2 id="comparison-title">"Did the repair work?"</h2>
+    <data_table.Table table={@table} label="Comparison" empty="Neither log shows a pattern.">
+      view cell(row, field) {
+        comparison = comparisons.get(row.place) else return
+        match field {
+          "switch" => <button class="link" on.click={bench.select(comparison.charge.switch)}>
+            {row.switch}
+          </button>
+          "verdict" => <span class="badge {tone_of(comparison.outcome)}">{row.verdict}</span>
+          else => "{@table.cell_text(row, field)}"
+        }
+      }
+    </data_table.Table>
+    if @table.page_count > 1 { <data_table.Footer table={@table}/> }
+  </section>
+}

@@ -1,0 +1,100 @@
+import test_tabs { BrowserTab, css, open_tab }
+import ../rules/samples { good_trips, trips }
+import ./loading { ledger, load }
+
+with test_tabs
+
+fn rows(tab: BrowserTab) -> List<Text> { tab.texts(css(".comparison tbody tr")) }
+
+test "machine 1's log and its retest show that one repair worked" {
+  set_time_limit(120s)
+  tab = open_tab("/")
+  tab.click("Save this log")
+  tab.click("Service it and retest")
+  tab.click("Save this log")
+  load(tab, "Load a log", "before.csv", tab.downloads()[0].text())
+  expect ledger(tab) == "4,352 = 4,163 + 189" and tab.is_visible("Every switch has closed")
+  expect tab.count(css(".comparison")) == 0
+
+  load(tab, "Load a retest", "after.csv", tab.downloads()[1].text())
+  for _ in 0..2 {
+    expect ledger(tab) == "4,402 = 4,213 + 189"
+    expect rows(tab) == [
+      "41 Left ramp entry Misses balls 32 of 152 0 of 157 Cured",
+      "46 Orbit top Misses balls 31 of 123 31 of 123 Still there",
+      "14 Left inlane Bounces 47 of 216 47 of 216 Still there",
+      "16 Right outlane Phantom hits with Right sling 38 of 170 38 of 170 Still there",
+      "47 Orbit exit Phantom hits with Popper 29 of 105 29 of 105 Still there",
+    ]
+    tab.reload()
+  }
+
+  tab.click("Invented machines")
+  expect tab.value("Machine") == "1" and tab.count(css(".comparison")) == 0
+  expect tab.texts(css(".serviced span")) == ["Left ramp entry was serviced"]
+  tab.click("before.csv")
+  expect ledger(tab) == "4,352 = 4,163 + 189" and rows(tab).size == 5
+}
+
+const ramp_top = "42 Left ramp top Misses balls"
+
+test "an unproved repair says what's lacking" {
+  tab = open_tab("/")
+  load(tab, "Load a log", "first.csv", trips(10, trip => trip < 5))
+  for (retest, expected) in [
+    (good_trips(9), "0 of 9 Unproved It needs 1 more chance."),
+    (
+      trips(10, trip => trip < 1),
+      "1 of 10 Unproved It's still seen, and needs 24 more chances with no sighting to get under 3%.",
+    ),
+    (trips(10, trip => trip < 3), "3 of 10 Still there"),
+    (
+      good_trips(1).replace(",42", ",serve"),
+      "0 of 0 Unproved It needs 10 more chances. The switch has no accepted hit in the retest.",
+    ),
+    (good_trips(10), "0 of 10 Cured"),
+  ] {
+    load(tab, "Load a retest", "retest.csv", retest)
+    expect rows(tab) == ["{ramp_top} 5 of 10 {expected}"]
+  }
+
+  tab.click("Method")
+  tab.type("Bounce window", "39")
+  expect rows(tab)
+    == ["{ramp_top} 5 of 10 0 of 10 Unproved A timing window is narrower than it began."]
+}
+
+test "a fault that's put down to heat asks for chances when warm" {
+  tab = open_tab("/")
+  load(tab, "Load a log", "first.csv", trips(40, trip => trip >= 30))
+  expect tab.has_text(css(".advice"), "No miss is seen until minute 30")
+  load(tab, "Load a retest", "retest.csv", good_trips(49))
+  expect rows(tab) == [
+    "{ramp_top} 10 of 40 0 of 49 Unproved It needs 1 more chance from minute 30 on, as heat was blamed.",
+  ]
+  load(tab, "Load a retest", "retest.csv", good_trips(50))
+  expect rows(tab) == ["{ramp_top} 10 of 40 0 of 50 Cured"]
+}
+
+test "a new fault is listed, and its row selects its switch" {
+  tab = open_tab("/")
+  load(tab, "Load a log", "first.csv", good_trips(10))
+  load(tab, "Load a retest", "retest.csv", good_trips(10))
+  expect tab.is_visible("Neither log shows a pattern.")
+  load(tab, "Load a retest", "retest.csv", trips(10, trip => trip < 5))
+  expect rows(tab) == ["{ramp_top} 0 of 10 5 of 10 New"]
+  tab.click("Scoop")
+  tab.click(css(".comparison tbody button"))
+  expect tab.texts(css(".dossier h2")) == ["Left ramp top"]
+}
+
+test "both logs are judged with the current windows" {
+  tab = open_tab("/")
+  slow_chatter = "ms,event\n0,14\n50,14\n500,14\n550,14\n900,14\n950,14"
+  load(tab, "Load a log", "first.csv", slow_chatter)
+  load(tab, "Load a retest", "retest.csv", slow_chatter + "\n2000,14")
+  expect tab.is_visible("Neither log shows a pattern.")
+  tab.click("Method")
+  tab.type("Bounce window", "50")
+  expect rows(tab) == ["14 Left inlane Bounces 3 of 3 3 of 4 Still there"]
+}
