@@ -6,6 +6,7 @@ import ../bench
 import ../logs { Source }
 import ../rules/events { events_of, most_events }
 import ../rules/log_file { Problem, Refusal, read_log, write_log }
+import ./file_form { FileForm }
 
 // Why the last file wasn't loaded.
 var complaint: Text? = none
@@ -76,6 +77,7 @@ pub view LogBar() {
     <LoadButton label="Load a log" is_retest={false}/>
     if bench.first_log is not none { <LoadButton label="Load a retest" is_retest={true}/> }
     <button class="small" on.click={save()}><Icon name={icons.download}/>"Save this log"</button>
+    <FileForm/>
     if bench.first_log is not none {
       <button class="small ghost" on.click={bench.remove_logs()}>"Remove my logs"</button>
     }

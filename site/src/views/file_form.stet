@@ -1,0 +1,42 @@
+// Explains how a log's file is written.
+import widgets/dialog
+import ../rules/events { most_events }
+
+const example = "ms,event\n0,serve\n0,11\n1500,17\n2000,31\n6500,12\n6500,drain"
+
+pub view FileForm() {
+  var is_open = false
+
+  <button class="small ghost" on.click={@is_open = true}>"How to write a log"</button>
+  if @is_open {
+    <dialog.Dialog aria-label="How to write a log" on.close={@is_open = false}>
+      <h2>"How to write a log"</h2>
+      <p>
+        "A log is a text file, headed " <code>"ms,event"</code> ". Each later line has whole "
+        "milliseconds since power-on, a comma, and a switch's number from the playfield, "
+        <code>"serve"</code> " or " <code>"drain"</code> "."
+      </p>
+      <pre>{example}</pre>
+      <ul>
+        <li>
+          "Times never go down, and stay under 8 hours. Closures at one time keep their order."
+        </li>
+        <li>
+          "There are {most_events.with_commas()} events at most, and at least one is a closure."
+        </li>
+        <li>
+          "A drain ends the ball that's been in play longest, and one that never drains is in play "
+          "until the last line. Misses and phantoms only show while just one ball is in play."
+        </li>
+        <li>
+          "Blank lines, spaces around fields, Windows line ends and a byte-order mark are ignored."
+        </li>
+      </ul>
+      <p class="muted">
+        "Loading a log drops any earlier log and retest. To check a repair, play again and load "
+        "that as a retest. Your logs stay in this browser."
+      </p>
+      <footer><button on.click={@is_open = false}>"Close"</button></footer>
+    </dialog.Dialog>
+  }
+}
