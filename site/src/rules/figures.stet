@@ -1,7 +1,8 @@
 // The numbers behind the charts of one switch.
+import ./census { Census }
 import ./marks { Mark, mark_of }
 import ./misses { Miss }
-import ./recording { Ball, Time, balls_in_play, minute }
+import ./recording { Ball, Time, minute }
 import ./sifting { Entry, Verdict }
 import ./suspects { Findings }
 import ./switches { Switch }
@@ -189,9 +190,10 @@ pub data Stretch { from: Int, to: Int }
 
 pub fn multiball_stretches(balls: [Ball]) -> List<Stretch> {
   var stretches = List<Stretch>(), start: Int? = none
+  census = Census(balls)
   changes = balls.map(ball => ball.served) + balls.map(ball => ball.drained + 1)
   for at in changes.sorted() {
-    if balls_in_play(balls, at) > 1 {
+    if census.in_play(at) > 1 {
       start = start else at
     } else if start.take() is some(from) {
       stretches.push(Stretch { from, to: at - 1 })

@@ -1,7 +1,6 @@
 // The journal as rows, for the table and for a spreadsheet.
 import csv
 import fields
-import ./recording { balls_in_play }
 import ./sifting { Journal }
 
 // `number` counts from 1 through the whole log, and `gap` is the time since the closure before.
@@ -26,7 +25,7 @@ pub fn log_row(journal: Journal, i: Int) -> LogRow {
     switch: entry.switch.label,
     previous: previous.map(it => "{it.switch.label}"),
     gap: previous.map(it => entry.at - it.at),
-    balls: balls_in_play(journal.balls, entry.at),
+    balls: journal.census.in_play(entry.at),
     verdict: entry.verdict.label,
   }
 }

@@ -1,7 +1,7 @@
 // Follows a lone ball from hit to hit, and finds the switches that stayed silent as it crossed
 // them.
 import ./paths { had_to_cross, unavoidable_between }
-import ./recording { has_one_ball, is_single_ball }
+import ./recording { has_one_ball }
 import ./sifting { Journal }
 import ./switches { Switch }
 
@@ -66,7 +66,7 @@ pub fn find_hops(journal: Journal) -> List<Hop> {
   for to, entry in journal.entries {
     if entry.verdict != :accepted { continue }
     from = journal.entries[..to].find_last_where(other => other.verdict == :accepted) else continue
-    if is_single_ball(journal.balls, journal.entries[from].at, entry.at) {
+    if journal.census.is_single_ball(journal.entries[from].at, entry.at) {
       hops.push(Hop { from, to })
     }
   }

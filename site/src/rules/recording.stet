@@ -38,21 +38,6 @@ pub proof fn one_ball_at(balls: [Ball], from: Int, to: Int, at: Int) {
   claim if has_one_ball(balls, from, to) and from <= at <= to { balls_in_play(balls, at) == 1 }
 }
 
-pub fn is_single_ball(balls: [Ball], from: Int, to: Int) -> Bool {
-  claim result == has_one_ball(balls, from, to)
-
-  if to < from { return false }
-  only = balls.find_where(ball => ball.served <= from and to <= ball.drained) else return false
-  for i, ball in balls {
-    if i != only and ball.served <= to and from <= ball.drained {
-      prove every other in 0..balls.size { not is_alone(balls, other, max(from, ball.served)) }
-      return false
-    }
-  }
-
-  true
-}
-
 pub spec fn has_two_balls(balls: [Ball], at: Int) -> Bool {
   any j in 0..balls.size {
     any i in 0..j { balls[i].is_in_play(at) and balls[j].is_in_play(at) }
@@ -63,7 +48,7 @@ pub spec fn has_multiball(balls: [Ball], from: Int, to: Int) -> Bool {
   any at in from..=to { has_two_balls(balls, at) }
 }
 
-// This isn't the opposite of `is_single_ball`, since a stretch may have no ball for part of it.
+// This isn't the opposite of `has_one_ball`, since a stretch may have no ball for part of it.
 pub fn meets_multiball(balls: [Ball], from: Int, to: Int) -> Bool {
   claim result == has_multiball(balls, from, to)
 

@@ -1,3 +1,5 @@
+import ./census { Census }
+
 const balls = [
   Ball { game: 1, served: 100, drained: 500 },
   Ball { game: 1, served: 300, drained: 700 },
@@ -5,20 +7,20 @@ const balls = [
 ]
 
 test "a stretch that so much as touches a second ball isn't single-ball play" {
-  expect is_single_ball(balls, 100, 299) and is_single_ball(balls, 501, 700)
-  expect not is_single_ball(balls, 100, 300)
-  expect not is_single_ball(balls, 500, 700)
+  expect Census(balls).is_single_ball(100, 299) and Census(balls).is_single_ball(501, 700)
+  expect not Census(balls).is_single_ball(100, 300)
+  expect not Census(balls).is_single_ball(500, 700)
 }
 
 test "nor is one that passes from one ball to the next, or has no ball" {
-  expect not is_single_ball(balls, 600, 800)
-  expect not is_single_ball(balls, 99, 200)
+  expect not Census(balls).is_single_ball(600, 800)
+  expect not Census(balls).is_single_ball(99, 200)
 }
 
 test "nor is one that ends before it begins" {
-  expect is_single_ball(balls, 200, 200)
-  expect not is_single_ball(balls, 200, 199)
-  expect not is_single_ball(balls[..1], 900, 0)
+  expect Census(balls).is_single_ball(200, 200)
+  expect not Census(balls).is_single_ball(200, 199)
+  expect not Census(balls[..1]).is_single_ball(900, 0)
 }
 
 test "a stretch with no ball, or one ball after another, doesn't meet multiball" {

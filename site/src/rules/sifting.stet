@@ -1,5 +1,6 @@
 // Sorts the raw closures into accepted hits and those that are set aside.
-import ./recording { Ball, Closure, Recording, Time, has_one_ball, is_single_ball }
+import ./census { Census }
+import ./recording { Ball, Closure, Recording, Time, has_one_ball }
 import ./switches { Switch }
 
 pub table Verdict | label: Str {
@@ -61,9 +62,11 @@ pub spec fn is_in_time_order(entries: [Entry]) -> Bool {
 pub type Journal {
   pub readonly entries: List<Entry>,
   pub readonly balls: List<Ball>,
+  pub readonly census: Census,
   pub readonly end: Time,
   pub readonly windows: Windows,
 }
+  claim @census.balls == @balls
   claim is_in_time_order(@entries)
   claim every entry in @entries { entry.at <= @end }
   // Each closure has the one verdict that the windows and the balls allow.
@@ -82,12 +85,12 @@ fn any_recent(earlier: [Entry], at: Int, window: Int, matches: fn(Switch) -> Boo
   false
 }
 
-fn judge(earlier: [Entry], closure: Closure, balls: [Ball], windows: Windows) -> Verdict {
+fn judge(earlier: [Entry], closure: Closure, census: Census, windows: Windows) -> Verdict {
   proved require is_in_time_order(earlier)
   claim is_judged(
     earlier,
     Entry { at: closure.at, switch: closure.switch, verdict: result },
-    balls,
+    census.balls,
     windows,
   )
 
@@ -100,7 +103,7 @@ fn judge(earlier: [Entry], closure: Closure, balls: [Ball], windows: Windows) ->
   // A closure is only a phantom if the one ball in play is known to have been somewhere else.
   is_elsewhere = previous.verdict == :accepted
     and previous.switch != closure.switch
-    and is_single_ball(balls, previous.at, closure.at)
+    and census.is_single_ball(previous.at, closure.at)
   if is_elsewhere { :phantom } else { :unclear }
 }
 
@@ -118,13 +121,14 @@ pub fn sift(recording: Recording, windows: Windows) -> Journal {
     and result.end == recording.end
     and result.windows == windows
 
+  census = Census(recording.balls)
   var entries = List<Entry>()
   for closure in recording.closures {
-    verdict = judge(entries, closure, recording.balls, windows)
+    verdict = judge(entries, closure, census, windows)
     entries.push(Entry { at: closure.at, switch: closure.switch, verdict })
   }
 
-  Journal { entries, balls: recording.balls, end: recording.end, windows }
+  Journal { entries, balls: recording.balls, census, end: recording.end, windows }
 }
 
 // A ball can get round a dead target, so this is the only way that one shows.

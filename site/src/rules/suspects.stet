@@ -84,7 +84,7 @@ pub fn lone_ball_hits(journal: Journal, switch: Switch?) -> List<Entry> {
   journal.entries.filter(
     entry => entry.switch == switch
       and entry.verdict == :accepted
-      and balls_in_play(journal.balls, entry.at) == 1
+      and journal.census.in_play(entry.at) == 1
   )
 }
 
