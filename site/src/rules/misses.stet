@@ -1,6 +1,6 @@
 // Follows a lone ball from hit to hit, and finds the switches that stayed silent as it crossed
 // them.
-import ./paths { had_to_cross, unavoidable_between }
+import ./paths { Crossings, had_to_cross }
 import ./recording { has_one_ball }
 import ./sifting { Journal }
 import ./switches { Switch }
@@ -75,20 +75,20 @@ pub fn find_hops(journal: Journal) -> List<Hop> {
 }
 
 // A closure that was set aside is no part of the path, but it may still have been the ball's.
-fn silent_switches(journal: Journal, hop: Hop) -> List<Switch> {
+fn silent_switches(edit crossings: Crossings, journal: Journal, hop: Hop) -> List<Switch> {
   proved require is_lone_ball_hop(journal, hop)
   claim every switch: Switch { result.has(switch) == is_miss(journal, Miss { switch, hop }) }
   claim result.all_distinct(it => it)
 
   set_aside = journal.entries[hop.from + 1..hop.to]
-  unavoidable_between(journal.entries[hop.from].switch, journal.entries[hop.to].switch)
+  crossings.between(journal.entries[hop.from].switch, journal.entries[hop.to].switch)
     .filter(switch => set_aside.all(entry => entry.switch != switch))
 }
 
 pub fn find_misses(journal: Journal) -> List<Miss> {
   claim are_the_misses(journal, result)
 
-  var misses = List<Miss>()
+  var misses = List<Miss>(), crossings = Crossings()
   hops = find_hops(journal)
   for done, hop in hops {
     invariant every miss in misses { is_miss(journal, miss) and hops[..done].has(miss.hop) }
@@ -96,7 +96,7 @@ pub fn find_misses(journal: Journal) -> List<Miss> {
       if is_miss(journal, miss) and hops[..done].has(miss.hop) { misses.has(miss) }
     }
 
-    misses.append(silent_switches(journal, hop).map(switch => Miss { switch, hop }))
+    misses.append(silent_switches(edit crossings, journal, hop).map(switch => Miss { switch, hop }))
   }
 
   misses

@@ -1,3 +1,4 @@
+import ./paths { unavoidable_between }
 import ./samples { journal_of, one_ball }
 import ./sifting { Entry }
 

@@ -127,6 +127,26 @@ pub fn unavoidable_between(from: Switch, to: Switch) -> List<Switch> {
   onward.filter(switch => cuts_off(switch, from, to))
 }
 
+spec fn are_the_crossings(switches: [Switch], from: Switch, to: Switch) -> Bool {
+  (every switch: Switch { switches.has(switch) == had_to_cross(switch, from, to) })
+    and switches.all_distinct(it => it)
+}
+
+// Remembers each search, since a long log asks about the same two switches thousands of times.
+pub type Crossings { known: Map<(Switch, Switch), List<Switch>> = Map() }
+  claim every ends, switches in @known { are_the_crossings(switches, ends.0, ends.1) }
+
+pub fn Crossings.new() -> Crossings { Crossings {} }
+
+pub fn Crossings.between(edit self, from: Switch, to: Switch) -> List<Switch> {
+  claim are_the_crossings(result, from, to)
+
+  if @known.get((from, to)) is some(switches) { return switches }
+  found = unavoidable_between(from, to)
+  @known[(from, to)] = found
+  found
+}
+
 // If a ball can always get round a switch, its misses leave no trace in the log.
 pub fn can_show_misses(switch: Switch) -> Bool {
   sources = Switch.all.filter(from => leads_to(from, switch))
