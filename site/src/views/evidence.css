@@ -36,6 +36,8 @@ time { flex: none; width: 2.4rem; color: var(--muted-foreground); font: .72rem v
 .names { margin: 0; padding: 0 .5rem .4rem; color: var(--muted-foreground); font-size: .72rem }
 .names :not(.is-accepted) { color: var(--hue) }
 
+.more { margin: 0 .5rem .4rem; font-size: .72rem }
+
 .story { padding: 0 .6rem .45rem; font-size: .76rem }
 .story li { display: flex; justify-content: space-between; opacity: .45; transition: opacity .2s }
 .story li.reached { opacity: 1 }

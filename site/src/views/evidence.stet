@@ -9,6 +9,9 @@ import ./wording { clock, lapse }
 
 const page_size = 3
 
+// A real switch can chatter for minutes on end, and that's one sequence of thousands of steps.
+const steps_at_a_time = 50
+
 pub view Evidence(sightings: [Sighting]) {
   var page = 1
 
@@ -16,7 +19,7 @@ pub view Evidence(sightings: [Sighting]) {
 
   <ol class="sequences" aria-label="Supporting sequences">
     for sighting in shown key sighting.first {
-      <Row sequence={sequence_of(bench.findings, sighting)}/>
+      <Row whole={sequence_of(bench.findings, sighting)}/>
     }
   </ol>
   if sightings.size > page_size {
@@ -40,13 +43,18 @@ fn narrate(step: Step) -> Text {
   }
 }
 
-view Row(sequence: Sequence) {
-  live is_showing = replay.showing == sequence
+view Row(whole: Sequence) {
+  var most_steps = steps_at_a_time
+  live opened = Sequence { ..whole, steps: whole.steps[..min(@most_steps, whole.steps.size)] }
+  live is_showing = replay.showing == @opened
 
   fn watch() {
-    replay.play(sequence)
+    replay.play(@opened)
     Window.scroll_into_view("playfield")
   }
+
+  sequence = @opened
+  left = whole.steps.size - sequence.steps.size
 
   <li class="sequence">
     <button class="plain chain" aria-label="Replay {clock(sequence.at)}" on.click={watch()}>
@@ -74,6 +82,11 @@ view Row(sequence: Sequence) {
           <span class="is-{step.mark.name}">{step.switch.label}</span>
         }
       </p>
+    }
+    if left > 0 {
+      <button class="link more" on.click={@most_steps += steps_at_a_time}>
+        "and {left.with_noun("more step", "more steps")}"
+      </button>
     }
   </li>
 }

@@ -75,3 +75,15 @@ test "a loaded log lists the switches that never closed" {
     == "15 16 21 22 24 25 26 27 32 33 35 36 37 42 44 45 46 47"
   expect tab.is_visible("42 Left ramp top")
 }
+
+test "a very long sequence is opened a piece at a time" {
+  tab = open_tab("/")
+  chatter = List.filled_by(101, i => "{i * 10},14").join("\n")
+  load(tab, "Load a log", "stuck.csv", "ms,event\n{chatter}")
+  expect tab.count(css(".sequence .token")) == 50
+  tab.click("and 51 more steps")
+  tab.click("and 1 more step")
+  expect tab.count(css(".sequence .token")) == 101 and tab.count(css(".sequence .more")) == 0
+  tab.click("Replay 0:00")
+  expect tab.count(css(".story li")) == 101
+}
