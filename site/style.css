@@ -35,7 +35,7 @@ html, body, .workshop { background: #0b0e17 }
 /* The playfield is half as wide as it's long, and is sized to fit the window's height. */
 .bench {
   display: grid; align-items: start; gap: 1rem;
-  grid-template-columns: clamp(270px, 50vh - 70px, 26vw) minmax(0, 1fr) clamp(320px, 26vw, 400px);
+  grid-template-columns: clamp(270px, 50vh - 90px, 26vw) minmax(0, 1fr) clamp(320px, 26vw, 400px);
 }
 .table-side { position: sticky; top: .75rem; display: grid; gap: .5rem }
 
@@ -84,7 +84,7 @@ html, body, .workshop { background: #0b0e17 }
 .token.large { font-size: 1.1rem }
 
 @media (width < 1100px) {
-  .bench { grid-template-columns: clamp(230px, 50vh - 70px, 34vw) minmax(0, 1fr) }
+  .bench { grid-template-columns: clamp(230px, 50vh - 90px, 34vw) minmax(0, 1fr) }
   .table-side { grid-row: span 2 }
 }
 

@@ -1,5 +1,7 @@
 import test_tabs { BrowserTab, css, open_tab }
 import ./machine/session { run_session }
+import ./rules/samples { log_a, trips }
+import ./views/loading { ledger, load }
 
 with test_tabs
 
@@ -75,4 +77,31 @@ test "every sheet fits a phone and a tablet" {
 test "nothing that's clicked or typed at random breaks the page" {
   set_time_limit(5m)
   open_tab("/").run_random_steps(150)
+}
+
+test "nor with a log and a retest loaded, which fit a phone too" {
+  set_time_limit(5m)
+  tab = open_tab("/")
+  load(tab, "Load a log", "{"long".repeat(30)}.csv", trips(400, trip => trip >= 300))
+  load(tab, "Load a retest", "{"longer".repeat(30)}.csv", log_a)
+  tab.resize(360, 800)
+  expect tab.count(css(".comparison")) == 1 and not tab.overflows_horizontally(css("html"))
+  tab.resize(1280, 800)
+  tab.run_random_steps(80)
+}
+
+test "two logs of 50,000 events are compared, and outlast a reload" {
+  set_time_limit(5m)
+  var file = "ms,event\n"
+  for i in 0..50_000 {
+    file.add("{i * 575},{["serve", "41", "43", "drain"][i % 4]}\n")
+  }
+
+  tab = open_tab("/")
+  load(tab, "Load a log", "first.csv", file)
+  load(tab, "Load a retest", "retest.csv", file.replace(",43", ",42"))
+  tab.reload()
+  expect ledger(tab) == "25,000 = 25,000 + 0" and tab.value("To minute") == "540"
+  expect tab.texts(css(".comparison tbody tr"))
+    == ["42 Left ramp top Misses balls 12500 of 12500 0 of 12500 Cured"]
 }

@@ -7,7 +7,7 @@ small { color: var(--muted-foreground); font-size: .72rem }
 .neighbors { min-height: 8rem; margin-top: .2rem }
 .neighbor {
   display: grid;
-  grid-template-columns: 6.6rem 1fr 1.7rem;
+  grid-template-columns: 6.6rem 1fr 2.3rem;
   align-items: center;
   gap: .3rem;
   width: 100%;

@@ -4,7 +4,7 @@ li { margin: 0 }
 .sequence { border-radius: 6px; background: #0b0e17 }
 
 .chain { display: flex; align-items: center; gap: .5rem; width: 100%; padding: .4rem .5rem }
-time { flex: none; width: 2.4rem; color: var(--muted-foreground); font: .72rem var(--font-digits) }
+time { flex: none; width: 2.7rem; color: var(--muted-foreground); font: .72rem var(--font-digits) }
 .tokens { display: flex; flex: 1; flex-wrap: wrap; align-items: center; gap: 4px 8px }
 .tokens small { color: var(--muted-foreground); font-size: .7rem }
 .token { position: relative }

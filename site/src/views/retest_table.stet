@@ -77,18 +77,22 @@ pub view RetestTable(comparisons: [Comparison]) {
 
   <section class="panel comparison" aria-labelledby="comparison-title">
     <h2 id="comparison-title">"Did the repair work?"</h2>
-    <data_table.Table table={@table} label="Comparison" empty="Neither log shows a pattern.">
-      view cell(row, field) {
-        comparison = comparisons.get(row.place) else return
-        match field {
-          "switch" => <button class="link" on.click={bench.select(comparison.charge.switch)}>
-            {row.switch}
-          </button>
-          "verdict" => <span class="badge {tone_of(comparison.outcome)}">{row.verdict}</span>
-          else => "{@table.cell_text(row, field)}"
+    if comparisons.is_empty() {
+      <p class="muted">"Neither log shows a pattern."</p>
+    } else {
+      <data_table.Table table={@table} label="Comparison">
+        view cell(row, field) {
+          comparison = comparisons.get(row.place) else return
+          match field {
+            "switch" => <button class="link" on.click={bench.select(comparison.charge.switch)}>
+              {row.switch}
+            </button>
+            "verdict" => <span class="badge {tone_of(comparison.outcome)}">{row.verdict}</span>
+            else => "{@table.cell_text(row, field)}"
+          }
         }
-      }
-    </data_table.Table>
+      </data_table.Table>
+    }
     if @table.page_count > 1 { <data_table.Footer table={@table}/> }
   </section>
 }
