@@ -20,7 +20,8 @@ pub live machine = @job.value.machine
 pub live serviced = @job.value.serviced
 pub live session = run_session(@machine, @serviced)
 
-// The files have names of their own so that neither is read again when the rest of the slot changes.
+// The files have names of their own so that neither is read again when the rest of the slot
+// changes.
 live first_file = @own.value.first
 live retest_file = @own.value.retest
 pub live first_log = @first_file?.load()
@@ -33,6 +34,7 @@ pub live loaded = match @own.value.on_bench {
   :first => @first_log
   :retest => @retest_log
 }
+
 pub live source = if @loaded is none { Source.machine } else { @own.value.on_bench }
 
 // Each log is investigated by itself, so that none is evidence in another.
@@ -61,6 +63,7 @@ pub live span = minutes_charted(@findings.journal.end)
 
 // The proofs start from the recording and the windows that they're given, so those must be these.
 live recording = @loaded?.log.recording() else @session.recording
+
 tested claim @findings.journal.balls == @recording.balls
   and @findings.journal.entries.size == @recording.closures.size
   and @findings.journal.windows == @windows

@@ -1,10 +1,16 @@
 // Counts the balls in play without going through them all, since a long log has thousands.
-import ./recording { Ball, balls_in_play, has_one_ball }
+import ./recording { Ball, balls_in_play, has_one_ball, is_alone, one_ball_at }
+
+part proofs/census
 
 spec fn is_ascending(times: [Int]) -> Bool {
   every j in 0..times.size {
     every i in 0..j { times[i] <= times[j] }
   }
+}
+
+spec fn overlaps(ball: Ball, from: Int, to: Int) -> Bool {
+  ball.served <= to and from <= ball.drained
 }
 
 pub type Census { pub readonly balls: List<Ball>, serves: List<Int>, drains: List<Int> }
@@ -24,10 +30,14 @@ pub fn Census.new(balls: [Ball]) -> Census {
 // How many balls are in play at some moment of the stretch.
 fn Census.during(self, from: Int, to: Int) -> Int {
   proved require from <= to
-  claim result == @balls.count(ball => ball.served <= to and from <= ball.drained)
+  claim result == @balls.count(ball => overlaps(ball, from, to))
 
-  @serves.partition_point(served => served <= to)
-    - @drains.partition_point(drained => drained < from)
+  served = @serves.partition_point(at => at <= to)
+  drained = @drains.partition_point(at => at < from)
+  proof first_part_is_counted(@serves, @balls.map(ball => ball.served), served, at => at <= to)
+  proof first_part_is_counted(@drains, @balls.map(ball => ball.drained), drained, at => at < from)
+  proof drained_balls_were_served(@balls, from, to)
+  served - drained
 }
 
 pub fn Census.in_play(self, at: Int) -> Int {
@@ -39,5 +49,6 @@ pub fn Census.in_play(self, at: Int) -> Int {
 pub fn Census.is_single_ball(self, from: Int, to: Int) -> Bool {
   claim result == has_one_ball(@balls, from, to)
 
+  proof one_ball_by_counts(@balls, from, to)
   from <= to and @during(from, to) == 1 and @in_play(from) == 1 and @in_play(to) == 1
 }

@@ -39,9 +39,10 @@ pub fn EventLog.end(self) -> Time { @events.last()?.at else 0 }
 
 pub fn EventLog.add(edit self, event: Event) {
   spec earlier = old @events
-  claim succeeds == (earlier.size < 50_000
-    and (every other in earlier { other.at <= event.at })
-    and (event.what != :drain or times_of(earlier, :drain).size < times_of(earlier, :serve).size))
+  claim succeeds
+    == (earlier.size < 50_000
+      and (every other in earlier { other.at <= event.at })
+      and (event.what != :drain or times_of(earlier, :drain).size < times_of(earlier, :serve).size))
   claim @events == if succeeds { earlier + [event] } else { earlier }
 
   if @events.size == most_events { fail Misfit.too_many }
@@ -71,10 +72,12 @@ pub fn EventLog.recording(self) -> Recording {
   }
 
   end = @end()
-  balls = List.filled_by(
-    @serves.size,
-    i => Ball { game: 1, served: @serves[i], drained: @drains.get(i) else end },
-  )
+  balls = List.filled_by(@serves.size, i => Ball {
+    game: 1,
+    served: @serves[i],
+    drained: @drains.get(i) else end,
+  })
+
   Recording { closures: @closures(), balls, end }
 }
 

@@ -1,6 +1,6 @@
 // Compares a log with a retest, to tell whether a repair worked.
 import ./causes { Cause, likely_cause }
-import ./clues { Charge, Sighting }
+import ./clues { Charge }
 import ./recording { minute }
 import ./suspects {
   Findings, Suspect, chances_of, count_chances, is_lone_ball_hit, lone_ball_hits,
@@ -26,25 +26,88 @@ pub type Outcome = still_there | new | cured | unproved(List<Lack>)
 
 pub data Comparison { charge: Charge, first: Share, retest: Share, outcome: Outcome }
 
+// The share is the charge's "N of M" in this log, and owes nothing to any other.
+spec fn is_share(findings: Findings, charge: Charge, share: Share) -> Bool {
+  share.chances == chances_of(findings.journal, charge, share.sightings)
+    and if share.sightings == 0 {
+      every it in findings.suspects { it.charge != charge }
+    } else {
+      any it in findings.suspects { it.charge == charge and it.sightings.size == share.sightings }
+    }
+}
+
+spec fn is_often(share: Share) -> Bool {
+  share.sightings >= 3 and 100 * share.sightings >= 3 * share.chances
+}
+
+spec fn chances_before(retest: Findings, charge: Charge, warm: Int) -> Int {
+  spec journal = retest.journal
+  journal.entries.count(it => is_lone_ball_hit(journal, it, charge.switch) and it.at < warm)
+    + retest.misses.count(
+      it => it.switch == charge.switch and journal.entries[it.hop.from].at < warm
+    )
+}
+
+// The four conditions of a cure, for a suspect of the first log with that cause.
+spec fn is_cure(suspect: Suspect, cause: Cause, retest: Findings, share: Share) -> Bool {
+  counted = match cause {
+    :heat(from_minute) =>
+      share.chances - chances_before(retest, suspect.charge, from_minute * 60_000)
+    else => share.chances
+  }
+
+  100 * share.sightings < 3 * share.chances
+    and counted * suspect.sightings.size >= 5 * suspect.chances
+    and (any it in retest.journal.entries {
+      it.switch == suspect.charge.switch and it.verdict == :accepted
+    })
+    and retest.journal.windows.bounce >= 40
+    and retest.journal.windows.phantom >= 8
+}
+
+spec fn is_fair(first: Findings, retest: Findings, row: Comparison) -> Bool {
+  is_share(first, row.charge, row.first)
+    and is_share(retest, row.charge, row.retest)
+    and match row.outcome {
+      :still_there => is_often(row.first) and is_often(row.retest)
+      :new => not is_often(row.first) and is_often(row.retest)
+      :cured | :unproved(_) => is_often(row.first)
+        and not is_often(row.retest)
+        and any suspect in first.suspects {
+          suspect.charge == row.charge
+            and likely_cause(first.journal, suspect) returns _
+            and if likely_cause(first.journal, suspect) returns cause {
+              (row.outcome == :cured) == is_cure(suspect, cause, retest, row.retest)
+            }
+        }
+    }
+}
+
 fn suspect_for(findings: Findings, charge: Charge) -> read Suspect? {
   findings.suspects.first_where(suspect => suspect.charge == charge)
 }
 
 fn share_of(findings: Findings, charge: Charge) -> Share {
+  claim is_share(findings, charge, result)
+
   sightings = suspect_for(findings, charge)?.sightings.size else 0
   Share { sightings, chances: count_chances(findings.journal, charge, sightings) }
 }
 
 // Heat is only ever blamed for misses, so these are the chances to see one.
-fn warm_chances(retest: Findings, charge: Charge, from_minute: Int) -> Int {
-  from = from_minute * minute
-  lone_ball_hits(retest.journal, charge.switch).count(hit => hit.at >= from)
-    + retest.misses.count(miss => miss.switch == charge.switch and retest.time_of(miss) >= from)
+fn cold_chances(retest: Findings, charge: Charge, from_minute: Int) -> Int {
+  claim result == chances_before(retest, charge, from_minute * 60_000)
+
+  warm = from_minute * minute
+  lone_ball_hits(retest.journal, charge.switch).count(hit => hit.at < warm)
+    + retest.misses.count(miss => miss.switch == charge.switch and retest.time_of(miss) < warm)
 }
 
-fn find_lacks(suspect: Suspect, cause: Cause, retest: Findings) -> List<Lack> {
+fn find_lacks(suspect: Suspect, cause: Cause, retest: Findings, share: Share) -> List<Lack> {
+  proved require is_share(retest, suspect.charge, share)
+  claim result.is_empty() == is_cure(suspect, cause, retest, share)
+
   var lacks = List<Lack>()
-  share = share_of(retest, suspect.charge)
   to_be_rare = 100 * share.sightings / percent_for_a_pattern + 1
   if share.sightings > 0 and share.chances < to_be_rare {
     lacks.push(:still_seen(to_be_rare - share.chances))
@@ -52,7 +115,7 @@ fn find_lacks(suspect: Suspect, cause: Cause, retest: Findings) -> List<Lack> {
 
   needed = (sightings_expected * suspect.chances).ceil_div(suspect.sightings.size)
   if cause is :heat(from_minute) {
-    warm = warm_chances(retest, suspect.charge, from_minute)
+    warm = share.chances - cold_chances(retest, suspect.charge, from_minute)
     if warm < needed { lacks.push(:too_few_when_warm(needed - warm, from_minute)) }
   } else if share.chances < needed {
     lacks.push(:too_few_chances(needed - share.chances))
@@ -66,30 +129,70 @@ fn find_lacks(suspect: Suspect, cause: Cause, retest: Findings) -> List<Lack> {
   lacks
 }
 
-fn outcome_of(first: Findings, retest: Findings, charge: Charge) -> Outcome {
-  if suspect_for(first, charge) is some(suspect) and suspect.is_pattern() {
-    if suspect_for(retest, charge) is some(again) and again.is_pattern() { return :still_there }
-    lacks = find_lacks(suspect, likely_cause(first.journal, suspect), retest)
-    return if lacks.is_empty() { :cured } else { :unproved(lacks) }
+fn compare_one(first: Findings, retest: Findings, charge: Charge) -> Comparison {
+  proved require is_pattern_in(first, charge) or is_pattern_in(retest, charge)
+  claim result.charge == charge and is_fair(first, retest, result)
+
+  share = share_of(retest, charge)
+  outcome = if suspect_for(first, charge) is some(suspect) and suspect.is_pattern() {
+    if is_pattern_in(retest, charge) {
+      Outcome.still_there
+    } else {
+      lacks = find_lacks(suspect, likely_cause(first.journal, suspect), retest, share)
+      if lacks.is_empty() { Outcome.cured } else { :unproved(lacks) }
+    }
+  } else {
+    :new
   }
 
-  :new
+  Comparison { charge, first: share_of(first, charge), retest: share, outcome }
+}
+
+fn is_pattern_in(findings: Findings, charge: Charge) -> Bool {
+  findings.suspects.any(suspect => suspect.charge == charge and suspect.is_pattern())
 }
 
 fn patterns(findings: Findings) -> List<Charge> {
+  claim every charge: Charge { result.has(charge) == is_pattern_in(findings, charge) }
+  claim result.all_distinct(it => it)
+
   findings.suspects.filter(suspect => suspect.is_pattern()).map(suspect => suspect.charge)
 }
 
 // The first log's patterns in their order, and then the retest's new ones.
 pub fn compare(first: Findings, retest: Findings) -> List<Comparison> {
   require first.journal.windows == retest.journal.windows
+  claim every row in result { is_fair(first, retest, row) }
+
+  // Every pattern of either log is listed, and only once.
+  claim every charge: Charge {
+    if is_pattern_in(first, charge) or is_pattern_in(retest, charge) {
+      any row in result { row.charge == charge }
+    }
+  }
+
+  claim result.all_distinct(row => row.charge)
 
   known = patterns(first)
   charges = known + patterns(retest).filter(charge => not known.has(charge))
-  charges.map(charge => Comparison {
-    charge,
-    first: share_of(first, charge),
-    retest: share_of(retest, charge),
-    outcome: outcome_of(first, retest, charge),
-  })
+  rows = charges.map(charge => compare_one(first, retest, charge))
+  prove every i, charge in charges { rows[i].charge == charge }
+  rows
+}
+
+// Nobody is told that a fault is gone on the strength of a few balls, of a switch that's dead, or
+// of a retest in which it's as bad as ever.
+pub proof fn no_false_comfort(first: Findings, retest: Findings) {
+  require first.journal.windows == retest.journal.windows
+
+  claim if compare(first, retest) returns rows {
+    every row in rows {
+      if row.outcome == :cured {
+        row.retest.chances >= 5
+          and row.retest.chances * row.first.sightings >= 5 * row.first.chances
+          and row.retest.sightings * row.first.chances < row.first.sightings * row.retest.chances
+          and any it in retest.journal.entries { it.switch == row.charge.switch }
+      }
+    }
+  }
 }

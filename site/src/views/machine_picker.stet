@@ -4,6 +4,7 @@ import ../machine/games { session_minutes }
 
 pub view MachinePicker() {
   if bench.loaded is not none { return }
+
   played = bench.session.recording.balls.last()?.game else 0
 
   <div class="picker">
