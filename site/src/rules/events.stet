@@ -15,6 +15,12 @@ pub spec fn times_of(events: [Event], what: What) -> [Time] {
   events.filter(event => event.what == what).map(event => event.at)
 }
 
+pub spec fn can_follow(earlier: [Event], event: Event) -> Bool {
+  earlier.size < 50_000
+    and (every other in earlier { other.at <= event.at })
+    and (event.what != :drain or times_of(earlier, :drain).size < times_of(earlier, :serve).size)
+}
+
 fn Event.as_closure(self) -> Closure? {
   :closure(switch) = @what else return none
   Closure { at: @at, switch }
@@ -26,6 +32,7 @@ pub type EventLog {
   drains: List<Time> = [],
 }
   claim @events.size <= most_events
+  claim every i, event in @events { can_follow(@events[..i], event) }
   claim every j in 0..@events.size {
     every i in 0..j { @events[i].at <= @events[j].at }
   }
@@ -38,12 +45,8 @@ pub fn EventLog.new() -> EventLog { EventLog {} }
 pub fn EventLog.end(self) -> Time { @events.last()?.at else 0 }
 
 pub fn EventLog.add(edit self, event: Event) {
-  spec earlier = old @events
-  claim succeeds
-    == (earlier.size < 50_000
-      and (every other in earlier { other.at <= event.at })
-      and (event.what != :drain or times_of(earlier, :drain).size < times_of(earlier, :serve).size))
-  claim @events == if succeeds { earlier + [event] } else { earlier }
+  claim succeeds == can_follow(old @events, event)
+  claim @events == if succeeds { old @events + [event] } else { old @events }
 
   if @events.size == most_events { fail Misfit.too_many }
   if event.at < @end() { fail Misfit.backwards }

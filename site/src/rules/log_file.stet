@@ -1,7 +1,9 @@
 // The text file that holds a log.
-import ./events { Event, EventLog, Misfit, What }
+import ./events { Event, EventLog, Misfit, What, can_follow }
 import ./recording { Time }
 import ./switches { Switch }
+
+part proofs/log_file
 
 const byte_order_mark: [u8] = [0xef, 0xbb, 0xbf]
 
@@ -16,6 +18,20 @@ pub type Problem =
 // Lines are counted from 1, including the blank ones.
 pub type Refusal = bad_line(number: Int, problem: Problem) | no_closure
 
+spec fn word_of(what: What) -> [u8] {
+  match what {
+    :serve => "serve".bytes
+    :drain => "drain".bytes
+    :closure(switch) => signed_decimal(switch.number)
+  }
+}
+
+spec fn line_of(event: Event) -> [u8] { signed_decimal(event.at) + [','] + word_of(event.what) }
+
+pub spec fn file_of(events: [Event]) -> [u8] {
+  "ms,event\n".bytes + events.flat_map(event => line_of(event) + ['\n'])
+}
+
 // The line's two fields, without the spaces around them.
 fn fields_of(line: [u8]) -> ([u8], [u8])? {
   (first, some(second)) = line.cut(',') else return none
@@ -28,6 +44,10 @@ fn is_heading(line: [u8]) -> Bool {
 }
 
 fn read_time(field: [u8]) -> Time {
+  claim every at: Time {
+    if field == signed_decimal(at) { succeeds and result == at }
+  }
+
   if field.is_empty() or not field.all(byte => byte.is_digit()) { fail Problem.bad_time }
 
   // It's all digits, so it's only refused here for being too large.
@@ -36,6 +56,10 @@ fn read_time(field: [u8]) -> Time {
 }
 
 fn read_what(field: [u8]) -> What? {
+  claim every what: What {
+    if field == word_of(what) { result == what }
+  }
+
   if field == "serve".bytes { return :serve }
   if field == "drain".bytes { return :drain }
   number = try field.parse_digits(10)
@@ -43,15 +67,45 @@ fn read_what(field: [u8]) -> What? {
 }
 
 fn read_event(line: [u8]) -> Event {
+  claim every event: Event {
+    if line == line_of(event) { succeeds and result == event }
+  } by {
+    line_has_its_fields(event)
+  }
+
   (time, what) = fields_of(line) else fail Problem.not_two_fields
   Event { at: read_time(time), what: read_what(what) else fail Problem.unknown_event }
 }
 
 // This takes bytes, so that a line that isn't text is refused by its number like any other.
 pub fn read_log(file: [u8]) -> EventLog {
-  var log = EventLog(), number = 0, has_heading = false
-  for line in (file.strip_prefix(byte_order_mark) else file).split('\n') {
-    number += 1
+  claim if succeeds { not result.closures().is_empty() }
+  claim every saved: EventLog {
+    if file == file_of(saved.events) and not saved.closures().is_empty() {
+      succeeds and result.events == saved.events
+    }
+  }
+
+  text = file.strip_prefix(byte_order_mark) else file
+  prove every saved: EventLog {
+    if file == file_of(saved.events) { are_the_lines(text.parts('\n'), saved.events) }
+  } by {
+    file_has_its_lines(saved.events)
+  }
+
+  var log = EventLog(), has_heading = false
+  for done, line in text.split('\n') {
+    invariant every saved: EventLog {
+      if file == file_of(saved.events) { has_read(done, saved.events, has_heading, log.events) }
+    }
+
+    prove every saved: EventLog {
+      if file == file_of(saved.events) { is_next_line(line, done, saved.events) }
+    } by {
+      if 0 < done <= saved.events.size { line_has_its_fields(saved.events[done - 1]) }
+    }
+
+    number = done + 1
     if line.trim().is_empty() { continue }
     if not has_heading {
       if not is_heading(line) { fail Refusal.bad_line(number, :bad_heading) }
@@ -68,6 +122,8 @@ pub fn read_log(file: [u8]) -> EventLog {
 }
 
 fn word_for(what: What) -> Text {
+  claim result.bytes == word_of(what)
+
   match what {
     :serve => "serve"
     :drain => "drain"
@@ -76,6 +132,8 @@ fn word_for(what: What) -> Text {
 }
 
 pub fn write_log(events: [Event]) -> Text {
+  claim result.bytes == file_of(events)
+
   var text = "ms,event\n"
   for event in events { text.add("{event.at},{word_for(event.what)}\n") }
 
