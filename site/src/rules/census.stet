@@ -52,3 +52,18 @@ pub fn Census.is_single_ball(self, from: Int, to: Int) -> Bool {
   proof one_ball_by_counts(@balls, from, to)
   from <= to and @during(from, to) == 1 and @in_play(from) == 1 and @in_play(to) == 1
 }
+
+// A log doesn't say which ball drained. However the serves and drains are paired, the same
+// stretches have a lone ball, so a wrong guess can't make multiball into evidence.
+pub proof fn pairing_changes_nothing(one: [Ball], other: [Ball], from: Int, to: Int) {
+  require is_permutation(one.map(ball => ball.served), other.map(ball => ball.served))
+  require is_permutation(one.map(ball => ball.drained), other.map(ball => ball.drained))
+  claim balls_in_play(one, from) == balls_in_play(other, from)
+  claim has_one_ball(one, from, to) == has_one_ball(other, from, to)
+
+  same_times_overlap_alike(one, other, from, from)
+  same_times_overlap_alike(one, other, to, to)
+  if from <= to { same_times_overlap_alike(one, other, from, to) }
+  one_ball_by_counts(one, from, to)
+  one_ball_by_counts(other, from, to)
+}

@@ -60,12 +60,21 @@ pub fn EventLog.add(edit self, event: Event) {
   @events.push(event)
 }
 
-pub fn EventLog.closures(self) -> List<Closure> { @events.filter_map(event => event.as_closure()) }
+pub fn EventLog.closures(self) -> List<Closure> {
+  spec listed = @events.filter(event => event.what is :closure(_))
+  claim result.size == listed.size
+  claim every i, it in result {
+    listed[i].at == it.at and listed[i].what == :closure(it.switch)
+  }
+
+  @events.filter_map(event => event.as_closure())
+}
 
 // A log doesn't say where one game ends and the next begins, so all its balls are of the first.
 pub fn EventLog.recording(self) -> Recording {
   spec serves = times_of(@events, :serve)
   spec drains = times_of(@events, :drain)
+  claim never panics
   claim result.closures == @closures() and result.end == @end()
 
   // Balls drain in the order that they were served, and the rest stay in play until the end.

@@ -79,6 +79,7 @@ fn read_event(line: [u8]) -> Event {
 
 // This takes bytes, so that a line that isn't text is refused by its number like any other.
 pub fn read_log(file: [u8]) -> EventLog {
+  claim never panics
   claim if succeeds { not result.closures().is_empty() }
   claim every saved: EventLog {
     if file == file_of(saved.events) and not saved.closures().is_empty() {

@@ -20,6 +20,22 @@ proof fn drained_balls_were_served(balls: [Ball], from: Int, to: Int) {
       - balls.map(ball => ball.drained).count(at => at < from)
 }
 
+proof fn same_times_overlap_alike(one: [Ball], other: [Ball], from: Int, to: Int) {
+  require from <= to
+  require is_permutation(one.map(ball => ball.served), other.map(ball => ball.served))
+  require is_permutation(one.map(ball => ball.drained), other.map(ball => ball.drained))
+  claim one.count(ball => overlaps(ball, from, to)) == other.count(ball => overlaps(ball, from, to))
+
+  drained_balls_were_served(one, from, to)
+  drained_balls_were_served(other, from, to)
+  permutation_filter(one.map(ball => ball.served), other.map(ball => ball.served), at => at <= to)
+  permutation_filter(
+    one.map(ball => ball.drained),
+    other.map(ball => ball.drained),
+    at => at < from,
+  )
+}
+
 proof fn only_one_overlaps(balls: [Ball], from: Int, to: Int, only: Int) {
   require 0 <= only < balls.size, overlaps(balls[only], from, to)
   claim (balls.count(ball => overlaps(ball, from, to)) == 1)
