@@ -36,6 +36,8 @@ fn Census.during(self, from: Int, to: Int) -> Int {
   drained = @drains.partition_point(at => at < from)
   proof first_part_is_counted(@serves, @balls.map(ball => ball.served), served, at => at <= to)
   proof first_part_is_counted(@drains, @balls.map(ball => ball.drained), drained, at => at < from)
+
+  // A ball that drained before the stretch is among those that were served by its end.
   proof drained_balls_were_served(@balls, from, to)
   served - drained
 }

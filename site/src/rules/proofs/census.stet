@@ -7,10 +7,6 @@ proof fn first_part_is_counted(sorted: [Int], times: [Int], size: Int, counts: f
   claim times.count(counts) == size
 
   prove sorted[..size].count(counts) == size
-  prove sorted[size..].count(counts) == 0
-  prove sorted.count(counts) == size
-
-  permutation_filter(sorted, times, counts)
 }
 
 proof fn drained_balls_were_served(balls: [Ball], from: Int, to: Int) {
@@ -28,23 +24,12 @@ proof fn same_times_overlap_alike(one: [Ball], other: [Ball], from: Int, to: Int
 
   drained_balls_were_served(one, from, to)
   drained_balls_were_served(other, from, to)
-  permutation_filter(one.map(ball => ball.served), other.map(ball => ball.served), at => at <= to)
-  permutation_filter(
-    one.map(ball => ball.drained),
-    other.map(ball => ball.drained),
-    at => at < from,
-  )
 }
 
 proof fn only_one_overlaps(balls: [Ball], from: Int, to: Int, only: Int) {
   require 0 <= only < balls.size, overlaps(balls[only], from, to)
   claim (balls.count(ball => overlaps(ball, from, to)) == 1)
     == every i, ball in balls { overlaps(ball, from, to) == (i == only) }
-
-  prove balls.count(ball => overlaps(ball, from, to))
-    == balls[..only].count(ball => overlaps(ball, from, to))
-      + 1
-      + balls[only + 1..].count(ball => overlaps(ball, from, to))
 }
 
 proof fn one_ball_by_counts(balls: [Ball], from: Int, to: Int) {

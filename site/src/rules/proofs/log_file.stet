@@ -21,15 +21,11 @@ proof fn file_has_its_lines(events: [Event]) {
   last = events.last() else return
   earlier = events[..events.size - 1]
   file_has_its_lines(earlier)
-  line_has_its_fields(last)
 
   // The earlier lines end with a newline, after which the last one goes.
   before = file_of(earlier)[..file_of(earlier).size - 1]
   prove file_of(earlier) == before + ['\n'] + []
   prove file_of(events) == before + ['\n'] + (line_of(last) + ['\n'] + [])
-  parts_join(before, '\n', [])
-  parts_join(before, '\n', line_of(last) + ['\n'] + [])
-  parts_join(line_of(last), '\n', [])
 }
 
 // What the reader has after that many lines of a saved file.
