@@ -25,7 +25,7 @@ pub live session = run_session(@machine, @serviced)
 live first_file = @own.value.first
 live retest_file = @own.value.retest
 pub live first_log = @first_file?.load()
-pub live retest_log = @retest_file?.load()
+pub live retest_log = if @first_log is none { none } else { @retest_file?.load() }
 pub live is_unstored = @own.has_failed
 
 // The restorer's own log, if that's what is on the bench.

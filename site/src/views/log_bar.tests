@@ -166,3 +166,11 @@ test "two tabs share the logs, and a removal in one reaches the other's replay" 
   other.click("Remove my logs")
   expect ledger(one) == "4,352 = 4,163 + 189" and one.count(css(".pinball, .file-name")) == 0
 }
+
+test "a retest isn't left on the bench, with no way back, if its first log has been damaged" {
+  tab = open_tab("/")
+  files = `"first":{"name":"A","text":"ms"},"retest":{"name":"B","text":"ms,event\n0,11"}`
+  tab.store(:local, "pinball-logs", "\{{files},\"on_bench\":\"retest\"}")
+  tab.reload()
+  expect ledger(tab) == "4,352 = 4,163 + 189"
+}
