@@ -2,7 +2,7 @@
 
 A restored pinball machine plays well, except that some shots don't score. This page invents 90
 minutes of test games on such a machine, and works out from the switch log alone which switches miss
-balls, bounce, or fire with others.
+balls, bounce, or fire with others. It does the same for a log from your own machine.
 
 - **Click a switch** on the playfield to chart what fired before and after it, the gaps between its
   hits, and its minutes since power-on. Point at a column to see what's in it, or Tab to its chart
@@ -12,6 +12,8 @@ balls, bounce, or fire with others.
 - **Service it and retest** runs the same games with that switch mended.
 - **Next machine** brings five new faults, and the **Answer key** says what was really planted. The
   browser remembers which machine is on the bench, and the repairs of every machine.
+- **Load a log** of your own, and after a repair **Load a retest** to learn whether it worked. The
+  browser keeps both until you remove them. **Save this log** downloads what's on the bench.
 
 It's written in Stet, whose pages are experimental, and has no server. It has only been tried in
 Chromium. These commands need Node 22.15 or later.
@@ -61,9 +63,9 @@ judged with the current windows, and one's closures are never evidence in the ot
 
 ## The rules, and what's proved
 
-These are proved for every log, whatever the timing windows. They hold of the `Journal` and the
-`Findings` that the page reads, which only `sift` and `investigate` make, and which no other file
-can change. The first three are the brief's.
+These are proved for every log, invented or loaded, whatever the timing windows. They hold of the
+`Journal` and the `Findings` that the page reads, which only `sift` and `investigate` make, and
+which no other file can change. The first three are the brief's.
 
 1. **A miss is counted only when the ball's recorded path had to cross that switch.** Each miss lies
    between two accepted hits in a row. Some route on the playfield's map joins those two, and every
@@ -88,33 +90,61 @@ These are proved of the figures that the views are given.
 
 - The charts of what fired before and after, and of the minutes, count each of the switch's misses
   once, in the right bar, and no other miss. The chart of minutes does that for its closures too.
-- The widest range of minutes takes in every closure.
+- That chart has 18 columns, each the smallest multiple of 5 minutes that takes in the recording's
+  end. The widest range of minutes takes in every closure.
+- A switch is listed as never closed just when the log has no closure of it.
 - A sequence says "in multiball" just when two balls were in play at some moment of its sighting,
   and then it shows no miss. Otherwise it shows just the misses that were found in or next to its
   sighting. A miss's own sequence always shows it.
 - A switch is given a symptom for its lamp just when one of its suspects is marked as a pattern.
 
+These are proved of a comparison.
+
+- Every pattern of either log is listed once, nothing else is, and each has the verdict in the table
+  above. So **a fault is never called cured unless the retest gave it enough chances to show.**
+  Whether heat is blamed, and from which minute, is only tested.
+- Each "N of M" is worked out from its own log alone.
+- Whatever the cause, a cured fault had at least 5 chances, its rate has gone down, and its switch
+  closed in the retest.
+
+These are proved of a log's file.
+
+- Reading never panics. A log that's accepted has a closure, at most 50,000 events, times that never
+  go down and stay under 8 hours, and a ball for every drain.
+- Its recording has just its closures, in order. Its balls drain in the order that they were served,
+  or else at the last line. Any other pairing of those times would have a lone ball in just the same
+  stretches.
+- **A loaded log that's saved reads back with the same events,** which are all that its findings
+  come from. For an invented machine, turning the games into events is only tested.
+- Loading a log drops the retest, loading a retest keeps the first log, and changing what's on the
+  bench loses neither.
+
 It's also proved that changing machines loses no machine's repairs and gives none to another, and
-that a service or an undo changes just that switch of that machine. Saving them in the browser is
-only tested.
+that a service or an undo changes just that switch of that machine. Saving repairs and logs in
+the browser is only tested.
 
 ### Where the proofs stop
 
 - The map is taken as given, and so are the machine's times for serving and draining each ball.
 - Sifting and investigating are proved to end without a panic, taking some claims of Stet's library
   on trust. The figures for the chart of minutes are proved not to panic either. The other claims
-  on charts and sequences are only about calls that return.
+  on charts, sequences and comparisons are only about calls that return.
 - No proof covers a view, or what the page passes to these functions.
 
 ## What's checked at run time
 
-A recording has to be in time order, with no closure outside the 90 minutes and no ball that drains
-before it's served. One that isn't can't be made, and trying panics.
+A recording has to be in time order, with no closure after its end and no ball that drains before
+it's served. An invented one that isn't can't be made, and trying panics. For a loaded one, that's
+proved. Two logs can only be compared if they were judged with the same windows.
 
 ## What's only tested
 
-- That the page investigates the session and the windows that are on the bench. Their balls, number
-  of closures and windows are compared after every event of every page test.
+- That the page investigates the log and the windows that are on the bench. Their balls, number of
+  closures and windows are compared after every event of every page test.
+- That an invented machine's saved log loads back with the same verdicts, misses and suspects, on a
+  sample of machines and on generated recordings.
+- How untidy lines are read, which lines are refused, and the reason and line number that are given.
+- What an unproved repair is said to lack, and how many more chances it needs.
 - The order and timing of a sequence's steps, the neighbors' hits and phantoms, the multiball strip,
   and which switches can show misses at all. These are compared with plain, slow models.
 - The chart of gaps, the log's rows, the order of the suspects, the line between a pattern and
@@ -122,8 +152,8 @@ before it's served. One that isn't can't be made, and trying panics.
 - That the invented balls keep to the map and to their times in play, and that on a sample of
   machines the suspects are the faults that were planted, and each miss and phantom really happened.
 - That on a sample of machines, "Case closed" isn't shown while a planted fault is left.
-- Everything that's drawn. Page tests read back the figures, lists and charts of machine 1, and
-  check that the keys reach every tooltip.
+- Everything that's drawn. Page tests read back the figures, lists and charts of machine 1 and of
+  loaded logs, up to two of 50,000 events, and check that the keys reach every tooltip.
 
 ## Decisions that the owner has settled
 
@@ -159,18 +189,29 @@ Each has a known limit. The counts are from one run of all 9,999 machines, at th
 - The range of minutes narrows the selected switch's figures and log. The ledger and the suspects
   always cover the whole session.
 - In a replay, only the switches come from the log. A loose ball's line between them is a sketch.
+- A sequence of over 50 steps, as from a switch that chatters for minutes, opens 50 at a time. Its
+  replay plays those that are open.
+- In a file, tabs count as spaces, a number may have leading zeros, and words are in lower case. A
+  file with no closure is refused without a line number, since no one line is at fault.
+- A ball is in play at the moments of its serve and its drain. So a serve in the same millisecond as
+  a drain is a moment of multiball, whichever line comes first.
+- A retest goes on the bench when it's loaded. The selected switch stays the same between the two
+  logs. The range of minutes does too, unless the columns' width changes, which resets it.
+- Where heat is blamed, the first log's rate is still its whole "N of M". A miss's minute is that of
+  the hit before it.
 
 ## The code
 
 | In site/src | |
 |-|-|
-| rules/ | The detective: the map, sifting, misses, clues, suspects and chart figures. Its claims are here, and the longer lemmas are in rules/proofs/. |
+| rules/ | The detective: log files, the map, sifting, misses, clues, suspects, retests and chart figures. Its claims are here, and the longer lemmas are in rules/proofs/. |
 | machine/ | The invented machine: its games, its faults and its geometry. |
-| job.stet | What the browser remembers, with its claims. |
+| job.stet, logs.stet | What the browser remembers, with its claims. |
 | bench.stet, replay.stet | The page's state. |
 | app.stet, views/ | What's drawn. |
 
-It uses Stet's look, data table, pagination, tabs, dialog, toasts, tooltips, range slider, list keys
-and icons. Stet has no part for charts here, so those are plain markup. It leaves out zoomable,
-since the whole playfield fits on the screen, and panes, since the columns have to stack on a phone.
-The wiring matrix is a grid of buttons and not a data table, since its cells have fixed places.
+It uses Stet's look, data table, pagination, tabs, dialog, toasts, tooltips, range slider, list
+keys, file button and icons. Stet has no part for charts here, so those are plain markup. It leaves
+out zoomable, since the whole playfield fits on the screen, panes, since the columns have to stack
+on a phone, and the queue of uploads, since no file leaves the browser. The wiring matrix is a grid
+of buttons and not a data table, since its cells have fixed places.
