@@ -26,7 +26,7 @@ Chromium. These commands need Node 22.15 or later.
 ## Your own logs
 
 The file is text, headed `ms,event`. Each later line has whole milliseconds since power-on, a comma,
-and a switch's number, `serve` or `drain`.
+and a switch's number, `serve`, `drain`, `pause` or `resume`.
 
     ms,event
     0,serve
@@ -44,6 +44,29 @@ and a switch's number, `serve` or `drain`.
   last line.
 - A loaded log has no answer key, service or "Case closed". It lists the switches that never closed.
 - A saved log loads back with the same verdicts, misses and suspects.
+
+### Pauses
+
+Put `pause` and `resume` around whatever you press by hand. **Whatever is pressed in a pause, the
+suspects and the comparison stay the same.**
+
+- The order of the lines decides what's in a pause, even at one time. A pause that's never resumed
+  lasts to the end of the log.
+- A closure in a pause is set aside as "By hand". It's never a hit, a sighting or a chance, and never
+  makes another closure a bounce, a phantom or unclear.
+- Serves and drains in a pause count as usual.
+- A switch that closed only in pauses is among those that never closed, marked "only by hand".
+- A pause during a pause is refused, and so is a resume outside one. Both events count toward the
+  50,000. A log whose closures are all in pauses does load.
+- The pauses are marked under the chart of minutes. Saving and reloading keep them.
+
+**A question for the owner: should a miss be counted across a pause?** For now it isn't, even if
+nothing was pressed. Take 41, a pause, and then 43. If 42 closed in the pause, that may have been the
+ball, and rule 1 below never blames a switch that closed. What's pressed mustn't change the
+suspects, so 42 can't be blamed when it didn't close either. The cost is that a real miss is
+overlooked if a pause falls between its two hits.
+
+### Retests
 
 Once there's a retest, each suspect that's a pattern in either log gets one verdict. Both logs are
 judged with the current windows, and one's closures are never evidence in the other.
@@ -171,6 +194,10 @@ Each has a known limit. The counts are from one run of all 9,999 machines, at th
    first would be taken for the ball. No invented fault does either, but a real machine's could.
 5. **A reload resets the windows,** so that a trial setting isn't forgotten. One that suits your
    machine has to be set again.
+6. **An unbroken burst of bounces is one sighting, however long.** So a switch that chatters without
+   a break reads "1 of 1" and "Maybe chance", even after thousands of bounces.
+7. **A cure allows sightings, if they're under 3% of the chances.** So a retest with 3 sightings in
+   101 chances can be Cured.
 
 ## Decisions where the brief is silent
 
@@ -199,6 +226,11 @@ Each has a known limit. The counts are from one run of all 9,999 machines, at th
   logs. The range of minutes does too, unless the columns' width changes, which resets it.
 - Where heat is blamed, the first log's rate is still its whole "N of M". A miss's minute is that of
   the hit before it.
+- Closures by hand are raw closures, so the ledger, the matrix, the chart of minutes, the Log tab and
+  its download have them. The Log tab's "Came after" and "Gap" go by the line before, whoever closed
+  it. The other charts and the sequences leave them out.
+- The hits on either side of a pause aren't each other's "fired before" or "fired after". The timing
+  windows do reach across a pause, if it's that short.
 
 ## The code
 
