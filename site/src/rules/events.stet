@@ -1,24 +1,31 @@
-// A real machine's log, as the serves, drains and closures that it lists.
+// A real machine's log, as the serves, drains, pauses and closures that it lists.
 import ./recording { Ball, Closure, Recording, Time }
 import ./switches { Switch }
 
 pub const most_events = 50_000
 
-pub type What = serve | drain | closure(Switch)
+pub type What = serve | drain | pause | resume | closure(Switch)
 
 pub data Event { at: Time, what: What }
 
 // Why an event can't come next.
-pub type Misfit = too_many | backwards | no_ball
+pub type Misfit = too_many | backwards | no_ball | already_paused | not_paused
 
 pub spec fn times_of(events: [Event], what: What) -> [Time] {
   events.filter(event => event.what == what).map(event => event.at)
+}
+
+// Whether a line that came after these would be in a pause.
+pub spec fn is_paused(events: [Event]) -> Bool {
+  times_of(events, :resume).size < times_of(events, :pause).size
 }
 
 pub spec fn can_follow(earlier: [Event], event: Event) -> Bool {
   earlier.size < 50_000
     and (every other in earlier { other.at <= event.at })
     and (event.what != :drain or times_of(earlier, :drain).size < times_of(earlier, :serve).size)
+    and (event.what != :pause or not is_paused(earlier))
+    and (event.what != :resume or is_paused(earlier))
 }
 
 fn Event.as_closure(self) -> Closure? {
@@ -30,6 +37,8 @@ pub type EventLog {
   pub readonly events: List<Event> = [],
   serves: List<Time> = [],
   drains: List<Time> = [],
+  pauses: List<Time> = [],
+  resumes: List<Time> = [],
 }
   claim @events.size <= most_events
   claim every i, event in @events { can_follow(@events[..i], event) }
@@ -38,6 +47,8 @@ pub type EventLog {
   }
   claim @serves == times_of(@events, :serve) and @drains == times_of(@events, :drain)
   claim @drains.size <= @serves.size and every i, drained in @drains { @serves[i] <= drained }
+  claim @pauses == times_of(@events, :pause) and @resumes == times_of(@events, :resume)
+  claim @resumes.size <= @pauses.size <= @resumes.size + 1
 
 pub fn EventLog.new() -> EventLog { EventLog {} }
 
@@ -54,6 +65,10 @@ pub fn EventLog.add(edit self, event: Event) {
     :serve => @serves.push(event.at)
     :drain if @drains.size < @serves.size => @drains.push(event.at)
     :drain => fail Misfit.no_ball
+    :pause if @resumes.size == @pauses.size => @pauses.push(event.at)
+    :pause => fail Misfit.already_paused
+    :resume if @resumes.size < @pauses.size => @resumes.push(event.at)
+    :resume => fail Misfit.not_paused
     :closure(_) => {}
   }
 

@@ -22,6 +22,8 @@ spec fn word_of(what: What) -> [u8] {
   match what {
     :serve => "serve".bytes
     :drain => "drain".bytes
+    :pause => "pause".bytes
+    :resume => "resume".bytes
     :closure(switch) => signed_decimal(switch.number)
   }
 }
@@ -62,6 +64,8 @@ fn read_what(field: [u8]) -> What? {
 
   if field == "serve".bytes { return :serve }
   if field == "drain".bytes { return :drain }
+  if field == "pause".bytes { return :pause }
+  if field == "resume".bytes { return :resume }
   number = try field.parse_digits(10)
   :closure(try Switch.all.first_where(switch => switch.number == number))
 }
@@ -128,6 +132,8 @@ fn word_for(what: What) -> Text {
   match what {
     :serve => "serve"
     :drain => "drain"
+    :pause => "pause"
+    :resume => "resume"
     :closure(switch) => "{switch.number}"
   }
 }

@@ -2,7 +2,7 @@ import ../machine/session { run_session }
 import ./clues { Charge }
 import ./events { events_of }
 import ./recording { Closure, Recording, balls_in_play }
-import ./samples { Play, log_a }
+import ./samples { Play, log_a, log_of }
 import ./sifting { Tally, Windows, sift }
 import ./suspects { Findings, investigate }
 
@@ -93,6 +93,32 @@ test "the event after the 50,000th is refused" {
   full = "ms,event\n\n0,serve\n" + "7,11\n".repeat(49_999)
   expect read_log(full).events.size == 50_000
   expect read_log(full + "7,drain") fails Refusal.bad_line(50_003, :misfit(:too_many))
+}
+
+test "pauses and resumes have to take turns, even at one time" {
+  (lines, number, misfit) = each(
+    ("0,23 5,pause 9,pause", 4, Misfit.already_paused),
+    ("0,23 5,resume", 3, :not_paused),
+    ("0,23 5,resume 5,pause", 3, :not_paused),
+    ("0,23 5,pause 5,resume 5,resume", 5, :not_paused),
+    ("0,23 5,pause 6,resume 7,pause 8,23 9,pause", 7, :already_paused),
+    ("0,23 5,pause 6,drain", 4, :no_ball),
+    ("0,23 5,pause 4,resume", 4, :backwards),
+  )
+  expect read_log(log_of(lines)) fails Refusal.bad_line(number, :misfit(misfit))
+}
+
+expect read_log(log_of("0,pause 5,resume")) fails Refusal.no_closure
+
+test "a log is saved with its pauses, though the last is open and has all the closures" {
+  file = log_of("0,pause 0,resume 0,pause 0,23 7,serve 9,23")
+  expect write_log(read_log(file).events) == file
+}
+
+test "pauses and resumes count toward the 50,000" {
+  full = "ms,event\n0,11\n0,11\n" + "7,pause\n7,resume\n".repeat(24_999)
+  expect read_log(full).events.size == 50_000
+  expect read_log(full + "7,pause") fails Refusal.bad_line(50_002, :misfit(:too_many))
 }
 
 test "the balls in play are those served and not yet drained, by a plain count" (

@@ -84,3 +84,14 @@ pub fn trips(count: Int, is_bad: fn(Int) -> Bool) -> Text {
 }
 
 pub fn good_trips(count: Int) -> Text { trips(count, _ => false) }
+
+// This is log F of the ticket that asked for pauses.
+pub fn log_f() -> Text { trips(10, trip => trip < 5) }
+
+// Adds lines, given with spaces between them, after the first of several trips.
+pub fn after_first_trip(file: Str, lines: Str) -> Text {
+  file.replace("\n60000,41\n", "\n{lines.replace(" ", "\n")}\n60000,41\n")
+}
+
+// A log of just these lines, which are given with spaces between them.
+pub fn log_of(lines: Str) -> Text { "ms,event\n{lines.replace(" ", "\n")}\n" }

@@ -17,9 +17,12 @@ fn describe(problem: Problem) -> Text {
     :not_two_fields => "should have a time, one comma and an event"
     :bad_time => "has a time that isn't whole milliseconds"
     :too_late => "has a time of 8 hours or more"
-    :unknown_event => "has an event that isn't serve, drain or a switch's number on this playfield"
+    :unknown_event =>
+      "has an event that isn't serve, drain, pause, resume or a switch's number on this playfield"
     :misfit(:backwards) => "has an earlier time than the event before it"
     :misfit(:no_ball) => "has a drain with no ball in play"
+    :misfit(:already_paused) => "has a pause during a pause"
+    :misfit(:not_paused) => "has a resume outside a pause"
     :misfit(:too_many) => "is past the limit of {most_events.with_commas()} events"
   }
 }

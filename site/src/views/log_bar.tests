@@ -1,6 +1,6 @@
 import test_tabs { css, open_tab, wait }
 import ../machine/session { run_session }
-import ../rules/samples { good_trips, log_a }
+import ../rules/samples { good_trips, log_a, log_f, log_of }
 import ./loading { ledger, load, on_bench }
 
 with test_tabs
@@ -44,7 +44,10 @@ test "a refusal names the line, and leaves the bench as it was" {
   tab = open_tab("/")
   load(tab, "Load a log", "A.csv", log_a)
   for (text, why) in [
-    (log_a.replace("2304,34", "2304,38"), "Line 7 has an event that isn't serve, drain or a"),
+    (
+      log_a.replace("2304,34", "2304,38"),
+      "Line 7 has an event that isn't serve, drain, pause, resume or a",
+    ),
     (log_a.replace("2304,34", "2299,34"), "Line 7 has an earlier time"),
     (log_a.replace("2304,34", "2304.5,34"), "Line 7 has a time that isn't whole"),
     (log_a + "7000,drain", "Line 15 has a drain with no ball"),
@@ -59,6 +62,20 @@ test "a refusal names the line, and leaves the bench as it was" {
   load(tab, "Load a log", "bad.csv", "ms,event\n0,11")
   expect tab.count(css(".refusal")) == 0 and ledger(tab) == "1 = 1 + 0"
   expect tab.is_visible("No miss, bounce or phantom was found in this log.")
+}
+
+test "a pause or a resume that's out of turn is refused, and so is a log of nothing else" {
+  tab = open_tab("/")
+  load(tab, "Load a log", "F.csv", log_f())
+  for (lines, why) in [
+    ("0,23 5,pause 9,pause", "Line 4 has a pause during a pause."),
+    ("0,23 5,resume", "Line 3 has a resume outside a pause."),
+    ("0,pause 5,resume", "It has no closure"),
+  ] {
+    load(tab, "Load a log", "bad.csv", log_of(lines))
+    expect tab.has_text(css(".refusal"), "bad.csv wasn't loaded. {why}")
+    expect on_bench(tab) == ["F.csv"] and ledger(tab) == "35 = 35 + 0"
+  }
 }
 
 test "the chart of minutes and the range take in the last line" {
