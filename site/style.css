@@ -18,6 +18,7 @@ html, body, .workshop { background: #0b0e17 }
 .is-before { --hue: #5fd4f4 }
 .is-after { --hue: #9be564 }
 .is-unclear { --hue: #e9ebf0 }
+.is-by_hand { --hue: #d99a6c }
 
 .workshop { max-width: 1680px; margin: auto; padding: 0 1.25rem 1.25rem }
 

@@ -30,7 +30,7 @@ view Page() {
         <p>"Some shots don't score. Click a switch, or follow a suspect."</p>
       </hgroup>
       <MachinePicker/>
-      <Ledger tally={Tally(bench.findings.journal.entries)}/>
+      <Ledger tally={Tally(bench.findings.journal.raw)}/>
     </header>
     <LogBar/>
     if bench.source != :machine and bench.comparisons is some(comparisons) {

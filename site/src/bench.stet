@@ -65,7 +65,7 @@ pub live span = minutes_charted(@findings.journal.end)
 live recording = @loaded?.log.recording() else @session.recording
 
 tested claim @findings.journal.balls == @recording.balls
-  and @findings.journal.entries.size == @recording.closures.size
+  and @findings.journal.raw.size == @recording.closures.size
   and @findings.journal.windows == @windows
 
 pub var selected = prime_suspect()

@@ -28,9 +28,13 @@ pub spec fn can_follow(earlier: [Event], event: Event) -> Bool {
     and (event.what != :resume or is_paused(earlier))
 }
 
-fn Event.as_closure(self) -> Closure? {
-  :closure(switch) = @what else return none
-  Closure { at: @at, switch }
+// Each closure that's listed, with the number of pauses and resumes on the lines before it.
+pub spec fn closures_of(events: [Event]) -> [Closure] {
+  last = events.last() else return []
+  earlier = events[..events.size - 1]
+  :closure(switch) = last.what else return closures_of(earlier)
+  spell = earlier.count(event => event.what is :pause | :resume)
+  closures_of(earlier) + [Closure { at: last.at, switch, spell }]
 }
 
 pub type EventLog {
@@ -82,7 +86,18 @@ pub fn EventLog.closures(self) -> List<Closure> {
     listed[i].at == it.at and listed[i].what == :closure(it.switch)
   }
 
-  @events.filter_map(event => event.as_closure())
+  claim result == closures_of(@events)
+
+  var closures = List<Closure>(), spell = 0
+  for event in @events {
+    match event.what {
+      :pause | :resume => spell += 1
+      :closure(switch) => closures.push(Closure { at: event.at, switch, spell })
+      :serve | :drain => {}
+    }
+  }
+
+  closures
 }
 
 // A log doesn't say where one game ends and the next begins, so all its balls are of the first.
@@ -108,6 +123,7 @@ pub fn EventLog.recording(self) -> Recording {
   Recording { closures: @closures(), balls, end }
 }
 
+// This is for an invented machine, which has no pauses.
 // At one moment the serves come first and the drains last, so every drain has its ball. The events
 // don't say which ball drained, but no verdict depends on that.
 pub fn events_of(recording: Recording) -> List<Event> {

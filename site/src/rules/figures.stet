@@ -34,7 +34,7 @@ pub fn Focus.has(self, switch: Switch, at: Int) -> Bool {
 // With the range at its widest, a switch's figures and log leave out none of its closures.
 pub proof fn whole_session_has_every_closure(findings: Findings, switch: Switch) {
   spec widest = Focus { switch, from_minute: 0, to_minute: minutes_charted(findings.journal.end) }
-  claim every entry in findings.journal.entries {
+  claim every entry in findings.journal.raw {
     widest.has(entry.switch, entry.at) == (entry.switch == switch)
   }
 }
@@ -167,7 +167,7 @@ pub fn by_minute(findings: Findings, switch: Switch) -> List<Bar> {
 
   claim every column, bar in result {
     every verdict: Verdict {
-      bar.count(mark_of(verdict)) == findings.journal.entries.count(
+      bar.count(mark_of(verdict)) == findings.journal.raw.count(
         it => it.switch == switch and it.verdict == verdict and is_in_column(it.at, column, minutes)
       )
     }
@@ -175,7 +175,7 @@ pub fn by_minute(findings: Findings, switch: Switch) -> List<Bar> {
 
   width = minutes_per_column(findings.journal.end) * minute
   var bars = List.filled(minute_columns, Bar {})
-  for entry in findings.journal.entries {
+  for entry in findings.journal.raw {
     if entry.switch == switch { bars[entry.at / width].marks.push(mark_of(entry.verdict)) }
   }
 

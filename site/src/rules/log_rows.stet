@@ -17,8 +17,8 @@ pub data LogRow {
 pub LogRow is fields.Fields
 
 pub fn log_row(journal: Journal, i: Int) -> LogRow {
-  entry = journal.entries[i]
-  previous = journal.entries[..i].last()
+  entry = journal.raw[i]
+  previous = journal.raw[..i].last()
   LogRow {
     number: i + 1,
     at: entry.at,
@@ -33,7 +33,7 @@ pub fn log_row(journal: Journal, i: Int) -> LogRow {
 pub fn log_as_csv(journal: Journal) -> Text {
   var writer = csv.Writer.for_people(',')
   writer.write_row(["Milliseconds since power-on", "Switch", "Balls in play", "Verdict"])
-  for i in 0..journal.entries.size {
+  for i in 0..journal.raw.size {
     row = log_row(journal, i)
     writer.write_row(["{row.at}", row.switch, "{row.balls}", row.verdict])
   }

@@ -7,6 +7,7 @@ pub table Mark | label: Str {
   phantom      | "phantom"
   unclear      | "unclear"
   accepted     | "accepted"
+  by_hand      | "by hand"
 }
 
 pub table mark_of(verdict: Verdict) -> Mark {
@@ -14,6 +15,7 @@ pub table mark_of(verdict: Verdict) -> Mark {
   :bounce   => :bounce
   :phantom  => :phantom
   :unclear  => :unclear
+  :by_hand  => :by_hand
 }
 
 // A closure is shown as what it was judged to be, so never as a miss.

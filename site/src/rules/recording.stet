@@ -7,7 +7,10 @@ pub const time_limit = 8 * 60 * minute
 
 pub type Time = Int where 0 <= it < time_limit
 
-pub data Closure { at: Int, switch: Switch } where at >= 0
+// Each pause and each resume begins a new spell. They're counted from 0, so the odd ones are pauses.
+pub data Closure { at: Int, switch: Switch, spell: Int = 0 } where at >= 0
+
+pub fn Closure.is_by_hand(self) -> Bool { @spell % 2 == 1 }
 
 // A ball is in play from when it's served until it has drained, including both of those moments.
 pub data Ball { game: Int, served: Int, drained: Int } where served <= drained

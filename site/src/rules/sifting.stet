@@ -8,6 +8,7 @@ pub table Verdict | label: Str {
   bounce          | "Bounce"
   phantom         | "Phantom"
   unclear         | "Unclear"
+  by_hand         | "By hand"
 }
 
 // A ball can't come back to a switch within `bounce` milliseconds, or get to another one within
@@ -20,7 +21,7 @@ pub fn Windows.is_narrowed(self) -> Bool {
   @bounce < usual.bounce or @phantom < usual.phantom
 }
 
-pub data Entry { at: Int, switch: Switch, verdict: Verdict } where at >= 0
+pub data Entry { at: Int, switch: Switch, verdict: Verdict, spell: Int = 0 } where at >= 0
 
 // Whether the same switch closed no more than `window` before.
 pub spec fn follows_itself(earlier: [Entry], switch: Switch, at: Int, window: Int) -> Bool {
@@ -49,6 +50,7 @@ pub spec fn is_judged(earlier: [Entry], entry: Entry, balls: [Ball], windows: Wi
     :bounce => is_repeat
     :phantom => not is_repeat and is_coincidence and is_elsewhere
     :unclear => not is_repeat and is_coincidence and not is_elsewhere
+    :by_hand => false
   }
 }
 
@@ -58,8 +60,10 @@ pub spec fn is_in_time_order(entries: [Entry]) -> Bool {
   }
 }
 
-// Only `sift` makes a journal, so no other module can change its verdicts or its balls.
+// Only `sift` makes a journal, so no other module can change its verdicts or its balls. `raw` has
+// every closure. `entries` leaves out those by hand, and all the evidence comes from that.
 pub type Journal {
+  pub readonly raw: List<Entry>,
   pub readonly entries: List<Entry>,
   pub readonly balls: List<Ball>,
   pub readonly census: Census,
@@ -69,6 +73,8 @@ pub type Journal {
   claim @census.balls == @balls
   claim is_in_time_order(@entries)
   claim every entry in @entries { entry.at <= @end }
+  claim every entry in @raw { entry.at <= @end }
+  claim @entries == @raw.filter(entry => entry.verdict != :by_hand)
   // Each closure has the one verdict that the windows and the balls allow.
   claim every i, entry in @entries { is_judged(@entries[..i], entry, @balls, @windows) }
 
@@ -112,9 +118,13 @@ pub fn sift(recording: Recording, windows: Windows) -> Journal {
   claim terminates
 
   // Each raw closure gets one entry, so none is lost, changed or made up.
-  claim result.entries.size == recording.closures.size
-  claim every i, entry in result.entries {
-    recording.closures[i] == Closure { at: entry.at, switch: entry.switch }
+  claim result.raw.size == recording.closures.size
+  claim every i, entry in result.raw {
+    recording.closures[i] == Closure { at: entry.at, switch: entry.switch, spell: entry.spell }
+  }
+
+  claim every i, entry in result.raw {
+    (entry.verdict == :by_hand) == recording.closures[i].is_by_hand()
   }
 
   claim result.balls == recording.balls
@@ -122,13 +132,20 @@ pub fn sift(recording: Recording, windows: Windows) -> Journal {
     and result.windows == windows
 
   census = Census(recording.balls)
-  var entries = List<Entry>()
+  var raw = List<Entry>(), entries = List<Entry>()
   for closure in recording.closures {
-    verdict = judge(entries, closure, census, windows)
-    entries.push(Entry { at: closure.at, switch: closure.switch, verdict })
+    verdict = if closure.is_by_hand() {
+      Verdict.by_hand
+    } else {
+      judge(entries, closure, census, windows)
+    }
+
+    entry = Entry { at: closure.at, switch: closure.switch, verdict, spell: closure.spell }
+    raw.push(entry)
+    if verdict != :by_hand { entries.push(entry) }
   }
 
-  Journal { entries, balls: recording.balls, census, end: recording.end, windows }
+  Journal { raw, entries, balls: recording.balls, census, end: recording.end, windows }
 }
 
 // A ball can get round a dead target, so this is the only way that one shows.
@@ -166,9 +183,10 @@ pub type Tally {
   pub readonly bounces: Int,
   pub readonly phantoms: Int,
   pub readonly unclear: Int,
+  pub readonly by_hand: Int,
 }
   claim @raw == @accepted + @set_aside
-  claim @set_aside == @bounces + @phantoms + @unclear
+  claim @set_aside == @bounces + @phantoms + @unclear + @by_hand
 
 // Each figure is counted for itself, and none is worked out from the others.
 pub fn Tally.new(entries: [Entry]) -> Tally {
@@ -176,6 +194,7 @@ pub fn Tally.new(entries: [Entry]) -> Tally {
   claim result.accepted == entries.count(entry => entry.verdict == :accepted)
   claim result.bounces == entries.count(entry => entry.verdict == :bounce)
   claim result.phantoms == entries.count(entry => entry.verdict == :phantom)
+  claim result.by_hand == entries.count(entry => entry.verdict == :by_hand)
 
   Tally {
     raw: entries.size,
@@ -184,5 +203,6 @@ pub fn Tally.new(entries: [Entry]) -> Tally {
     bounces: entries.count(entry => entry.verdict == :bounce),
     phantoms: entries.count(entry => entry.verdict == :phantom),
     unclear: entries.count(entry => entry.verdict == :unclear),
+    by_hand: entries.count(entry => entry.verdict == :by_hand),
   }
 }

@@ -1,4 +1,5 @@
-import ./samples { journal_of, one_ball, recorded }
+import ./log_file { read_log }
+import ./samples { journal_of, log_of, one_ball, recorded }
 
 fn verdicts(journal: Journal) -> List<Verdict> { journal.entries.map(entry => entry.verdict) }
 
@@ -49,15 +50,42 @@ test "closures at the same moment keep their order, even with windows of nothing
     == [:accepted, :phantom, :bounce, :accepted]
 }
 
+fn raw_verdicts(lines: Str) -> List<Verdict> {
+  sift(read_log(log_of(lines)).recording(), Windows {}).raw.map(entry => entry.verdict)
+}
+
+test "the order of the lines decides what's in a pause, and that sets nothing else aside" {
+  expect raw_verdicts("0,serve 2000,23 2000,pause 2000,24 3000,34 3000,resume 3000,35 3020,34")
+    == [:accepted, :by_hand, :by_hand, :accepted, :accepted]
+}
+
+test "a pause that's never resumed lasts to the end" {
+  expect raw_verdicts("0,pause 1,23 2,resume 3,23 4,pause 5,23 9000,24")
+    == [:by_hand, :accepted, :by_hand, :by_hand]
+}
+
+test "the windows reach across a short pause, and a press doesn't lengthen them" {
+  expect raw_verdicts("0,serve 0,23 1,pause 2,35 3,resume 4,34") == [:accepted, :by_hand, :phantom]
+  expect raw_verdicts("0,23 1,pause 30,23 31,resume 40,23") == [:accepted, :by_hand, :bounce]
+  expect raw_verdicts("0,23 1,pause 30,23 31,resume 41,23") == [:accepted, :by_hand, :accepted]
+}
+
 test "a switch whose only closure was set aside has still closed" {
   silent = journal_of([(0, :scoop), (3, :left_target)], one_ball).never_closed()
   expect silent == Switch.all.filter(it => it is not :scoop | :left_target)
 }
 
 test "a tally counts each verdict" {
-  counts = [(Verdict.accepted, 5), (:bounce, 3), (:phantom, 2), (:unclear, 1)]
+  counts = [(Verdict.accepted, 5), (:bounce, 3), (:phantom, 2), (:unclear, 1), (:by_hand, 4)]
   entries =
     counts.flat_map(((verdict, n)) => List.filled(n, Entry { at: 0, switch: :scoop, verdict }))
-  expect Tally(entries)
-    == Tally { raw: 11, accepted: 5, set_aside: 6, bounces: 3, phantoms: 2, unclear: 1 }
+  expect Tally(entries) == Tally {
+    raw: 15,
+    accepted: 5,
+    set_aside: 10,
+    bounces: 3,
+    phantoms: 2,
+    unclear: 1,
+    by_hand: 4,
+  }
 }

@@ -13,8 +13,13 @@ import ./wording { lapse }
 const most_neighbors = 5
 
 pub view Charts(focus: Focus, edit minutes: Range) {
+  journal = bench.findings.journal
+
   <ul class="legend">
-    for mark in Mark.all { <li class="is-{mark.name}">{mark.label}</li> }
+    for mark in Mark.all {
+      if mark == :by_hand and journal.raw.size == journal.entries.size { continue }
+      <li class="is-{mark.name}">{mark.label}</li>
+    }
     <li class="multiball">"multiball, when no miss is counted"</li>
   </ul>
   <div class="pair">

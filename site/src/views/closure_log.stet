@@ -10,7 +10,7 @@ import ./wording { clock, lapse }
 
 fn rows_in_focus(journal: Journal, focus: Focus) -> List<LogRow> {
   var rows = List<LogRow>()
-  for i, entry in journal.entries {
+  for i, entry in journal.raw {
     if focus.has(entry.switch, entry.at) { rows.push(log_row(journal, i)) }
   }
 
@@ -50,7 +50,10 @@ pub view ClosureLog(focus: Focus) {
       match field {
         "at" => "{clock(row.at)}.{(row.at % 1000).zero_pad(3)}"
         "gap" => "{row.gap.map(lapse) else ""}"
-        "verdict" => <span class="verdict is-{row.verdict.lower_ascii()}">{row.verdict}</span>
+        "verdict" => {
+          name = row.verdict.lower_ascii().replace(" ", "_")
+          <span class="verdict is-{name}">{row.verdict}</span>
+        }
         else => "{@table.cell_text(row, field)}"
       }
     }

@@ -39,7 +39,7 @@ fn narrate(step: Step) -> Text {
     :accepted => "hit{later}"
     :miss => "stayed silent"
     :bounce => "bounced{later}"
-    :phantom | :unclear => "fired{later}"
+    :phantom | :unclear | :by_hand => "fired{later}"
   }
 }
 

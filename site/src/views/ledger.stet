@@ -27,6 +27,15 @@ pub view Ledger(tally: Tally) {
       tabindex="0"
       data-tip="It closed along with another switch, but a ball may have been there, as in multiball."
     />
+    if tally.by_hand > 0 {
+      <Figure
+        class="part is-by_hand"
+        label="By hand"
+        count={tally.by_hand}
+        tabindex="0"
+        data-tip="It closed during a pause, so it's no evidence of anything."
+      />
+    }
   </dl>
 }
 

@@ -1,5 +1,5 @@
 import test_tabs { BrowserTab, css, open_tab }
-import ../rules/samples { good_trips, trips }
+import ../rules/samples { after_first_trip, good_trips, log_f, trips }
 import ./loading { ledger, load }
 
 with test_tabs
@@ -97,4 +97,15 @@ test "both logs are judged with the current windows" {
   tab.click("Method")
   tab.type("Bounce window", "50")
   expect rows(tab) == ["14 Left inlane Bounces 3 of 3 3 of 4 Still there"]
+}
+
+test "a trip that's made by hand is no chance" {
+  tab = open_tab("/")
+  load(tab, "Load a log", "F.csv", log_f())
+  trip = "11000,41 12000,42 13000,43 14000,14"
+  paused = after_first_trip(good_trips(9), "10000,pause {trip} 15000,resume")
+  load(tab, "Load a retest", "retest.csv", paused)
+  expect rows(tab) == ["{ramp_top} 5 of 10 0 of 9 Unproved It needs 1 more chance."]
+  load(tab, "Load a retest", "retest.csv", after_first_trip(good_trips(9), trip))
+  expect rows(tab) == ["{ramp_top} 5 of 10 0 of 10 Cured"]
 }

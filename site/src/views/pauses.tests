@@ -1,0 +1,53 @@
+// What the page shows of a log with pauses.
+import test_tabs { BrowserTab, css, open_tab }
+import ../rules/samples { after_first_trip, log_f, log_of }
+import ./loading { ledger, load }
+
+with test_tabs
+
+fn suspects(tab: BrowserTab) -> List<Text> { tab.texts(css(".heading :is(.token, .summary)")) }
+
+fn verdicts(tab: BrowserTab, switch: Str) -> List<Text> {
+  tab.click(css(".lamp", text: switch))
+  tab.click("Log")
+  tab.texts(css(".log .verdict"))
+}
+
+const presses = "10000,pause 11000,34 11020,34 12000,23 12004,35 13000,resume"
+
+test "presses in a pause are raw closures that are set aside, and no gaps between hits" {
+  tab = open_tab("/")
+  load(tab, "Load a log", "F.csv", log_f())
+  expect tab.count(css(":is(.ledger, .legend) .is-by_hand")) == 0
+  load(tab, "Load a log", "F.csv", after_first_trip(log_f(), presses))
+  expect tab.texts(css(".ledger dd")) == ["39", "35", "4", "0", "0", "0", "4"]
+  tab.click("Left target")
+  expect tab.has_text(css(".dossier hgroup p"), "2 raw = 0 accepted + 2 set aside")
+  expect tab.is_visible("Minutes 0 to 5: 2 by hand")
+  expect tab.texts(css(".legend .is-by_hand")) == ["by hand"]
+  expect tab.count(css(".gaps b, .neighbor")) == 0
+  tab.click("Matrix")
+  expect tab.texts(css(".cell[aria-pressed=true] small")) == ["2 closures"]
+  tab.click("Log")
+  tab.click("Download the whole log as CSV")
+  lines = tab.downloads()[0].text().lines().map(line => "{line.trim()}")
+  expect lines.size == 1 + 39 and lines[4] == "11000,Left target,1,By hand"
+}
+
+test "the order of the lines decides which closures are by hand" {
+  tab = open_tab("/")
+  lines = "0,serve 2000,23 2000,pause 2000,24 3000,34 3000,resume 3000,35 3020,34"
+  load(tab, "Load a log", "ties.csv", log_of(lines))
+  expect verdicts(tab, "23") == ["Accepted"] and verdicts(tab, "24") == ["By hand"]
+  expect verdicts(tab, "35") == ["Accepted"] and verdicts(tab, "34") == ["By hand", "Accepted"]
+  expect tab.count(css(".verdict.is-by_hand")) == 1
+  expect suspects(tab) == [] and ledger(tab) == "5 = 3 + 2"
+}
+
+test "serves and drains in a pause count as usual" {
+  tab = open_tab("/")
+  for (balls, share) in [("11000,serve", "1 of 1"), ("11000,serve 11500,drain", "5 of 10")] {
+    load(tab, "Load a log", "F.csv", after_first_trip(log_f(), "10000,pause {balls} 12000,resume"))
+    expect suspects(tab) == ["42", "Missed {share} known crossings"]
+  }
+}
