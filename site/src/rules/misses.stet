@@ -19,6 +19,7 @@ pub spec fn joins_two_hits(journal: Journal, hop: Hop) -> Bool {
 
 pub spec fn is_lone_ball_hop(journal: Journal, hop: Hop) -> Bool {
   joins_two_hits(journal, hop)
+    and journal.entries[hop.from].spell == journal.entries[hop.to].spell
     and has_one_ball(journal.balls, journal.entries[hop.from].at, journal.entries[hop.to].at)
 }
 
@@ -59,6 +60,7 @@ pub spec fn comes_before(a: Miss, b: Miss) -> Bool {
 }
 
 // With several balls in play, two hits in a row may come from different balls, so they're no hop.
+// Nor are those on either side of a pause, in which the ball's own closures are ignored too.
 pub fn find_hops(journal: Journal) -> List<Hop> {
   claim are_the_hops(journal, result)
 
@@ -66,6 +68,7 @@ pub fn find_hops(journal: Journal) -> List<Hop> {
   for to, entry in journal.entries {
     if entry.verdict != :accepted { continue }
     from = journal.entries[..to].find_last_where(other => other.verdict == :accepted) else continue
+    if journal.entries[from].spell != entry.spell { continue }
     if journal.census.is_single_ball(journal.entries[from].at, entry.at) {
       hops.push(Hop { from, to })
     }

@@ -1,6 +1,7 @@
+import ./log_file { read_log }
 import ./paths { unavoidable_between }
-import ./samples { journal_of, one_ball }
-import ./sifting { Entry }
+import ./samples { journal_of, log_of, one_ball }
+import ./sifting { Entry, Windows, sift }
 
 const skipped_top = [(1000, Switch.left_ramp_entry), (2000, :left_ramp_exit)]
 
@@ -41,6 +42,22 @@ test "but another on the same trip that stayed silent did" {
   ]
   expect find_misses(journal_of(closures, one_ball))
     == [Miss { switch: :left_ramp_entry, hop: Hop { from: 0, to: 3 } }]
+}
+
+fn missed(lines: Str) -> List<Int> {
+  find_misses(sift(read_log(log_of("0,serve {lines}")).recording(), Windows {}))
+    .map(miss => miss.switch.number)
+}
+
+test "no miss is counted across a pause, whether or not the switch closed in it" {
+  pressed = each("", "1500,42 ", "1500,23 ")
+  expect missed("1000,41 1200,pause {pressed}1800,resume 2000,43") == []
+}
+
+test "the order of the lines decides whether a pause is between two hits" {
+  expect missed("0,pause 1000,resume 1000,41 2000,43 2000,pause 2000,42") == [42]
+  expect missed("1000,41 1000,pause 1000,resume 2000,43") == []
+  expect missed("1000,41 2000,pause 2000,resume 2000,43") == []
 }
 
 expect find_misses(journal_of([], [])) == []

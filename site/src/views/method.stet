@@ -31,7 +31,7 @@ pub view Method() {
     </p>
     <p>
       "Nothing counts as a miss if a second ball was in play at any moment between the two "
-      "hits. So a bad switch usually misses more balls than can be shown."
+      "hits, or if the log was paused. So a bad switch usually misses more balls than can be shown."
     </p>
   </div>
 }
