@@ -151,10 +151,21 @@ pub fn sift(recording: Recording, windows: Windows) -> Journal {
 // A ball can get round a dead target, so this is the only way that one shows.
 pub fn Journal.never_closed(self) -> List<Switch> {
   claim every switch: Switch {
-    result.has(switch) == every it in @entries { it.switch != switch }
+    result.has(switch) == every it in @raw { it.switch != switch or it.verdict == :by_hand }
   }
 
   Switch.all.filter(switch => @entries.all(entry => entry.switch != switch))
+}
+
+// A target can answer a finger and not a ball, so these are still among those that never closed.
+pub fn Journal.only_by_hand(self) -> List<Switch> {
+  claim every switch: Switch {
+    result.has(switch)
+      == ((any it in @raw { it.switch == switch })
+        and every it in @raw { it.switch != switch or it.verdict == :by_hand })
+  }
+
+  @never_closed().filter(switch => @raw.any(entry => entry.switch == switch))
 }
 
 // The recorded path never has a ball in two places at once, or back on a switch too soon.

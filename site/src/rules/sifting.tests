@@ -75,6 +75,13 @@ test "a switch whose only closure was set aside has still closed" {
   expect silent == Switch.all.filter(it => it is not :scoop | :left_target)
 }
 
+test "a switch is only by hand if it was pressed, and never closed outside a pause" {
+  file = log_of("0,serve 0,23 3,34 5,pause 6,23 7,34 8,35 9,resume")
+  journal = sift(read_log(file).recording(), Windows {})
+  expect journal.only_by_hand() == [:center_target]
+  expect journal.never_closed() == Switch.all.filter(it => it is not :left_bumper | :left_target)
+}
+
 test "a tally counts each verdict" {
   counts = [(Verdict.accepted, 5), (:bounce, 3), (:phantom, 2), (:unclear, 1), (:by_hand, 4)]
   entries =

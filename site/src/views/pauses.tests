@@ -13,6 +13,22 @@ fn verdicts(tab: BrowserTab, switch: Str) -> List<Text> {
   tab.texts(css(".log .verdict"))
 }
 
+fn only_by_hand(tab: BrowserTab) -> List<Text> { tab.texts(css(".never-closed li:has(small)")) }
+
+test "a retest in which 42 was only pressed proves nothing, with or without its resume" {
+  tab = open_tab("/")
+  load(tab, "Load a log", "F.csv", log_f())
+  pressed = List.filled_by(10, i => "{(i + 1) * 1000},42").join(" ")
+  retest = log_of("0,serve 500,pause {pressed}{each(" 11000,resume", "")}")
+  load(tab, "Load a retest", "retest.csv", retest)
+  expect suspects(tab) == [] and ledger(tab) == "10 = 0 + 10"
+  expect tab.is_visible("28 switches never closed") and tab.count(css(".never-closed li")) == 28
+  expect only_by_hand(tab) == ["42 Left ramp top only by hand"]
+  expect tab.texts(css(".comparison tbody tr")) == [
+    "42 Left ramp top Misses balls 5 of 10 0 of 0 Unproved It needs 10 more chances. The switch has no accepted hit in the retest.",
+  ]
+}
+
 const presses = "10000,pause 11000,34 11020,34 12000,23 12004,35 13000,resume"
 
 test "presses in a pause are raw closures that are set aside, and no gaps between hits" {

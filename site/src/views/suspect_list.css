@@ -51,3 +51,4 @@ h2 { margin: 0; font-size: 1.05rem }
   list-style: none;
 }
 .never-closed li { margin: 0 }
+.never-closed small { display: block; margin-left: 1.7rem; color: var(--hue); font-size: .72rem }

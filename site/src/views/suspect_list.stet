@@ -37,16 +37,24 @@ pub view SuspectList() {
 
 view NeverClosed() {
   live silent = bench.findings.journal.never_closed()
+  live pressed = bench.findings.journal.only_by_hand()
 
   <div class="panel never-closed">
     if @silent.is_empty() {
       <h3>"Every switch has closed"</h3>
     } else {
       <h3>"{@silent.size.with_noun("switch", "switches")} never closed"</h3>
-      <p class="muted">"A dead target shows no other way. Try each of these by hand."</p>
+      <p class="muted">
+        "A dead target shows no other way. Try each of these by hand."
+        if not @pressed.is_empty() { " One that answers a finger may still not answer a ball." }
+      </p>
       <ul>
         for switch in @silent {
-          <li class="is-sound"><span class="token">"{switch.number}"</span>" {switch.label}"</li>
+          <li class="is-sound">
+            <span class="token">"{switch.number}"</span>
+            " {switch.label}"
+            if @pressed.has(switch) { " " <small class="is-by_hand">"only by hand"</small> }
+          </li>
         }
       </ul>
     }
