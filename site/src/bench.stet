@@ -61,6 +61,8 @@ pub live comparisons = if @first_findings is some(first) and @retest_findings is
 // How many minutes the charts cover.
 pub live span = minutes_charted(@findings.journal.end)
 
+pub live pauses = @loaded?.log.paused_stretches() else []
+
 // The proofs start from the recording and the windows that they're given, so those must be these.
 live recording = @loaded?.log.recording() else @session.recording
 

@@ -1,5 +1,5 @@
 // A real machine's log, as the serves, drains, pauses and closures that it lists.
-import ./recording { Ball, Closure, Recording, Time }
+import ./recording { Ball, Closure, Recording, Stretch, Time }
 import ./switches { Switch }
 
 pub const most_events = 50_000
@@ -121,6 +121,18 @@ pub fn EventLog.recording(self) -> Recording {
   })
 
   Recording { closures: @closures(), balls, end }
+}
+
+pub fn EventLog.paused_stretches(self) -> List<Stretch> {
+  spec pauses = times_of(@events, :pause)
+  spec resumes = times_of(@events, :resume)
+  claim result.size == pauses.size
+  claim every i, it in result {
+    it.from == pauses[i] and it.to == if i < resumes.size { resumes[i] } else { @end() }
+  }
+
+  end = @end()
+  List.filled_by(@pauses.size, i => Stretch { from: @pauses[i], to: @resumes.get(i) else end })
 }
 
 // This is for an invented machine, which has no pauses.

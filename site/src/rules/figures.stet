@@ -2,7 +2,7 @@
 import ./census { Census }
 import ./marks { Mark, mark_of }
 import ./misses { Miss }
-import ./recording { Ball, Time, minute }
+import ./recording { Ball, Stretch, Time, minute }
 import ./sifting { Entry, Verdict }
 import ./suspects { Findings }
 import ./switches { Switch }
@@ -185,8 +185,6 @@ pub fn by_minute(findings: Findings, switch: Switch) -> List<Bar> {
 
   bars
 }
-
-pub data Stretch { from: Int, to: Int }
 
 pub fn multiball_stretches(balls: [Ball]) -> List<Stretch> {
   var stretches = List<Stretch>(), start: Int? = none

@@ -15,6 +15,8 @@ pub fn Closure.is_by_hand(self) -> Bool { @spell % 2 == 1 }
 // A ball is in play from when it's served until it has drained, including both of those moments.
 pub data Ball { game: Int, served: Int, drained: Int } where served <= drained
 
+pub data Stretch { from: Int, to: Int }
+
 // `end` is the last moment that was recorded.
 pub data Recording { closures: List<Closure>, balls: List<Ball>, end: Time }
   where every i in 1..closures.size { closures[i - 1].at <= closures[i].at }

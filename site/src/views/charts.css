@@ -20,5 +20,9 @@ small { color: var(--muted-foreground); font-size: .72rem }
 .more { font-size: .72rem }
 
 .multiball { --hue: #3aa893 }
+.pause { --hue: #f58bd0 }
 .strip { position: relative; height: .45rem; margin: 0 16px .2rem; background: #ffffff0d }
 .strip span { position: absolute; height: 100%; background: var(--hue) }
+
+/* A pause of a few seconds would be too thin to see. */
+.strip .pause { min-width: 3px }

@@ -5,7 +5,7 @@ import ../rules/figures {
   Bar, Focus, Side, by_minute, gap_edges, gaps, minutes_per_column, multiball_stretches, neighbors,
 }
 import ../rules/marks { Mark }
-import ../rules/recording { minute }
+import ../rules/recording { Stretch, minute }
 import ../rules/switches { Switch }
 import ./bars { Column, Columns, RowBar, describe }
 import ./wording { lapse }
@@ -21,6 +21,7 @@ pub view Charts(focus: Focus, edit minutes: Range) {
       <li class="is-{mark.name}">{mark.label}</li>
     }
     <li class="multiball">"multiball, when no miss is counted"</li>
+    if not bench.pauses.is_empty() { <li class="pause">"paused"</li> }
   </ul>
   <div class="pair">
     <Neighbors focus={focus} side={:before}/>
@@ -103,6 +104,18 @@ fn minute_column(i: Int, width: Int, bar: Bar, minutes: Range) -> Column {
 
 fn percent_of_session(time: Int) -> F64 { 100.0 * F64(time) / F64(bench.span * minute) }
 
+view Strip(kind: Literal, label: Str, stretches: [Stretch]) {
+  <div class="strip" role="img" aria-label={label}>
+    for i, stretch in stretches key i {
+      <span
+        class={kind}
+        style.left="{percent_of_session(stretch.from)}%"
+        style.width="{percent_of_session(stretch.to - stretch.from)}%"
+      ></span>
+    }
+  </div>
+}
+
 view Minutes(switch: Switch, edit minutes: Range) {
   live bars = by_minute(bench.findings, switch)
   live stretches = multiball_stretches(bench.findings.journal.balls)
@@ -117,15 +130,18 @@ view Minutes(switch: Switch, edit minutes: Range) {
       id="minutes"
       columns={List.filled_by(@bars.size, i => minute_column(i, width, @bars[i], @minutes))}
     />
-    <div class="strip" role="img" aria-label="{@stretches.size} stretches of multiball">
-      for i, stretch in @stretches key i {
-        <span
-          class="multiball"
-          style.left="{percent_of_session(stretch.from)}%"
-          style.width="{percent_of_session(stretch.to - stretch.from)}%"
-        ></span>
-      }
-    </div>
+    <Strip
+      kind="multiball"
+      label="{@stretches.size} stretches of multiball"
+      stretches={@stretches}
+    />
+    if not bench.pauses.is_empty() {
+      <Strip
+        kind="pause"
+        label={bench.pauses.size.with_noun("pause", "pauses")}
+        stretches={bench.pauses}
+      />
+    }
     <range_slider.Slider
       aria-label="Minutes to chart"
       low_label="From minute"

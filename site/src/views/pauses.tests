@@ -1,5 +1,5 @@
 // What the page shows of a log with pauses.
-import test_tabs { BrowserTab, css, open_tab }
+import test_tabs { BrowserTab, css, open_tab, role }
 import ../rules/samples { after_first_trip, log_f, log_of }
 import ./loading { ledger, load }
 
@@ -66,4 +66,40 @@ test "serves and drains in a pause count as usual" {
     load(tab, "Load a log", "F.csv", after_first_trip(log_f(), "10000,pause {balls} 12000,resume"))
     expect suspects(tab) == ["42", "Missed {share} known crossings"]
   }
+}
+
+test "a log's pause and its presses outlast a reload, and saving it and loading it again" {
+  tab = open_tab("/")
+  load(tab, "Load a log", "F.csv", after_first_trip(log_f(), presses))
+  match each("loaded", "reloaded", "saved") {
+    "reloaded" => tab.reload()
+    "saved" => {
+      tab.click("Save this log")
+      load(tab, "Load a log", "again.csv", tab.downloads()[0].text())
+    }
+    else => {}
+  }
+
+  expect suspects(tab) == ["42", "Missed 5 of 10 known crossings"]
+  expect tab.is_visible("24 switches never closed")
+  expect only_by_hand(tab) == [
+    "23 Left bumper only by hand",
+    "34 Left target only by hand",
+    "35 Center target only by hand",
+  ]
+  expect tab.is_visible(role(:img, "1 pause")) and tab.count(css(".strip .pause")) == 1
+  expect tab.count(css(".strip .multiball")) == 0
+  expect verdicts(tab, "34") == ["By hand", "By hand"]
+}
+
+test "pauses are drawn to scale on a strip of their own, and an open one runs to the last line" {
+  tab = open_tab("/")
+  lines = "0,serve 0,serve 540000,pause 1620000,resume 2700000,pause 4320000,23"
+  load(tab, "Load a log", "long.csv", log_of(lines))
+  expect tab.is_visible(role(:img, "2 pauses")) and tab.texts(css(".legend .pause")) == ["paused"]
+  expect tab.attribute(css(".strip .pause:first-child"), "style") == "left: 10%; width: 20%;"
+  expect tab.attribute(css(".strip .pause:last-child"), "style") == "left: 50%; width: 30%;"
+  expect tab.attribute(css(".strip .multiball:only-child"), "style") == "left: 0%; width: 80%;"
+  tab.click("Invented machines")
+  expect tab.count(css(".strip")) == 1 and tab.count(css(".pause")) == 0
 }
