@@ -11,7 +11,8 @@ pub view FileForm() {
   <button class="small ghost" on.click={@is_open = true}>"How to write a log"</button>
   if @is_open {
     <dialog.Dialog aria-label="How to write a log" on.close={@is_open = false}>
-      <h2>"How to write a log"</h2>
+      // The focus starts here, or a short window would open scrolled down to Close.
+      <h2 tabindex="-1" autofocus style.outline="none">"How to write a log"</h2>
       <p>
         "A log is a text file, headed " <code>"ms,event"</code> ". Each later line has whole "
         "milliseconds since power-on, a comma, and a switch's number from the playfield, "
