@@ -30,6 +30,8 @@ pub spec fn can_follow(earlier: [Event], event: Event) -> Bool {
 
 // Each closure that's listed, with the number of pauses and resumes on the lines before it.
 pub spec fn closures_of(events: [Event]) -> [Closure] {
+  require events.size <= most_events
+
   last = events.last() else return []
   earlier = events[..events.size - 1]
   :closure(switch) = last.what else return closures_of(earlier)
@@ -89,7 +91,10 @@ pub fn EventLog.closures(self) -> List<Closure> {
   claim result == closures_of(@events)
 
   var closures = List<Closure>(), spell = 0
-  for event in @events {
+  for done, event in @events {
+    invariant spell == @events[..done].count(it => it.what is :pause | :resume)
+    invariant closures == closures_of(@events[..done])
+
     match event.what {
       :pause | :resume => spell += 1
       :closure(switch) => closures.push(Closure { at: event.at, switch, spell })

@@ -133,7 +133,12 @@ pub fn sift(recording: Recording, windows: Windows) -> Journal {
 
   census = Census(recording.balls)
   var raw = List<Entry>(), entries = List<Entry>()
-  for closure in recording.closures {
+  for done, closure in recording.closures {
+    invariant is_in_time_order(entries)
+    invariant every it in entries {
+      every later in recording.closures[done..] { it.at <= later.at }
+    }
+
     verdict = if closure.is_by_hand() {
       Verdict.by_hand
     } else {
