@@ -1,6 +1,6 @@
 import test_tabs { BrowserTab, css, open_tab }
 import ./machine/session { run_session }
-import ./rules/samples { log_a, trips }
+import ./rules/samples { log_a, log_f, trips }
 import ./views/loading { ledger, load }
 
 with test_tabs
@@ -104,4 +104,19 @@ test "two logs of 50,000 events are compared, and outlast a reload" {
   expect ledger(tab) == "25,000 = 25,000 + 0" and tab.value("To minute") == "540"
   expect tab.texts(css(".comparison tbody tr"))
     == ["42 Left ramp top Misses balls 12500 of 12500 0 of 12500 Cured"]
+}
+
+test "a log of 50,000 events that's mostly pauses and presses is compared, and outlasts a reload" {
+  set_time_limit(5m)
+  var file = "ms,event\n0,serve\n"
+  for i in 0..49_999 { file.add("{i * 575},{["pause", "42", "resume"][i % 3]}\n") }
+
+  tab = open_tab("/")
+  load(tab, "Load a log", "first.csv", log_f())
+  load(tab, "Load a retest", "retest.csv", file)
+  tab.reload()
+  expect ledger(tab) == "16,666 = 0 + 16,666" and tab.count(css(".strip .pause")) == 16_667
+  expect tab.texts(css(".comparison tbody tr")) == [
+    "42 Left ramp top Misses balls 5 of 10 0 of 0 Unproved It needs 10 more chances. The switch has no accepted hit in the retest.",
+  ]
 }
