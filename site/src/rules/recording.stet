@@ -7,7 +7,7 @@ pub const time_limit = 8 * 60 * minute
 
 pub type Time = Int where 0 <= it < time_limit
 
-// Each pause and each resume begins a new spell. They're counted from 0, so the odd ones are pauses.
+// Each pause and each resume begins a new spell. They count from 0, so the odd ones are pauses.
 pub data Closure { at: Int, switch: Switch, spell: Int = 0 } where at >= 0
 
 pub fn Closure.is_by_hand(self) -> Bool { @spell % 2 == 1 }

@@ -1,0 +1,46 @@
+// Nothing that's pressed in a pause changes what the detective finds.
+import ./events { Event, EventLog, can_follow, closures_of, is_paused, most_events, times_of }
+import ./recording { Ball, Closure, Recording, balls_in_play, has_one_ball, is_alone }
+import ./sifting { Entry, Journal, Windows, is_judged, sift }
+
+part proofs/pauses
+
+// The lines that are left once the closures in pauses have been struck out.
+pub spec fn without_presses(events: [Event]) -> [Event] {
+  last = events.last() else return []
+  earlier = events[..events.size - 1]
+  is_press = last.what is :closure(_) and is_paused(earlier)
+  if is_press { without_presses(earlier) } else { without_presses(earlier) + [last] }
+}
+
+// The two agree on every closure that isn't by hand, and on the balls in play up to the last of
+// those. They may differ after that, since a press can be a log's last line.
+pub spec fn is_same_play(one: Journal, other: Journal) -> Bool {
+  one.entries == other.entries
+    and one.windows == other.windows
+    and every it in one.entries { are_alike_until(one.balls, other.balls, it.at) }
+}
+
+pub spec fn are_alike_until(one: [Ball], other: [Ball], end: Int) -> Bool {
+  one.size == other.size and every i, ball in one {
+    ball.served == other[i].served and min(ball.drained, end) == min(other[i].drained, end)
+  }
+}
+
+pub proof fn presses_change_no_verdict(one: EventLog, other: EventLog, windows: Windows) {
+  require without_presses(one.events) == without_presses(other.events)
+  claim is_same_play(sift(one.recording(), windows), sift(other.recording(), windows))
+
+  presses_are_struck_out(one)
+  presses_are_struck_out(other)
+  (a, b) = (one.recording(), other.recording())
+  entries_are_the_play(a, windows)
+  entries_are_the_play(b, windows)
+  (first, second) = (sift(a, windows), sift(b, windows))
+  prove played(a.closures) == played(b.closures)
+  prove first.entries.size == second.entries.size
+  prove every i, it in first.entries { as_closure(it) == as_closure(second.entries[i]) }
+  prove every it in first.entries { it.at <= a.end and it.at <= b.end }
+  prove are_alike_until(a.balls, b.balls, min(a.end, b.end))
+  verdicts_agree(first, second, first.entries.size)
+}
