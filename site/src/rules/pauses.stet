@@ -1,7 +1,10 @@
 // Nothing that's pressed in a pause changes what the detective finds.
+import ./clues { Charge, Sighting, has_closure, has_miss, shows }
 import ./events { Event, EventLog, can_follow, closures_of, is_paused, most_events, times_of }
+import ./misses { Hop, Miss, is_miss }
 import ./recording { Ball, Closure, Recording, balls_in_play, has_one_ball, is_alone }
 import ./sifting { Entry, Journal, Windows, is_judged, sift }
+import ./suspects { Findings, Suspect, chances_of, investigate, is_lone_ball_hit, is_supported }
 
 part proofs/pauses
 
@@ -43,4 +46,21 @@ pub proof fn presses_change_no_verdict(one: EventLog, other: EventLog, windows: 
   prove every it in first.entries { it.at <= a.end and it.at <= b.end }
   prove are_alike_until(a.balls, b.balls, min(a.end, b.end))
   verdicts_agree(first, second, first.entries.size)
+}
+
+// Every suspect of the one is in the other, with the same sightings and the same chances.
+pub spec fn are_among(one: Findings, other: Findings) -> Bool {
+  every suspect in one.suspects { other.suspects.has(suspect) }
+}
+
+pub proof fn presses_change_no_suspect(one: EventLog, other: EventLog, windows: Windows) {
+  require without_presses(one.events) == without_presses(other.events)
+
+  spec a = investigate(sift(one.recording(), windows))
+  spec b = investigate(sift(other.recording(), windows))
+  claim are_among(a, b) and are_among(b, a)
+
+  presses_change_no_verdict(one, other, windows)
+  suspects_agree(a, b)
+  suspects_agree(b, a)
 }

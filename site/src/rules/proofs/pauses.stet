@@ -100,3 +100,144 @@ proof fn verdicts_agree(one: Journal, other: Journal, end: Int) {
   prove is_judged(one.entries[..i], other.entries[i], other.balls, one.windows)
   prove one.entries[i] == other.entries[i]
 }
+
+proof fn misses_agree(one: Journal, other: Journal, miss: Miss) {
+  require is_same_play(one, other)
+  claim is_miss(one, miss) == is_miss(other, miss)
+
+  if 0 <= miss.hop.from < miss.hop.to < one.entries.size {
+    balls_agree(one.balls, other.balls, one.entries[miss.hop.from].at, one.entries[miss.hop.to].at)
+  }
+}
+
+proof fn hits_agree(one: Journal, other: Journal) {
+  require is_same_play(one, other)
+  claim every it in one.entries {
+    balls_in_play(one.balls, it.at) == balls_in_play(other.balls, it.at)
+  } by {
+    balls_agree(one.balls, other.balls, it.at, it.at)
+  }
+}
+
+proof fn chances_agree(one: Journal, other: Journal, charge: Charge, sightings: Int) {
+  require is_same_play(one, other)
+  claim chances_of(one, charge, sightings) == chances_of(other, charge, sightings)
+
+  hits_agree(one, other)
+}
+
+spec fn is_listed(findings: Findings, charge: Charge, sighting: Sighting) -> Bool {
+  any it in findings.suspects { it.charge == charge and it.sightings.has(sighting) }
+}
+
+spec fn is_covered(findings: Findings, charge: Charge, sighting: Sighting) -> Bool {
+  any suspect in findings.suspects {
+    suspect.charge == charge
+      and any it in suspect.sightings { it.first == sighting.first and it.last >= sighting.last }
+  }
+}
+
+// Whatever the journal shows is in the evidence, though a burst may go on for longer there.
+proof fn what_shows_is_covered(findings: Findings, charge: Charge, sighting: Sighting) {
+  require shows(findings.journal, charge, sighting)
+  claim is_covered(findings, charge, sighting)
+
+  entries = findings.journal.entries
+  if charge.symptom == :miss {
+    miss = Miss { switch: charge.switch, hop: Hop { from: sighting.first, to: sighting.last } }
+    prove findings.misses.has(miss)
+    prove every suspect in findings.suspects {
+      every it in suspect.sightings {
+        if has_miss(suspect.charge, it, miss) { suspect.charge == charge and it == sighting }
+      }
+    }
+  } else {
+    prove entries[sighting.last].verdict is :bounce | :phantom
+    prove every suspect in findings.suspects {
+      every it in suspect.sightings {
+        if has_closure(suspect.charge, it, entries, sighting.last) {
+          suspect.charge == charge and it.first == sighting.first and it.last >= sighting.last
+        }
+      }
+    }
+  }
+}
+
+proof fn is_covered_by(one: Findings, other: Findings, charge: Charge, sighting: Sighting) {
+  require is_same_play(one.journal, other.journal), is_listed(one, charge, sighting)
+  claim is_covered(other, charge, sighting)
+
+  prove shows(one.journal, charge, sighting)
+
+  hop = Hop { from: sighting.first, to: sighting.last }
+  misses_agree(one.journal, other.journal, Miss { switch: charge.switch, hop })
+  what_shows_is_covered(other, charge, sighting)
+}
+
+proof fn starts_differ(findings: Findings, charge: Charge, a: Sighting, b: Sighting) {
+  require is_listed(findings, charge, a), is_covered(findings, charge, b), a.first == b.first
+  claim b.last <= a.last
+}
+
+proof fn sightings_agree(one: Findings, other: Findings, charge: Charge, sighting: Sighting) {
+  require is_same_play(one.journal, other.journal), is_listed(one, charge, sighting)
+  claim is_listed(other, charge, sighting)
+
+  is_covered_by(one, other, charge, sighting)
+  prove is_same_play(other.journal, one.journal)
+  prove every suspect in other.suspects {
+    every it in suspect.sightings {
+      if suspect.charge == charge and it.first == sighting.first { it.last <= sighting.last }
+    }
+  } by {
+    is_covered_by(other, one, charge, it)
+    starts_differ(one, charge, sighting, it)
+  }
+}
+
+spec fn are_ascending(sightings: [Sighting]) -> Bool {
+  every j in 0..sightings.size {
+    every i in 0..j { sightings[i].first < sightings[j].first }
+  }
+}
+
+proof fn same_members(one: [Sighting], other: [Sighting]) {
+  require are_ascending(one), are_ascending(other)
+  require every it in one { other.has(it) }
+  require every it in other { one.has(it) }
+  claim one == other
+
+  if one.is_empty() or other.is_empty() { return }
+  prove one[one.size - 1] == other[other.size - 1]
+  same_members(one[..one.size - 1], other[..other.size - 1])
+}
+
+proof fn twins_agree(one: Findings, other: Findings, a: Suspect, b: Suspect) {
+  require is_same_play(one.journal, other.journal)
+  require one.suspects.has(a), other.suspects.has(b), a.charge == b.charge
+  claim a == b
+
+  prove is_same_play(other.journal, one.journal)
+  prove every it in a.sightings { b.sightings.has(it) } by {
+    sightings_agree(one, other, a.charge, it)
+  }
+
+  prove every it in b.sightings { a.sightings.has(it) } by {
+    sightings_agree(other, one, a.charge, it)
+  }
+
+  same_members(a.sightings, b.sightings)
+  chances_agree(one.journal, other.journal, a.charge, a.sightings.size)
+}
+
+proof fn suspects_agree(one: Findings, other: Findings) {
+  require is_same_play(one.journal, other.journal)
+  claim are_among(one, other)
+
+  prove every suspect in one.suspects { other.suspects.has(suspect) } by {
+    sightings_agree(one, other, suspect.charge, suspect.sightings[0])
+    if other.suspects.first_where(it => it.charge == suspect.charge) is some(twin) {
+      twins_agree(one, other, suspect, twin)
+    }
+  }
+}
