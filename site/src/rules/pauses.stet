@@ -1,10 +1,14 @@
 // Nothing that's pressed in a pause changes what the detective finds.
+import ./causes { likely_cause }
 import ./clues { Charge, Sighting, has_closure, has_miss, shows }
 import ./events { Event, EventLog, can_follow, closures_of, is_paused, most_events, times_of }
 import ./misses { Hop, Miss, is_miss }
 import ./recording { Ball, Closure, Recording, balls_in_play, has_one_ball, is_alone }
+import ./retests { Comparison, Share, chances_before, compare, is_fair, is_share }
 import ./sifting { Entry, Journal, Windows, is_judged, sift }
-import ./suspects { Findings, Suspect, chances_of, investigate, is_lone_ball_hit, is_supported }
+import ./suspects {
+  Findings, Suspect, chances_of, investigate, is_lone_ball_hit, is_supported, lone_ball_hits,
+}
 
 part proofs/pauses
 
@@ -63,4 +67,38 @@ pub proof fn presses_change_no_suspect(one: EventLog, other: EventLog, windows: 
   presses_change_no_verdict(one, other, windows)
   suspects_agree(a, b)
   suspects_agree(b, a)
+}
+
+pub spec fn is_same_verdict(one: Comparison, other: Comparison) -> Bool {
+  one.charge == other.charge
+    and one.first == other.first
+    and one.retest == other.retest
+    and (one.outcome == other.outcome
+      or (one.outcome is :unproved(_) and other.outcome is :unproved(_)))
+}
+
+pub spec fn found_in(log: EventLog, windows: Windows) -> Findings {
+  investigate(sift(log.recording(), windows))
+}
+
+// The pairs can change places, so each comparison has all of the other's rows.
+pub proof fn presses_change_no_comparison(
+  first: (EventLog, EventLog),
+  retest: (EventLog, EventLog),
+  windows: Windows,
+) {
+  require without_presses(first.0.events) == without_presses(first.1.events)
+  require without_presses(retest.0.events) == without_presses(retest.1.events)
+
+  spec (a, b) = (found_in(first.0, windows), found_in(first.1, windows))
+  spec (c, d) = (found_in(retest.0, windows), found_in(retest.1, windows))
+  claim if compare(a, c) returns rows and compare(b, d) returns others {
+    every row in rows {
+      any other in others { is_same_verdict(row, other) }
+    }
+  }
+
+  presses_change_no_verdict(first.0, first.1, windows)
+  presses_change_no_verdict(retest.0, retest.1, windows)
+  comparisons_agree(a, b, c, d)
 }

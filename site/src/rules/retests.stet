@@ -27,7 +27,7 @@ pub type Outcome = still_there | new | cured | unproved(List<Lack>)
 pub data Comparison { charge: Charge, first: Share, retest: Share, outcome: Outcome }
 
 // The share is the charge's "N of M" in this log, and owes nothing to any other.
-spec fn is_share(findings: Findings, charge: Charge, share: Share) -> Bool {
+pub spec fn is_share(findings: Findings, charge: Charge, share: Share) -> Bool {
   share.chances == chances_of(findings.journal, charge, share.sightings)
     and if share.sightings == 0 {
       every it in findings.suspects { it.charge != charge }
@@ -40,7 +40,7 @@ spec fn is_often(share: Share) -> Bool {
   share.sightings >= 3 and 100 * share.sightings >= 3 * share.chances
 }
 
-spec fn chances_before(retest: Findings, charge: Charge, warm: Int) -> Int {
+pub spec fn chances_before(retest: Findings, charge: Charge, warm: Int) -> Int {
   spec journal = retest.journal
   journal.entries.count(it => is_lone_ball_hit(journal, it, charge.switch) and it.at < warm)
     + retest.misses.count(
@@ -65,7 +65,7 @@ spec fn is_cure(suspect: Suspect, cause: Cause, retest: Findings, share: Share) 
     and retest.journal.windows.phantom >= 8
 }
 
-spec fn is_fair(first: Findings, retest: Findings, row: Comparison) -> Bool {
+pub spec fn is_fair(first: Findings, retest: Findings, row: Comparison) -> Bool {
   is_share(first, row.charge, row.first)
     and is_share(retest, row.charge, row.retest)
     and match row.outcome {

@@ -81,6 +81,8 @@ pub spec fn chances_of(journal: Journal, charge: Charge, sightings: Int) -> Int 
 }
 
 pub fn lone_ball_hits(journal: Journal, switch: Switch?) -> List<Entry> {
+  claim result == journal.entries.filter(it => is_lone_ball_hit(journal, it, switch))
+
   journal.entries.filter(
     entry => entry.switch == switch
       and entry.verdict == :accepted

@@ -241,3 +241,99 @@ proof fn suspects_agree(one: Findings, other: Findings) {
     }
   }
 }
+
+proof fn causes_agree(one: Journal, other: Journal, suspect: Suspect) {
+  require is_same_play(one, other)
+  claim if likely_cause(one, suspect) returns a and likely_cause(other, suspect) returns b {
+    a == b
+  }
+
+  hits_agree(one, other)
+  switch = suspect.charge.switch
+  filter_same(
+    one.entries,
+    it => is_lone_ball_hit(one, it, switch),
+    it => is_lone_ball_hit(other, it, switch),
+  )
+  prove lone_ball_hits(one, suspect.charge.switch) == lone_ball_hits(other, suspect.charge.switch)
+}
+
+proof fn shares_agree(one: Findings, other: Findings, charge: Charge, a: Share, b: Share) {
+  require is_same_play(one.journal, other.journal), are_among(one, other), are_among(other, one)
+  require is_share(one, charge, a), is_share(other, charge, b)
+  claim a == b
+
+  prove a.sightings == b.sightings
+
+  chances_agree(one.journal, other.journal, charge, a.sightings)
+}
+
+proof fn cold_chances_agree(one: Findings, other: Findings, charge: Charge, warm: Int) {
+  require is_same_play(one.journal, other.journal)
+  claim chances_before(one, charge, warm) == chances_before(other, charge, warm)
+
+  hits_agree(one.journal, other.journal)
+  prove every miss: Miss { is_miss(one.journal, miss) == is_miss(other.journal, miss) } by {
+    misses_agree(one.journal, other.journal, miss)
+  }
+
+  prove one.misses.all_distinct(it => it) and other.misses.all_distinct(it => it)
+  prove every it in one.misses { other.misses.has(it) }
+  prove every it in other.misses { one.misses.has(it) }
+  prove is_permutation(one.misses, other.misses)
+}
+
+proof fn rows_agree(
+  a: Findings,
+  b: Findings,
+  c: Findings,
+  d: Findings,
+  one: Comparison,
+  other: Comparison,
+) {
+  require is_same_play(a.journal, b.journal), are_among(a, b), are_among(b, a)
+  require is_same_play(c.journal, d.journal), are_among(c, d), are_among(d, c)
+  require is_fair(a, c, one), is_fair(b, d, other), one.charge == other.charge
+  claim is_same_verdict(one, other)
+
+  shares_agree(a, b, one.charge, one.first, other.first)
+  shares_agree(c, d, one.charge, one.retest, other.retest)
+  suspect = a.suspects.first_where(it => it.charge == one.charge) else return
+  prove every it in a.suspects {
+    if it.charge == one.charge { it == suspect }
+  }
+
+  prove every it in b.suspects {
+    if it.charge == one.charge { it == suspect }
+  }
+
+  causes_agree(a.journal, b.journal, suspect)
+  if likely_cause(a.journal, suspect) returns cause and cause is :heat(minute) {
+    cold_chances_agree(c, d, one.charge, minute * 60_000)
+  }
+}
+
+proof fn comparisons_agree(a: Findings, b: Findings, c: Findings, d: Findings) {
+  require is_same_play(a.journal, b.journal), is_same_play(c.journal, d.journal)
+  require a.journal.windows == c.journal.windows
+  claim if compare(a, c) returns rows and compare(b, d) returns others {
+    every row in rows {
+      any other in others { is_same_verdict(row, other) }
+    }
+  }
+
+  suspects_agree(a, b)
+  suspects_agree(b, a)
+  suspects_agree(c, d)
+  suspects_agree(d, c)
+  if compare(a, c) returns rows and compare(b, d) returns others {
+    prove every row in rows {
+      any other in others { is_same_verdict(row, other) }
+    } by {
+      prove any other in others { other.charge == row.charge }
+      if others.first_where(it => it.charge == row.charge) is some(other) {
+        rows_agree(a, b, c, d, row, other)
+      }
+    }
+  }
+}
