@@ -12,6 +12,40 @@ import ./suspects {
 
 part proofs/pauses
 
+pub spec fn found_in(log: EventLog, windows: Windows) -> Findings {
+  investigate(sift(log.recording(), windows))
+}
+
+// A closure is set aside as by hand just when its line is in a pause.
+pub proof fn by_hand_is_in_a_pause(log: EventLog, windows: Windows, line: Size) {
+  require line < log.events.size, log.events[line].what is :closure(_)
+
+  spec earlier = log.events[..line]
+  spec place = earlier.count(event => event.what is :closure(_))
+  spec raw = sift(log.recording(), windows).raw
+  claim place < raw.size and (raw[place].verdict == :by_hand) == is_paused(earlier)
+
+  spell_of_line(log.events, line)
+  odd_spells_are_pauses(earlier)
+}
+
+// What closed in a pause may have been closed by the ball. So wherever a miss's two hits are among
+// the raw closures, there's none by hand between them.
+pub proof fn no_miss_spans_a_press(log: EventLog, windows: Windows, from: Size, to: Size) {
+  spec findings = found_in(log, windows)
+  spec (raw, entries) = (findings.journal.raw, findings.journal.entries)
+  claim every miss in findings.misses {
+    if to < raw.size
+        and from < to
+        and raw[from] == entries[miss.hop.from]
+        and raw[to] == entries[miss.hop.to] {
+      every i in from..to { raw[i].verdict != :by_hand }
+    }
+  }
+
+  spells_never_go_down(log.events)
+}
+
 // The lines that are left once the closures in pauses have been struck out.
 pub spec fn without_presses(events: [Event]) -> [Event] {
   last = events.last() else return []
@@ -60,8 +94,7 @@ pub spec fn are_among(one: Findings, other: Findings) -> Bool {
 pub proof fn presses_change_no_suspect(one: EventLog, other: EventLog, windows: Windows) {
   require without_presses(one.events) == without_presses(other.events)
 
-  spec a = investigate(sift(one.recording(), windows))
-  spec b = investigate(sift(other.recording(), windows))
+  spec (a, b) = (found_in(one, windows), found_in(other, windows))
   claim are_among(a, b) and are_among(b, a)
 
   presses_change_no_verdict(one, other, windows)
@@ -75,10 +108,6 @@ pub spec fn is_same_verdict(one: Comparison, other: Comparison) -> Bool {
     and one.retest == other.retest
     and (one.outcome == other.outcome
       or (one.outcome is :unproved(_) and other.outcome is :unproved(_)))
-}
-
-pub spec fn found_in(log: EventLog, windows: Windows) -> Findings {
-  investigate(sift(log.recording(), windows))
 }
 
 // The pairs can change places, so each comparison has all of the other's rows.

@@ -170,8 +170,8 @@ pub proof fn multiball_blames_nobody(findings: Findings, at: Int, first: Size, s
   }
 }
 
-// Take any raw closure, whatever was made of it. Its switch isn't said to have missed the ball
-// between the hit before and the hit after.
+// Take any closure in play, whatever was made of it. Its switch isn't said to have missed the ball
+// between the hit before and the hit after. For those by hand, see `no_miss_spans_a_press`.
 pub proof fn closing_is_never_missing(findings: Findings, closure: Size) {
   require closure < findings.journal.entries.size
 

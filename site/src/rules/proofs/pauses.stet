@@ -21,6 +21,30 @@ proof fn odd_spells_are_pauses(events: [Event]) {
   if not events.is_empty() { odd_spells_are_pauses(events[..events.size - 1]) }
 }
 
+proof fn spell_of_line(events: [Event], line: Int) {
+  require events.size <= most_events, 0 <= line < events.size, events[line].what is :closure(_)
+
+  spec place = events[..line].count(event => event.what is :closure(_))
+  claim place < closures_of(events).size
+    and closures_of(events)[place].spell == turns(events[..line])
+
+  earlier = events[..events.size - 1]
+  spells_never_go_down(earlier)
+  if line < earlier.size { spell_of_line(earlier, line) }
+}
+
+proof fn spells_never_go_down(events: [Event]) {
+  require events.size <= most_events
+
+  spec closures = closures_of(events)
+  claim closures.size == events.count(event => event.what is :closure(_))
+  claim every j, later in closures {
+    later.spell <= turns(events) and every i in 0..j { closures[i].spell <= later.spell }
+  }
+
+  if not events.is_empty() { spells_never_go_down(events[..events.size - 1]) }
+}
+
 proof fn only_presses_go(events: [Event]) {
   claim without_presses(events).size <= events.size
   claim turns(without_presses(events)) == turns(events)
