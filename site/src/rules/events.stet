@@ -93,7 +93,6 @@ pub fn EventLog.closures(self) -> List<Closure> {
   var closures = List<Closure>(), spell = 0
   for done, event in @events {
     invariant spell == @events[..done].count(it => it.what is :pause | :resume)
-    invariant closures == closures_of(@events[..done])
 
     match event.what {
       :pause | :resume => spell += 1

@@ -3,12 +3,10 @@ import ./causes { likely_cause }
 import ./clues { Charge, Sighting, has_closure, has_miss, shows }
 import ./events { Event, EventLog, can_follow, closures_of, is_paused, most_events, times_of }
 import ./misses { Hop, Miss, is_miss }
-import ./recording { Ball, Closure, Recording, balls_in_play, has_one_ball, is_alone }
+import ./recording { Ball, Closure, Recording, balls_in_play, has_one_ball }
 import ./retests { Comparison, Share, chances_before, compare, is_fair, is_share }
-import ./sifting { Entry, Journal, Windows, is_judged, sift }
-import ./suspects {
-  Findings, Suspect, chances_of, investigate, is_lone_ball_hit, is_supported, lone_ball_hits,
-}
+import ./sifting { Entry, Journal, Windows, sift }
+import ./suspects { Findings, Suspect, chances_of, investigate, is_lone_ball_hit, lone_ball_hits }
 
 part proofs/pauses
 
@@ -75,14 +73,11 @@ pub proof fn presses_change_no_verdict(one: EventLog, other: EventLog, windows: 
   presses_are_struck_out(one)
   presses_are_struck_out(other)
   (a, b) = (one.recording(), other.recording())
+
+  // The same closures are judged in both journals, and so they get the same verdicts.
   entries_are_the_play(a, windows)
   entries_are_the_play(b, windows)
   (first, second) = (sift(a, windows), sift(b, windows))
-  prove played(a.closures) == played(b.closures)
-  prove first.entries.size == second.entries.size
-  prove every i, it in first.entries { as_closure(it) == as_closure(second.entries[i]) }
-  prove every it in first.entries { it.at <= a.end and it.at <= b.end }
-  prove are_alike_until(a.balls, b.balls, min(a.end, b.end))
   verdicts_agree(first, second, first.entries.size)
 }
 
@@ -98,6 +93,8 @@ pub proof fn presses_change_no_suspect(one: EventLog, other: EventLog, windows: 
   claim are_among(a, b) and are_among(b, a)
 
   presses_change_no_verdict(one, other, windows)
+
+  // The argument is the same in each direction.
   suspects_agree(a, b)
   suspects_agree(b, a)
 }

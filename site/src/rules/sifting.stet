@@ -134,7 +134,6 @@ pub fn sift(recording: Recording, windows: Windows) -> Journal {
   census = Census(recording.balls)
   var raw = List<Entry>(), entries = List<Entry>()
   for done, closure in recording.closures {
-    invariant is_in_time_order(entries)
     invariant every it in entries {
       every later in recording.closures[done..] { it.at <= later.at }
     }

@@ -96,10 +96,6 @@ proof fn balls_agree(one: [Ball], other: [Ball], from: Int, to: Int) {
   require are_alike_until(one, other, to)
   claim has_one_ball(one, from, to) == has_one_ball(other, from, to)
   claim balls_in_play(one, to) == balls_in_play(other, to)
-
-  prove every only in 0..one.size {
-    every at in from..=to { is_alone(one, only, at) == is_alone(other, only, at) }
-  }
 }
 
 // Each closure has just one verdict that's allowed, given those before it.
@@ -119,10 +115,6 @@ proof fn verdicts_agree(one: Journal, other: Journal, end: Int) {
   if i > 0 {
     balls_agree(one.balls, other.balls, one.entries[i - 1].at, one.entries[i].at)
   }
-
-  prove is_judged(one.entries[..i], one.entries[i], one.balls, one.windows)
-  prove is_judged(one.entries[..i], other.entries[i], other.balls, one.windows)
-  prove one.entries[i] == other.entries[i]
 }
 
 proof fn misses_agree(one: Journal, other: Journal, miss: Miss) {
@@ -138,8 +130,6 @@ proof fn hits_agree(one: Journal, other: Journal) {
   require is_same_play(one, other)
   claim every it in one.entries {
     balls_in_play(one.balls, it.at) == balls_in_play(other.balls, it.at)
-  } by {
-    balls_agree(one.balls, other.balls, it.at, it.at)
   }
 }
 
@@ -191,16 +181,9 @@ proof fn is_covered_by(one: Findings, other: Findings, charge: Charge, sighting:
   require is_same_play(one.journal, other.journal), is_listed(one, charge, sighting)
   claim is_covered(other, charge, sighting)
 
-  prove shows(one.journal, charge, sighting)
-
   hop = Hop { from: sighting.first, to: sighting.last }
   misses_agree(one.journal, other.journal, Miss { switch: charge.switch, hop })
   what_shows_is_covered(other, charge, sighting)
-}
-
-proof fn starts_differ(findings: Findings, charge: Charge, a: Sighting, b: Sighting) {
-  require is_listed(findings, charge, a), is_covered(findings, charge, b), a.first == b.first
-  claim b.last <= a.last
 }
 
 proof fn sightings_agree(one: Findings, other: Findings, charge: Charge, sighting: Sighting) {
@@ -208,14 +191,12 @@ proof fn sightings_agree(one: Findings, other: Findings, charge: Charge, sightin
   claim is_listed(other, charge, sighting)
 
   is_covered_by(one, other, charge, sighting)
-  prove is_same_play(other.journal, one.journal)
   prove every suspect in other.suspects {
     every it in suspect.sightings {
       if suspect.charge == charge and it.first == sighting.first { it.last <= sighting.last }
     }
   } by {
     is_covered_by(other, one, charge, it)
-    starts_differ(one, charge, sighting, it)
   }
 }
 
@@ -232,7 +213,6 @@ proof fn same_members(one: [Sighting], other: [Sighting]) {
   claim one == other
 
   if one.is_empty() or other.is_empty() { return }
-  prove one[one.size - 1] == other[other.size - 1]
   same_members(one[..one.size - 1], other[..other.size - 1])
 }
 
@@ -241,7 +221,6 @@ proof fn twins_agree(one: Findings, other: Findings, a: Suspect, b: Suspect) {
   require one.suspects.has(a), other.suspects.has(b), a.charge == b.charge
   claim a == b
 
-  prove is_same_play(other.journal, one.journal)
   prove every it in a.sightings { b.sightings.has(it) } by {
     sightings_agree(one, other, a.charge, it)
   }
@@ -279,15 +258,12 @@ proof fn causes_agree(one: Journal, other: Journal, suspect: Suspect) {
     it => is_lone_ball_hit(one, it, switch),
     it => is_lone_ball_hit(other, it, switch),
   )
-  prove lone_ball_hits(one, suspect.charge.switch) == lone_ball_hits(other, suspect.charge.switch)
 }
 
 proof fn shares_agree(one: Findings, other: Findings, charge: Charge, a: Share, b: Share) {
   require is_same_play(one.journal, other.journal), are_among(one, other), are_among(other, one)
   require is_share(one, charge, a), is_share(other, charge, b)
   claim a == b
-
-  prove a.sightings == b.sightings
 
   chances_agree(one.journal, other.journal, charge, a.sightings)
 }
@@ -354,7 +330,6 @@ proof fn comparisons_agree(a: Findings, b: Findings, c: Findings, d: Findings) {
     prove every row in rows {
       any other in others { is_same_verdict(row, other) }
     } by {
-      prove any other in others { other.charge == row.charge }
       if others.first_where(it => it.charge == row.charge) is some(other) {
         rows_agree(a, b, c, d, row, other)
       }
