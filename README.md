@@ -13,7 +13,8 @@ balls, bounce, or fire with others. It does the same for a log from your own mac
 - **Next machine** brings five new faults, and the **Answer key** says what was really planted. The
   browser remembers which machine is on the bench, and the repairs of every machine.
 - **Load a log** of your own, and after a repair **Load a retest** to learn whether it worked. The
-  browser keeps both until you remove them. **Save this log** downloads what's on the bench.
+  browser keeps both until you remove them. **Save this log** downloads what's on the bench. A log
+  can be [paused](#pauses) while you press switches by hand.
 
 It's written in Stet, whose pages are experimental, and has no server. It has only been tried in
 Chromium. These commands need Node 22.15 or later.
@@ -93,21 +94,27 @@ which no other file can change. The first three are the brief's.
 1. **A miss is counted only when the ball's recorded path had to cross that switch.** Each miss lies
    between two accepted hits in a row. Some route on the playfield's map joins those two, and every
    route that does crosses the switch that's blamed. That switch has no closure between the two, not
-   even one that was set aside.
+   even one that was set aside. Nor is there a pause between them.
 2. **Stretches with several balls in play are never evidence of misses.** One and the same ball, and
    no other, is in play at every moment from the first of those hits to the second.
 3. **Raw closures always equal accepted hits plus those set aside.** Each closure gets exactly one
-   verdict, none is lost or made up, they stay in time order, and every tally adds up.
+   verdict, none is lost or made up, they stay in time order, and every tally adds up. Those by hand
+   are among the ones set aside.
 4. **Every miss that rules 1 and 2 allow is found,** and is counted once.
 5. **A closure is set aside just when the decisions below say so,** as a bounce, a phantom or
-   unclear. So no hit is accepted within the window of a closure before it, and a closure with none
-   so near before it is always accepted.
+   unclear, or when its line is in a pause. Leaving those by hand out, no hit is accepted within the
+   window of a closure before it, and a closure with none so near before it is always accepted.
 6. **Each miss, bounce and phantom is in the evidence of just one suspect, once, on the right
    switch,** and the evidence has nothing else. A burst of bounces is one sighting. No suspect is
    listed twice.
 7. **A suspect's "N of M" has N from 1 to M.** N is its sightings. For misses, M is those plus the
-   switch's hits by a lone ball. For bounces it's the switch's closures that weren't bounces, and for
-   phantoms it's the partner's hits by a lone ball.
+   switch's hits by a lone ball. For bounces it's the switch's closures that weren't bounces or by
+   hand, and for phantoms it's the partner's hits by a lone ball.
+8. **What's pressed in a pause changes no suspect and no verdict of a comparison.** Take two logs
+   whose lines differ only in the closures in their pauses. Every other closure gets the same verdict
+   in both, and they have the same suspects, with the same sightings and chances. As a first log or
+   as a retest, they give the same rows, with the same "N of M" and verdict. That the order of those
+   lists and what an unproved repair lacks are the same too is only tested.
 
 These are proved of the figures that the views are given.
 
@@ -115,7 +122,9 @@ These are proved of the figures that the views are given.
   once, in the right bar, and no other miss. The chart of minutes does that for its closures too.
 - That chart has 18 columns, each the smallest multiple of 5 minutes that takes in the recording's
   end. The widest range of minutes takes in every closure.
-- A switch is listed as never closed just when the log has no closure of it.
+- A switch is listed as never closed just when the log has no closure of it outside a pause, and as
+  only by hand just when it also has one in a pause.
+- Each pause has one mark, which runs to its resume or else to the last line.
 - A sequence says "in multiball" just when two balls were in play at some moment of its sighting,
   and then it shows no miss. Otherwise it shows just the misses that were found in or next to its
   sighting. A miss's own sequence always shows it.
@@ -133,7 +142,8 @@ These are proved of a comparison.
 These are proved of a log's file.
 
 - Reading never panics. A log that's accepted has a closure, at most 50,000 events, times that never
-  go down and stay under 8 hours, and a ball for every drain.
+  go down and stay under 8 hours, and a ball for every drain. Its pauses and resumes take turns,
+  beginning with a pause.
 - Its recording has just its closures, in order. Its balls drain in the order that they were served,
   or else at the last line. Any other pairing of those times would have a lone ball in just the same
   stretches.
@@ -168,6 +178,8 @@ proved. Two logs can only be compared if they were judged with the same windows.
   sample of machines and on generated recordings.
 - How untidy lines are read, which lines are refused, and the reason and line number that are given.
 - What an unproved repair is said to lack, and how many more chances it needs.
+- That a pause takes away just the misses that it interrupts, and changes no verdict of a closure
+  outside it, compared with the same log without the pause and its presses.
 - The order and timing of a sequence's steps, the neighbors' hits and phantoms, the multiball strip,
   and which switches can show misses at all. These are compared with plain, slow models.
 - The chart of gaps, the log's rows, the order of the suspects, the line between a pattern and
@@ -202,7 +214,7 @@ Each has a known limit. The counts are from one run of all 9,999 machines, at th
 ## Decisions where the brief is silent
 
 - A **bounce** is a closure within 40 ms of the same switch's last one. In multiball, two balls can
-  occasionally look like one.
+  occasionally look like one. Here and in the next rule, closures by hand are left out.
 - A **phantom** is the next closure after another switch's accepted hit, within 8 ms and with one
   ball in play. Any other closure within 8 ms of another switch's, as in multiball, is set aside as
   **unclear** and blames nobody. A bounce is neither of these.
@@ -236,7 +248,7 @@ Each has a known limit. The counts are from one run of all 9,999 machines, at th
 
 | In site/src | |
 |-|-|
-| rules/ | The detective: log files, the map, sifting, misses, clues, suspects, retests and chart figures. Its claims are here, and the longer lemmas are in rules/proofs/. |
+| rules/ | The detective: log files, the map, sifting, pauses, misses, clues, suspects, retests and chart figures. Its claims are here, and the longer lemmas are in rules/proofs/. |
 | machine/ | The invented machine: its games, its faults and its geometry. |
 | job.stet, logs.stet | What the browser remembers, with its claims. |
 | bench.stet, replay.stet | The page's state. |
