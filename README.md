@@ -24,6 +24,14 @@ Chromium. These commands need Node 22.15 or later.
     stet prove          # proves the claims
     stet release        # writes the site to site/dist
 
+## A question for the owner
+
+**Should a miss be counted across a pause?** For now it isn't, even if nothing was pressed. Take 41,
+a pause, and then 43. If 42 closed in the pause, that may have been the ball, and rule 1 below never
+blames a switch that closed. What's pressed mustn't change the suspects, so 42 can't be blamed when
+it didn't close either. The cost is that a real miss is overlooked if a pause falls between its two
+hits.
+
 ## Your own logs
 
 The file is text, headed `ms,event`. Each later line has whole milliseconds since power-on, a comma,
@@ -53,19 +61,13 @@ suspects and the comparison stay the same.**
 
 - The order of the lines decides what's in a pause, even at one time. A pause that's never resumed
   lasts to the end of the log.
-- A closure in a pause is set aside as "By hand". It's never a hit, a sighting or a chance, and never
-  makes another closure a bounce, a phantom or unclear.
-- Serves and drains in a pause count as usual.
+- A closure in a pause is set aside as "By hand". It's never a hit, a sighting or a chance, and
+  never makes another closure a bounce, a phantom or unclear.
+- Serves and drains in a pause count as usual. No miss is counted across a pause.
 - A switch that closed only in pauses is among those that never closed, marked "only by hand".
 - A pause during a pause is refused, and so is a resume outside one. Both events count toward the
   50,000. A log whose closures are all in pauses does load.
 - The pauses are marked under the chart of minutes. Saving and reloading keep them.
-
-**A question for the owner: should a miss be counted across a pause?** For now it isn't, even if
-nothing was pressed. Take 41, a pause, and then 43. If 42 closed in the pause, that may have been the
-ball, and rule 1 below never blames a switch that closed. What's pressed mustn't change the
-suspects, so 42 can't be blamed when it didn't close either. The cost is that a real miss is
-overlooked if a pause falls between its two hits.
 
 ### Retests
 
@@ -111,10 +113,10 @@ which no other file can change. The first three are the brief's.
    switch's hits by a lone ball. For bounces it's the switch's closures that weren't bounces or by
    hand, and for phantoms it's the partner's hits by a lone ball.
 8. **What's pressed in a pause changes no suspect and no verdict of a comparison.** Take two logs
-   whose lines differ only in the closures in their pauses. Every other closure gets the same verdict
-   in both, and they have the same suspects, with the same sightings and chances. As a first log or
-   as a retest, they give the same rows, with the same "N of M" and verdict. That the order of those
-   lists and what an unproved repair lacks are the same too is only tested.
+   whose lines differ only in the closures in their pauses. Every other closure gets the same
+   verdict in both, and they have the same suspects, with the same sightings and chances. As a first
+   log or as a retest, they give the same rows, with the same "N of M" and verdict. That the order
+   of those lists and what an unproved repair lacks are the same too is only tested.
 
 These are proved of the figures that the views are given.
 
@@ -238,9 +240,9 @@ Each has a known limit. The counts are from one run of all 9,999 machines, at th
   logs. The range of minutes does too, unless the columns' width changes, which resets it.
 - Where heat is blamed, the first log's rate is still its whole "N of M". A miss's minute is that of
   the hit before it.
-- Closures by hand are raw closures, so the ledger, the matrix, the chart of minutes, the Log tab and
-  its download have them. The Log tab's "Came after" and "Gap" go by the line before, whoever closed
-  it. The other charts and the sequences leave them out.
+- Closures by hand are raw closures, so the ledger, the matrix, the chart of minutes, the Log tab
+  and its download have them. The Log tab's "Came after" and "Gap" go by the line before, whoever
+  closed it. The other charts and the sequences leave them out.
 - The hits on either side of a pause aren't each other's "fired before" or "fired after". The timing
   windows do reach across a pause, if it's that short.
 
