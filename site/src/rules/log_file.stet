@@ -108,6 +108,18 @@ pub fn read_log(file: [u8]) -> EventLog {
       if file == file_of(saved.events) { is_next_line(line, done, saved.events) }
     } by {
       if 0 < done <= saved.events.size { line_has_its_fields(saved.events[done - 1]) }
+
+      // These cases keep the search short.
+      if file == file_of(saved.events) {
+        prove are_the_lines(text.parts('\n'), saved.events)
+        if done == 0 {
+          prove line == "ms,event".bytes
+          prove is_heading(line) and not line.trim().is_empty()
+        } else if done <= saved.events.size {
+          prove line == line_of(saved.events[done - 1])
+          prove can_follow(saved.events[..done - 1], saved.events[done - 1])
+        }
+      }
     }
 
     number = done + 1
