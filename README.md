@@ -89,9 +89,13 @@ judged with the current windows, and one's closures are never evidence in the ot
 
 ## The rules, and what's proved
 
-These are proved for every log, invented or loaded, whatever the timing windows. They hold of the
-`Journal` and the `Findings` that the page reads, which only `sift` and `investigate` make, and
-which no other file can change. The first three are the brief's.
+A *closure* is a switch closing. It's either accepted as a *hit* by a ball, or set aside. A *lone
+ball* is the only one in play. The two *timing windows* say how close together closures have to be
+for one to be set aside, as [the decisions below](#decisions-where-the-brief-is-silent) explain.
+
+These rules are proved for every log, invented or loaded, whatever the windows. The first three are
+from SPEC.md. They're about what a log shows, which [isn't always](#where-the-proofs-stop) what the
+machine did.
 
 1. **A miss is counted only when the ball's recorded path had to cross that switch.** Each miss lies
    between two accepted hits in a row. Some route on the playfield's map joins those two, and every
@@ -103,22 +107,24 @@ which no other file can change. The first three are the brief's.
    verdict, none is lost or made up, they stay in time order, and every tally adds up. Those by hand
    are among the ones set aside.
 4. **Every miss that rules 1 and 2 allow is found,** and is counted once.
-5. **A closure is set aside just when the decisions below say so,** as a bounce, a phantom or
-   unclear, or when its line is in a pause. Leaving those by hand out, no hit is accepted within the
-   window of a closure before it, and a closure with none so near before it is always accepted.
+5. **A closure is set aside just when it's in a pause, or comes too soon after another.** Too soon
+   is within the bounce window of the same switch, or the phantom window of another. Closures in
+   pauses don't count toward that. One that comes too soon is called a bounce, a phantom or unclear,
+   just as the decisions below say.
 6. **Each miss, bounce and phantom is in the evidence of just one suspect, once, on the right
    switch,** and the evidence has nothing else. A burst of bounces is one sighting. No suspect is
    listed twice.
-7. **A suspect's "N of M" has N from 1 to M.** N is its sightings. For misses, M is those plus the
-   switch's hits by a lone ball. For bounces it's the switch's closures that weren't bounces or by
-   hand, and for phantoms it's the partner's hits by a lone ball.
+7. **A suspect's "N of M" has N from 1 to M.** N is its *sightings*, the times that the symptom was
+   seen, and M is its *chances*. For misses, the chances are the misses plus the switch's hits by a
+   lone ball. For bounces, they're its closures that weren't bounces or by hand. For phantoms,
+   they're a lone ball's hits on the switch that it fires with.
 8. **What's pressed in a pause changes no suspect and no verdict of a comparison.** Take two logs
    whose lines differ only in the closures in their pauses. Every other closure gets the same
    verdict in both, and they have the same suspects, with the same sightings and chances. As a first
-   log or as a retest, they give the same rows, with the same "N of M" and verdict. That the order
-   of those lists and what an unproved repair lacks are the same too is only tested.
+   log or as a retest, they give the same rows, with the same "N of M" and verdict. It's only tested
+   that presses don't reorder those lists, or change what an unproved repair is said to lack.
 
-These are proved of the figures that the views are given.
+These are proved of the figures behind the charts and lists.
 
 - The charts of what fired before and after, and of the minutes, count each of the switch's misses
   once, in the right bar, and no other miss. The chart of minutes does that for its closures too.
@@ -130,25 +136,27 @@ These are proved of the figures that the views are given.
 - A sequence says "in multiball" just when two balls were in play at some moment of its sighting,
   and then it shows no miss. Otherwise it shows just the misses that were found in or next to its
   sighting. A miss's own sequence always shows it.
-- A switch is given a symptom for its lamp just when one of its suspects is marked as a pattern.
+- A switch's lamp is given a symptom just when the switch is a suspect that's a *pattern*, and not
+  "Maybe chance".
 
 These are proved of a comparison.
 
 - Every pattern of either log is listed once, nothing else is, and each has the verdict in the table
-  above. So **a fault is never called cured unless the retest gave it enough chances to show.**
-  Whether heat is blamed, and from which minute, is only tested.
+  above. So **a fault is never called cured unless the retest had enough chances,** as rule 7 counts
+  them. It isn't proved that the fault could have shown on those chances. Whether heat is blamed,
+  and from which minute, is only tested.
 - Each "N of M" is worked out from its own log alone.
-- Whatever the cause, a cured fault had at least 5 chances, its rate has gone down, and its switch
-  closed in the retest.
+- Whatever the cause, a cured fault had at least 5 chances in the retest, was seen on a smaller
+  share of them than before, and its switch closed there.
 
 These are proved of a log's file.
 
 - Reading never panics. A log that's accepted has a closure, at most 50,000 events, times that never
   go down and stay under 8 hours, and a ball for every drain. Its pauses and resumes take turns,
   beginning with a pause.
-- Its recording has just its closures, in order. Its balls drain in the order that they were served,
-  or else at the last line. Any other pairing of those times would have a lone ball in just the same
-  stretches.
+- The closures that were read are the ones that are judged, in the same order. Balls drain in the
+  order that they were served, or else at the last line. If they really drained in another order,
+  the stretches with a lone ball would be the same.
 - **A loaded log that's saved reads back with the same events,** which are all that its findings
   come from. For an invented machine, turning the games into events is only tested.
 - Loading a log drops the retest, loading a retest keeps the first log, and changing what's on the
@@ -160,11 +168,19 @@ the browser is only tested.
 
 ### Where the proofs stop
 
-- The map is taken as given, and so are the machine's times for serving and draining each ball.
-- Sifting and investigating are proved to end without a panic, taking some claims of Stet's library
-  on trust. The figures for the chart of minutes are proved not to panic either. The other claims
-  on charts, sequences and comparisons are only about calls that return.
-- No proof covers a view, or what the page passes to these functions.
+[REVIEWS.md](REVIEWS.md) has a log for each of the first three.
+
+- **A fault that's still there can be called Cured,** since a chance counts even when something hid
+  the fault. A dead 43 hides the misses of 42, and so does a pause between 41 and 43. A switch that
+  bounces can hide the phantoms that it sets off.
+- **The log's serves and drains are taken as given.** If one is left out, there may be no lone ball
+  from then on. No miss or phantom is found there, and the page doesn't warn of it.
+- **The map is taken as given, and has no travel times.** So a bounce that's too slow for the window
+  can pass for another trip by the ball, and the sound switches on that trip are blamed for misses.
+- Judging the closures and finding the suspects are proved to finish without a panic, taking some
+  claims of Stet's library on trust. The figures for the chart of minutes can't panic either. The
+  other figures, the sequences and the comparison are proved right if they finish without one.
+- No proof covers what's drawn, or that the page hands the right log and windows to the rules.
 
 ## What's checked at run time
 
