@@ -53,3 +53,56 @@ minute. A bad trip lacks the 42. F has ten trips, of which the first five are ba
    `500,resume` added, F is 4 of 9, though that pause is empty and takes no time. It can decide a
    verdict too. F's retest of 15 trips, with such a pause in each of its five bad ones, is
    **0 of 10, Cured**.
+
+## 2027-01-08, a second review, at 3e9102f
+
+**No bug was found.** Five more cases follow the written rules but could mislead a restorer, and are
+for the owner to decide. The six above are still open.
+
+### What was tried
+
+This review looked where the first didn't. All of it was on the built site in Chromium, apart from
+the last item.
+
+- 100 generated logs, with three switches each and a range of minutes. The four charts, the Log tab,
+  its CSV, the matrix and the first sequences of 841 suspects all agreed with a separate model.
+- The site from before pauses (afba48c) beside today's, on 40 machines and 40 pairs of logs with no
+  pause. Their ledgers, suspects, comparisons, charts and saved files were the same.
+- 2,630 random clicks, keys, loads and reloads, with no error and no sum that failed to add up.
+- Storage that's blocked, cut short or from an older version. A retest of a log that couldn't be
+  stored, which is compared with that log and not the one stored before it.
+- The same file twice, a changed file of the same name, odd names, numbers of 400 digits, and 500 MB
+  of random bytes, which is refused in a second.
+- Play all through one long burst of bounces. Opening that suspect took 0.2 s at a real ball's pace,
+  and 13 s with 37,500 hits 10 to 20 ms apart, which no ball could make.
+- All 9,999 machines, with each four of the five faults serviced, at the usual windows and the
+  widest. The fault that's left is always a pattern, and no serviced switch is.
+
+### For the owner to decide, worst first
+
+Trips and log F are as above.
+
+1. **Should cold chances count toward a heat fault's 3%?** They don't count toward "enough chances",
+   but they do water down its misses. The first log has 60 trips, and from minute 41 every other one
+   is bad, so heat is blamed. Its retest has 500 good trips 4 s apart, and then 30 from minute 41, a
+   minute apart, with every other one bad. Switch 42 still misses half its balls when warm, and is
+   **15 of 530, Cured**.
+2. **Should a switch that dies partway through a log be noticed?** It's only listed as never closed
+   if it was dead from the start, and its earlier hits count toward a cure.
+   - F's retest has 400 good trips and then 12 bad ones. Switch 42 missed its last 12 balls in a row,
+     and is **12 of 412, Cured**. Its card says "That's too seldom to call a fault", as it also does
+     when that's the first log.
+   - F's retest has 60 trips, and from minute 10 none has a 42 or a 43. Switch 42 is **0 of 10,
+     Cured**, there's no suspect, and neither switch is among those that never closed.
+3. **Should a cure need a real drop in the rate?** Settled decision 7 allows sightings under 3%, even
+   when the first log was barely over that. It has 3 bad trips in 100, and its retest has 5 in 167,
+   which is just what the old rate predicts. That's **Cured**. So is 29 of 1,000 after 30 of 1,000.
+4. **Should a fault that slips just outside its window be Cured?** In the first log, 34 closes again
+   after 20 ms on all ten of its hits. In the retest it does so after 45 ms on all ten, and is
+   **0 of 20, Cured**, with no suspect. The bounces themselves count as clean chances. Likewise 35,
+   firing with 23 every time, at 8 ms and then at 9 ms, is **0 of 10, Cured**. Unlike the first
+   review's case 3, nothing else is lit to show that something's wrong.
+5. **Should a ball that closes the scoop twice blame the popper?** Take a serve, and then 26, 26 and
+   27 a second apart, once a minute for ten minutes, as if the ball rattled in the scoop or a weak
+   kick fell back. The map has no way from 26 to 26 but through 27, so the sound Popper is lit as
+   "Misses balls", 10 of 20. No window is wide enough to change that.
