@@ -70,16 +70,16 @@ pub const log_a = """
 
   """
 
-// A log with a trip over the left ramp each minute. On a bad trip, the ramp's top stays silent.
-pub fn trips(count: Int, is_bad: fn(Int) -> Bool) -> Text {
-  var file = "ms,event\n0,serve\n"
-  for trip in 0..count {
-    for second, number in [41, 42, 43, 14] {
-      if number == 42 and is_bad(trip) { continue }
-      file.add("{trip * 60_000 + second * 1000},{number}\n")
-    }
-  }
+// The lines of a trip over the left ramp. On a bad trip, the ramp's top stays silent.
+pub fn trip_at(start: Int, is_bad: Bool) -> Text {
+  top = if is_bad { "" } else { "{start + 1000},42\n" }
+  "{start},41\n{top}{start + 2000},43\n{start + 3000},14\n"
+}
 
+// A log with a trip each minute, unless they're some other time apart.
+pub fn trips(count: Int, is_bad: fn(Int) -> Bool, apart: Int = 60_000) -> Text {
+  var file = "ms,event\n0,serve\n"
+  for trip in 0..count { file.add(trip_at(trip * apart, is_bad(trip))) }
   file
 }
 
@@ -87,6 +87,9 @@ pub fn good_trips(count: Int) -> Text { trips(count, _ => false) }
 
 // This is log F of the ticket that asked for pauses.
 pub fn log_f() -> Text { trips(10, trip => trip < 5) }
+
+// In log H, every other trip from minute 41 is bad.
+pub fn log_h() -> Text { trips(60, trip => trip >= 41 and trip % 2 == 1) }
 
 // Adds lines, given with spaces between them, after the first of several trips.
 pub fn after_first_trip(file: Str, lines: Str) -> Text {

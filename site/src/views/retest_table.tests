@@ -1,5 +1,5 @@
 import test_tabs { BrowserTab, css, open_tab }
-import ../rules/samples { after_first_trip, good_trips, log_f, trips }
+import ../rules/samples { after_first_trip, good_trips, log_f, log_h, trip_at, trips }
 import ./loading { ledger, load }
 
 with test_tabs
@@ -108,4 +108,34 @@ test "a trip that's made by hand is no chance" {
   expect rows(tab) == ["{ramp_top} 5 of 10 0 of 9 Unproved It needs 1 more chance."]
   load(tab, "Load a retest", "retest.csv", after_first_trip(good_trips(9), trip))
   expect rows(tab) == ["{ramp_top} 5 of 10 0 of 10 Cured"]
+}
+
+test "a switch that's still failing at the end of its retest isn't cured" {
+  tab = open_tab("/")
+  load(tab, "Load a log", "F.csv", log_f())
+  for (retest, expected) in [
+    (
+      trips(412, trip => trip >= 400, apart: 10_000),
+      "12 of 412 Unproved It needs 10 more chances after its last sighting.",
+    ),
+    (trips(101, trip => trip is 0 | 1 | 90), "3 of 101 Cured"),
+    (
+      trips(101, trip => trip is 0 | 1 | 91),
+      "3 of 101 Unproved It needs 1 more chance after its last sighting.",
+    ),
+  ] {
+    load(tab, "Load a retest", "retest.csv", retest)
+    expect rows(tab) == ["{ramp_top} 5 of 10 {expected}"]
+  }
+}
+
+test "nor is one that still misses when warm, however many balls it met when cold" {
+  tab = open_tab("/")
+  var retest = trips(500, _ => false, apart: 4000)
+  for minute in 41..=70 { retest.add(trip_at(minute * 60_000, minute % 2 == 1)) }
+  load(tab, "Load a log", "H.csv", log_h())
+  load(tab, "Load a retest", "retest.csv", retest)
+  expect rows(tab) == [
+    "{ramp_top} 10 of 60 15 of 530 Unproved It needs 29 more chances from minute 41 on and after its last sighting, as heat was blamed.",
+  ]
 }
