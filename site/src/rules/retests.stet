@@ -1,9 +1,9 @@
 // Compares a log with a retest, to tell whether a repair worked.
 import ./causes { Cause, likely_cause }
-import ./clues { Charge }
+import ./clues { Charge, Sighting, shows }
 import ./recording { minute }
 import ./suspects {
-  Findings, Suspect, chances_of, count_chances, is_lone_ball_hit, lone_ball_hits,
+  Findings, Suspect, chances_of, count_chances, is_chance, is_lone_ball_hit, lone_ball_hits,
   percent_for_a_pattern,
 }
 
@@ -192,6 +192,23 @@ pub proof fn no_false_comfort(first: Findings, retest: Findings) {
           and row.retest.chances * row.first.sightings >= 5 * row.first.chances
           and row.retest.sightings * row.first.chances < row.first.sightings * row.retest.chances
           and any it in retest.journal.entries { it.switch == row.charge.switch }
+      }
+    }
+  }
+}
+
+// Take anything in the retest that shows a fault. If that's called cured, the switch went on to
+// have enough chances that the old rate would have shown it five more times.
+pub proof fn a_cure_outlasts_every_symptom(first: Findings, retest: Findings, seen: Sighting) {
+  require first.journal.windows == retest.journal.windows
+
+  spec journal = retest.journal
+  claim if compare(first, retest) returns rows {
+    every row in rows {
+      if row.outcome == :cured and shows(journal, row.charge, seen) {
+        journal.entries[seen.last + 1..].count(it => is_chance(journal, row.charge, it))
+            * row.first.sightings
+          >= 5 * row.first.chances
       }
     }
   }

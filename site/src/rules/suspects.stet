@@ -80,6 +80,15 @@ pub spec fn chances_of(journal: Journal, charge: Charge, sightings: Int) -> Int 
   }
 }
 
+// Whether the closure is among the charge's chances. A miss is one too, but has no closure.
+pub spec fn is_chance(journal: Journal, charge: Charge, entry: Entry) -> Bool {
+  match charge.symptom {
+    :miss => is_lone_ball_hit(journal, entry, charge.switch)
+    :bounce => entry.switch == charge.switch and entry.verdict != :bounce
+    :phantom => is_lone_ball_hit(journal, entry, charge.partner)
+  }
+}
+
 pub fn lone_ball_hits(journal: Journal, switch: Switch?) -> List<Entry> {
   claim result == journal.entries.filter(it => is_lone_ball_hit(journal, it, switch))
 
