@@ -82,8 +82,9 @@ judged with the current windows, and one's closures are never evidence in the ot
 | Unproved | Any other. The page says what's lacking. |
 
 1. Its sightings are under 3% of its chances.
-2. It has enough chances that the first log's rate would have given 5 sightings. Where the first log
-   blames heat, only chances from the minute that it names count toward those.
+2. After its last sighting, it has enough chances that the first log's rate would have given 5
+   sightings. Where the first log blames heat, only chances from the minute that it names count
+   toward those.
 3. The switch has an accepted hit.
 4. Neither window is narrower than it began.
 
@@ -227,7 +228,7 @@ Each has a known limit. The counts are from one run of all 9,999 machines, at th
 6. **An unbroken burst of bounces is one sighting, however long.** So a switch that chatters without
    a break reads "1 of 1" and "Maybe chance", even after thousands of bounces.
 7. **A cure allows sightings, if they're under 3% of the chances.** So a retest with 3 sightings in
-   101 chances can be Cured.
+   101 chances can be Cured, if enough of those come after the last one.
 
 ## Decisions where the brief is silent
 

@@ -4,7 +4,7 @@ import ./clues { Charge, Sighting, has_closure, has_miss, shows }
 import ./events { Event, EventLog, can_follow, closures_of, is_paused, most_events, times_of }
 import ./misses { Hop, Miss, is_miss }
 import ./recording { Ball, Closure, Recording, balls_in_play, has_one_ball }
-import ./retests { Comparison, Share, chances_before, compare, is_fair, is_share }
+import ./retests { Comparison, Share, clean_chances, compare, is_fair, is_share }
 import ./sifting { Entry, Journal, Windows, sift }
 import ./suspects { Findings, Suspect, chances_of, investigate, is_lone_ball_hit, lone_ball_hits }
 

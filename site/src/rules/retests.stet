@@ -3,8 +3,7 @@ import ./causes { Cause, likely_cause }
 import ./clues { Charge, Sighting, shows }
 import ./recording { minute }
 import ./suspects {
-  Findings, Suspect, chances_of, count_chances, is_chance, is_lone_ball_hit, lone_ball_hits,
-  percent_for_a_pattern,
+  Findings, Suspect, chances_of, count_chances, gives_chance, is_chance, percent_for_a_pattern,
 }
 
 // A fault that was still there would have to have been seen this often.
@@ -40,24 +39,23 @@ spec fn is_often(share: Share) -> Bool {
   share.sightings >= 3 and 100 * share.sightings >= 3 * share.chances
 }
 
-pub spec fn chances_before(retest: Findings, charge: Charge, warm: Int) -> Int {
-  spec journal = retest.journal
-  journal.entries.count(it => is_lone_ball_hit(journal, it, charge.switch) and it.at < warm)
-    + retest.misses.count(
-      it => it.switch == charge.switch and journal.entries[it.hop.from].at < warm
-    )
+// The chances after the retest's last sighting of the charge, from the time `warm` on.
+pub spec fn clean_chances(retest: Findings, charge: Charge, warm: Int) -> Int {
+  spec latest = retest.suspects.first_where(it => it.charge == charge)?.sightings.last()
+  retest.journal.entries[(latest?.last else -1) + 1..].count(
+    it => is_chance(retest.journal, charge, it) and it.at >= warm
+  )
 }
 
 // The four conditions of a cure, for a suspect of the first log with that cause.
 spec fn is_cure(suspect: Suspect, cause: Cause, retest: Findings, share: Share) -> Bool {
-  counted = match cause {
-    :heat(from_minute) =>
-      share.chances - chances_before(retest, suspect.charge, from_minute * 60_000)
-    else => share.chances
+  warm = match cause {
+    :heat(from_minute) => from_minute * 60_000
+    else => 0
   }
 
   100 * share.sightings < 3 * share.chances
-    and counted * suspect.sightings.size >= 5 * suspect.chances
+    and clean_chances(retest, suspect.charge, warm) * suspect.sightings.size >= 5 * suspect.chances
     and (any it in retest.journal.entries {
       it.switch == suspect.charge.switch and it.verdict == :accepted
     })
@@ -94,13 +92,15 @@ fn share_of(findings: Findings, charge: Charge) -> Share {
   Share { sightings, chances: count_chances(findings.journal, charge, sightings) }
 }
 
-// Heat is only ever blamed for misses, so these are the chances to see one.
-fn cold_chances(retest: Findings, charge: Charge, from_minute: Int) -> Int {
-  claim result == chances_before(retest, charge, from_minute * 60_000)
+// A chance before the last sighting says nothing of whether the fault has gone since.
+fn count_clean_chances(retest: Findings, charge: Charge, from_minute: Int) -> Int {
+  claim result == clean_chances(retest, charge, from_minute * 60_000)
 
+  start = if suspect_for(retest, charge)?.sightings.last() is some(it) { it.last + 1 } else { 0 }
   warm = from_minute * minute
-  lone_ball_hits(retest.journal, charge.switch).count(hit => hit.at < warm)
-    + retest.misses.count(miss => miss.switch == charge.switch and retest.time_of(miss) < warm)
+  retest.journal.entries[start..].count(
+    entry => gives_chance(retest.journal, charge, entry) and entry.at >= warm
+  )
 }
 
 fn find_lacks(suspect: Suspect, cause: Cause, retest: Findings, share: Share) -> List<Lack> {
@@ -115,10 +115,11 @@ fn find_lacks(suspect: Suspect, cause: Cause, retest: Findings, share: Share) ->
 
   needed = (sightings_expected * suspect.chances).ceil_div(suspect.sightings.size)
   if cause is :heat(from_minute) {
-    warm = share.chances - cold_chances(retest, suspect.charge, from_minute)
-    if warm < needed { lacks.push(:too_few_when_warm(needed - warm, from_minute)) }
-  } else if share.chances < needed {
-    lacks.push(:too_few_chances(needed - share.chances))
+    more = needed - count_clean_chances(retest, suspect.charge, from_minute)
+    if more > 0 { lacks.push(:too_few_when_warm(more, from_minute)) }
+  } else {
+    more = needed - count_clean_chances(retest, suspect.charge, 0)
+    if more > 0 { lacks.push(:too_few_chances(more)) }
   }
 
   // A switch that's been unplugged has no phantoms either.

@@ -1,5 +1,5 @@
 import ./log_file { read_log }
-import ./samples { good_trips, trips }
+import ./samples { good_trips, log_of, trips }
 import ./sifting { Windows, sift }
 import ./suspects { investigate }
 
@@ -38,7 +38,7 @@ test "nothing is cured while a window is narrowed, though a wider one will do" {
 
 test "one bad trip in ten is unproved, and three are still there" {
   expect compared(half_bad(), trips(10, trip => trip < 1))
-    == [("42: 5 of 10, 1 of 10", :unproved([:still_seen(24)]))]
+    == [("42: 5 of 10, 1 of 10", :unproved([:still_seen(24), :too_few_chances(1)]))]
   expect compared(half_bad(), trips(10, trip => trip < 3))
     == [("42: 5 of 10, 3 of 10", :still_there)]
 }
@@ -62,8 +62,10 @@ test "where heat is blamed, only the chances from its minute count" {
     == [("42: 10 of 40, 0 of 49", :unproved([:too_few_when_warm(1, 30)]))]
   expect compared(first, good_trips(50)) == [("42: 10 of 40, 0 of 50", :cured)]
 
-  // A miss was a chance too, if it came late enough.
-  expect compared(first, trips(50, trip => trip == 30))[0].1 == :cured
+  // They have to come after the last miss too.
+  expect compared(first, trips(50, trip => trip == 30))[0].1
+    == :unproved([:too_few_when_warm(1, 30)])
+  expect compared(first, trips(51, trip => trip == 30))[0].1 == :cured
   expect compared(first, trips(49, trip => trip == 29))[0].1
     == :unproved([:too_few_when_warm(1, 30)])
 }
@@ -106,13 +108,30 @@ test "a bounce's chances are the switch's hits, even with no ball in play" {
   expect compared(chatter, quiet + "\n400,14") == [("14: 3 of 3, 0 of 5", :cured)]
 }
 
+test "a bounce's or a phantom's chances count from its last sighting too" {
+  echo = each(23, 34)
+  first = log_of("0,serve 0,23 2,{echo} 1000,23 1002,{echo} 2000,23 2002,{echo}")
+  for (clean, expected) in [(4, Outcome.unproved([:too_few_chances(1)])), (5, :cured)] {
+    var retest = log_of("0,serve 0,34")
+    for second in 1..=50 + clean {
+      retest.add("{second * 1000},23\n")
+      if second == 50 { retest.add("50002,{echo}\n") }
+    }
+
+    expect compared(first, retest).map(row => row.1) == [expected]
+  }
+}
+
 test "playing just the chances that are asked for gets a cure, and one fewer doesn't" (
   played: u8,
   bad: u8,
+  delay: u8,
 ) {
   first = trips(12, trip => trip < 3 + Int(bad) % 9)
   (count, slips) = (Int(played) % 30 + 2, Int(played) % 3)
-  :unproved(lacks) = compared(first, trips(count, trip => trip < slips))[0].1 else return
+  start = Int(delay) % (count - 1)
+  :unproved(lacks) =
+    compared(first, trips(count, trip => start <= trip < start + slips))[0].1 else return
   more = lacks
       .map(lack => match lack {
         :still_seen(chances) | :too_few_chances(chances) => chances
@@ -120,6 +139,7 @@ test "playing just the chances that are asked for gets a cure, and one fewer doe
       })
       .max()
     else 0
-  expect compared(first, trips(count + more, trip => trip < slips))[0].1 == :cured
-  expect compared(first, trips(count + more - 1, trip => trip < slips))[0].1 != :cured
+  expect compared(first, trips(count + more, trip => start <= trip < start + slips))[0].1 == :cured
+  expect compared(first, trips(count + more - 1, trip => start <= trip < start + slips))[0].1
+    != :cured
 }

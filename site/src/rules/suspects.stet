@@ -89,25 +89,33 @@ pub spec fn is_chance(journal: Journal, charge: Charge, entry: Entry) -> Bool {
   }
 }
 
+pub fn has_lone_ball(journal: Journal, entry: Entry) -> Bool {
+  claim result == is_lone_ball_hit(journal, entry, entry.switch)
+
+  entry.verdict == :accepted and journal.census.in_play(entry.at) == 1
+}
+
 pub fn lone_ball_hits(journal: Journal, switch: Switch?) -> List<Entry> {
   claim result == journal.entries.filter(it => is_lone_ball_hit(journal, it, switch))
 
-  journal.entries.filter(
-    entry => entry.switch == switch
-      and entry.verdict == :accepted
-      and journal.census.in_play(entry.at) == 1
-  )
+  journal.entries.filter(entry => entry.switch == switch and has_lone_ball(journal, entry))
+}
+
+pub fn gives_chance(journal: Journal, charge: Charge, entry: Entry) -> Bool {
+  claim result == is_chance(journal, charge, entry)
+
+  match charge.symptom {
+    :miss => entry.switch == charge.switch and has_lone_ball(journal, entry)
+    :bounce => entry.switch == charge.switch and entry.verdict != :bounce
+    :phantom => entry.switch == charge.partner and has_lone_ball(journal, entry)
+  }
 }
 
 pub fn count_chances(journal: Journal, charge: Charge, sightings: Int) -> Int {
   claim result == chances_of(journal, charge, sightings)
 
-  match charge.symptom {
-    :miss => lone_ball_hits(journal, charge.switch).size + sightings
-    :bounce =>
-      journal.entries.count(entry => entry.switch == charge.switch and entry.verdict != :bounce)
-    :phantom => lone_ball_hits(journal, charge.partner).size
-  }
+  closures = journal.entries.count(entry => gives_chance(journal, charge, entry))
+  if charge.symptom == :miss { closures + sightings } else { closures }
 }
 
 fn sightings_by_charge(journal: Journal, clues: [Clue]) -> Map<Charge, List<Sighting>> {

@@ -33,13 +33,15 @@ table tone_of(outcome: Outcome) -> Literal {
 
 fn more_chances(more: Int) -> Text { more.with_noun("more chance", "more chances") }
 
-fn describe(lack: Lack) -> Text {
+fn describe(lack: Lack, retest: Share) -> Text {
+  since = if retest.sightings > 0 { " after its last sighting" } else { "" }
+  and_since = if retest.sightings > 0 { " and{since}" } else { "" }
   match lack {
     :still_seen(more) =>
       "It's still seen, and needs {more_chances(more)} with no sighting to get under 3%."
-    :too_few_chances(more) => "It needs {more_chances(more)}."
+    :too_few_chances(more) => "It needs {more_chances(more)}{since}."
     :too_few_when_warm(more, minute) =>
-      "It needs {more_chances(more)} from minute {minute} on, as heat was blamed."
+      "It needs {more_chances(more)} from minute {minute} on{and_since}, as heat was blamed."
     :no_hit => "The switch has no accepted hit in the retest."
     :narrow_window => "A timing window is narrower than it began."
   }
@@ -52,6 +54,7 @@ fn symptom_of(charge: Charge) -> Text {
 fn share_text(share: Share) -> Text { "{share.sightings} of {share.chances}" }
 
 fn row_for(place: Int, it: Comparison) -> Row {
+  lacks = if it.outcome is :unproved(found) { found } else { [] }
   Row {
     place,
     switch: "{it.charge.switch.number} {it.charge.switch.label}",
@@ -59,7 +62,7 @@ fn row_for(place: Int, it: Comparison) -> Row {
     first: share_text(it.first),
     retest: share_text(it.retest),
     verdict: verdict_of(it.outcome),
-    lacking: if it.outcome is :unproved(lacks) { lacks.map(describe).join(" ") } else { "" },
+    lacking: lacks.map(lack => describe(lack, it.retest)).join(" "),
   }
 }
 

@@ -45,7 +45,7 @@ test "an unproved repair says what's lacking" {
     (good_trips(9), "0 of 9 Unproved It needs 1 more chance."),
     (
       trips(10, trip => trip < 1),
-      "1 of 10 Unproved It's still seen, and needs 24 more chances with no sighting to get under 3%.",
+      "1 of 10 Unproved It's still seen, and needs 24 more chances with no sighting to get under 3%. It needs 1 more chance after its last sighting.",
     ),
     (trips(10, trip => trip < 3), "3 of 10 Still there"),
     (

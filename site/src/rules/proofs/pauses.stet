@@ -268,19 +268,11 @@ proof fn shares_agree(one: Findings, other: Findings, charge: Charge, a: Share, 
   chances_agree(one.journal, other.journal, charge, a.sightings)
 }
 
-proof fn cold_chances_agree(one: Findings, other: Findings, charge: Charge, warm: Int) {
-  require is_same_play(one.journal, other.journal)
-  claim chances_before(one, charge, warm) == chances_before(other, charge, warm)
+proof fn clean_chances_agree(one: Findings, other: Findings, charge: Charge, warm: Int) {
+  require is_same_play(one.journal, other.journal), are_among(one, other), are_among(other, one)
+  claim clean_chances(one, charge, warm) == clean_chances(other, charge, warm)
 
   hits_agree(one.journal, other.journal)
-  prove every miss: Miss { is_miss(one.journal, miss) == is_miss(other.journal, miss) } by {
-    misses_agree(one.journal, other.journal, miss)
-  }
-
-  prove one.misses.all_distinct(it => it) and other.misses.all_distinct(it => it)
-  prove every it in one.misses { other.misses.has(it) }
-  prove every it in other.misses { one.misses.has(it) }
-  prove is_permutation(one.misses, other.misses)
 }
 
 proof fn rows_agree(
@@ -308,8 +300,9 @@ proof fn rows_agree(
   }
 
   causes_agree(a.journal, b.journal, suspect)
+  clean_chances_agree(c, d, one.charge, 0)
   if likely_cause(a.journal, suspect) returns cause and cause is :heat(minute) {
-    cold_chances_agree(c, d, one.charge, minute * 60_000)
+    clean_chances_agree(c, d, one.charge, minute * 60_000)
   }
 }
 
