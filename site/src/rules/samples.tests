@@ -96,5 +96,27 @@ pub fn after_first_trip(file: Str, lines: Str) -> Text {
   file.replace("\n60000,41\n", "\n{lines.replace(" ", "\n")}\n60000,41\n")
 }
 
+// Adds lines at their times, after any that the file has at the same time.
+pub fn with_lines(file: Str, lines: [Text]) -> Text {
+  all = file.lines()[1..].map(line => "{line}") + lines
+  in_order = all.sorted_by(line => line.cut(',').0.to_int() else panic("a line has a time"))
+  "ms,event\n{in_order.join("\n")}\n"
+}
+
+// Ten good trips. In the first `count` of them, 42 closes again after `gap`.
+pub fn repeating_trips(count: Int, gap: Int) -> Text {
+  with_lines(good_trips(10), List.filled_by(count, trip => "{trip * 60_000 + 1000 + gap},42"))
+}
+
+// A log in which the same closures come once a minute. Each has its time within the minute.
+pub fn each_minute(minutes: Int, closures: [(Int, Int)]) -> Text {
+  var file = "ms,event\n0,serve\n"
+  for minute in 0..minutes {
+    for (at, number) in closures { file.add("{minute * 60_000 + at},{number}\n") }
+  }
+
+  file
+}
+
 // A log of just these lines, which are given with spaces between them.
 pub fn log_of(lines: Str) -> Text { "ms,event\n{lines.replace(" ", "\n")}\n" }

@@ -1,6 +1,6 @@
 // The figures here were worked out apart from the page's code, from machine 1's raw log.
 import test_tabs { css, open_tab }
-import ../rules/samples { log_a }
+import ../rules/samples { each_minute, log_a, repeating_trips }
 import ./loading { load }
 
 with test_tabs
@@ -86,4 +86,17 @@ test "a very long sequence is opened a piece at a time" {
   expect tab.count(css(".sequence .token")) == 101 and tab.count(css(".sequence .more")) == 0
   tab.click("Replay 0:00")
   expect tab.count(css(".story li")) == 101
+}
+
+test "a switch that closes twice gets no sound one blamed" {
+  tab = open_tab("/")
+  for file in [
+    repeating_trips(5, 45),
+    repeating_trips(2, 45),
+    repeating_trips(5, 81),
+    each_minute(10, [(0, 26), (1000, 26), (2000, 27)]),
+  ] {
+    load(tab, "Load a log", "twice.csv", file)
+    expect tab.texts(css(".suspect .heading")) == [] and tab.count(css(".lamp.is-miss")) == 0
+  }
 }
