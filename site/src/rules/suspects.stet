@@ -198,6 +198,17 @@ pub proof fn closing_is_never_missing(findings: Findings, closure: Size) {
   }
 }
 
+// Take any run of closures in which the hits are all on one switch. The ball needn't have left that
+// switch, so however long the run lasts, nobody is said to have missed the ball in it.
+pub proof fn staying_put_blames_nobody(findings: Findings, switch: Switch, from: Size, to: Size) {
+  require from <= to < findings.journal.entries.size
+  require every it in findings.journal.entries[from..=to] {
+    it.verdict != :accepted or it.switch == switch
+  }
+
+  claim every miss in findings.misses { miss.hop.from < from or to < miss.hop.to }
+}
+
 // Whether a suspect has a sighting at this place in its evidence.
 pub spec fn is_place(findings: Findings, place: (Int, Int)) -> Bool {
   0 <= place.0 < findings.suspects.size and 0 <= place.1 < findings.suspects[place.0].sightings.size
