@@ -99,9 +99,9 @@ from SPEC.md. They're about what a log shows, which [isn't always](#where-the-pr
 machine did.
 
 1. **A miss is counted only when the ball's recorded path had to cross that switch.** Each miss lies
-   between two accepted hits in a row. Some route on the playfield's map joins those two, and every
-   route that does crosses the switch that's blamed. That switch has no closure between the two, not
-   even one that was set aside. Nor is there a pause between them.
+   between two accepted hits in a row, on different switches. Some route on the playfield's map
+   joins those two, and every route that does crosses the switch that's blamed. That switch has no
+   closure between the two, not even one that was set aside. Nor is there a pause between them.
 2. **Stretches with several balls in play are never evidence of misses.** One and the same ball, and
    no other, is in play at every moment from the first of those hits to the second.
 3. **Raw closures always equal accepted hits plus those set aside.** Each closure gets exactly one
@@ -176,8 +176,9 @@ the browser is only tested.
   bounces can hide the phantoms that it sets off.
 - **The log's serves and drains are taken as given.** If one is left out, there may be no lone ball
   from then on. No miss or phantom is found there, and the page doesn't warn of it.
-- **The map is taken as given, and has no travel times.** So a bounce that's too slow for the window
-  can pass for another trip by the ball, and the sound switches on that trip are blamed for misses.
+- **The map is taken as given, and has no travel times.** Two hits in a row on one switch show no
+  miss, however far apart. But a false closure that's too slow for the windows and comes after
+  another switch's hit passes for the ball, and the sound switches on the way are blamed.
 - Judging the closures and finding the suspects are proved to finish without a panic, taking some
   claims of Stet's library on trust. The figures for the chart of minutes can't panic either. The
   other figures, the sequences and the comparison are proved right if they finish without one.

@@ -24,8 +24,10 @@ pub spec fn is_lone_ball_hop(journal: Journal, hop: Hop) -> Bool {
 }
 
 // The lone ball had to cross the switch to get from the one hit to the next, and it didn't close.
+// If both hits are on one switch, the ball may never have left it.
 pub spec fn is_miss(journal: Journal, miss: Miss) -> Bool {
   is_lone_ball_hop(journal, miss.hop)
+    and journal.entries[miss.hop.from].switch != journal.entries[miss.hop.to].switch
     and (every i in miss.hop.from + 1..miss.hop.to { journal.entries[i].switch != miss.switch })
     and had_to_cross(
       miss.switch,
@@ -83,9 +85,10 @@ fn silent_switches(edit crossings: Crossings, journal: Journal, hop: Hop) -> Lis
   claim every switch: Switch { result.has(switch) == is_miss(journal, Miss { switch, hop }) }
   claim result.all_distinct(it => it)
 
+  (from, to) = (journal.entries[hop.from].switch, journal.entries[hop.to].switch)
+  if from == to { return [] }
   set_aside = journal.entries[hop.from + 1..hop.to]
-  crossings.between(journal.entries[hop.from].switch, journal.entries[hop.to].switch)
-    .filter(switch => set_aside.all(entry => entry.switch != switch))
+  crossings.between(from, to).filter(switch => set_aside.all(entry => entry.switch != switch))
 }
 
 pub fn find_misses(journal: Journal) -> List<Miss> {

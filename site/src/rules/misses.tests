@@ -49,6 +49,12 @@ fn missed(lines: Str) -> List<Int> {
     .map(miss => miss.switch.number)
 }
 
+test "two hits in a row on one switch show no miss, but the hits on either side still can" {
+  expect missed("1000,42 {each(1041, 1081, 600_000)},42") == []
+  expect missed("1000,42 1002,23 2000,42") == []
+  expect missed("1000,23 2000,42 2045,42 3000,14") == [41, 43]
+}
+
 test "no miss is counted across a pause, whether or not the switch closed in it" {
   pressed = each("", "1500,42 ", "1500,23 ")
   expect missed("1000,41 1200,pause {pressed}1800,resume 2000,43") == []
@@ -78,7 +84,7 @@ test "every miss that a plain model finds is found" (
       continue
     }
 
-    if last_hit is some(hit) {
+    if last_hit is some(hit) and hit.switch != entry.switch {
       var is_alone = true
       for at in hit.at..=entry.at {
         if balls.count(((served, drained)) => served <= at <= drained) > 1 { is_alone = false }

@@ -44,9 +44,11 @@ test "every pair of switches agrees with a plain model" {
   }
 }
 
-test "a switch can show misses just if blocking it parts some pair of switches" {
+test "a switch can show misses just if blocking it parts two different switches" {
   joined = joined_without(none)
   for switch in Switch.all {
-    expect can_show_misses(switch) == (joined_without(switch) != joined)
+    var detours = joined_without(switch)
+    for i in 0..joined.size { detours[i][i] = joined[i][i] }
+    expect can_show_misses(switch) == (detours != joined)
   }
 }

@@ -76,7 +76,8 @@ test "every sequence is a piece of the log, with each miss just before the hit t
     for k, i in shown {
       if k > 0
           and not sequence.is_multiball
-          and findings.hops.first_where(hop => hop.to == i) is some(hop) {
+          and findings.hops.first_where(hop => hop.to == i) is some(hop)
+          and entries[hop.from].switch != entries[i].switch {
         for switch in unavoidable_between(entries[hop.from].switch, entries[i].switch) {
           if entries[hop.from + 1..i].any(it => it.switch == switch) { continue }
           expected.push((switch, "miss", none))

@@ -27,7 +27,7 @@ pub view Method() {
     <p>
       "A switch has missed only if every route from one accepted hit to the next crosses it, and "
       "it didn't close in between. A ball that leaves the left ramp has been over its top, but one "
-      "that only entered may have rolled back."
+      "that only entered may have rolled back. Two hits in a row on one switch never show a miss."
     </p>
     <p>
       "Nothing counts as a miss if a second ball was in play at any moment between the two "
