@@ -118,5 +118,8 @@ pub fn each_minute(minutes: Int, closures: [(Int, Int)]) -> Text {
   file
 }
 
+// In log B, 34 closes twice each minute, 20 ms apart.
+pub fn log_b() -> Text { each_minute(10, [(0, 34), (20, 34)]) }
+
 // A log of just these lines, which are given with spaces between them.
 pub fn log_of(lines: Str) -> Text { "ms,event\n{lines.replace(" ", "\n")}\n" }

@@ -1,5 +1,7 @@
 import test_tabs { BrowserTab, css, open_tab }
-import ../rules/samples { after_first_trip, good_trips, log_f, log_h, trip_at, trips }
+import ../rules/samples {
+  after_first_trip, each_minute, good_trips, log_b, log_f, log_h, trip_at, trips,
+}
 import ./loading { ledger, load }
 
 with test_tabs
@@ -137,5 +139,14 @@ test "nor is one that still misses when warm, however many balls it met when col
   load(tab, "Load a retest", "retest.csv", retest)
   expect rows(tab) == [
     "{ramp_top} 10 of 60 15 of 530 Unproved It needs 29 more chances from minute 41 on and after its last sighting, as heat was blamed.",
+  ]
+}
+
+test "a bounce that has only slowed down isn't cured, and the row says why" {
+  tab = open_tab("/")
+  load(tab, "Load a log", "B.csv", log_b())
+  load(tab, "Load a retest", "retest.csv", each_minute(10, [(0, 34), (80, 34)]))
+  expect rows(tab) == [
+    "34 Left target Bounces 10 of 10 0 of 20 Unproved The switch has slow repeats in the retest, which may be bounces. Try a wider bounce window.",
   ]
 }
