@@ -1,7 +1,8 @@
 import ./log_file { read_log }
-import ./samples { good_trips, log_of, trips }
+import ./samples { each_minute, good_trips, log_of, trips }
 import ./sifting { Windows, sift }
 import ./suspects { investigate }
+import ./switches { Switch }
 
 fn compared(first: Str, retest: Str, windows: Windows = Windows {}) -> List<(Text, Outcome)> {
   compare(findings_of(first, windows), findings_of(retest, windows))
@@ -142,4 +143,18 @@ test "playing just the chances that are asked for gets a cure, and one fewer doe
   expect compared(first, trips(count + more, trip => start <= trip < start + slips))[0].1 == :cured
   expect compared(first, trips(count + more - 1, trip => start <= trip < start + slips))[0].1
     != :cured
+}
+
+test "a switch that closes twice for every ball isn't cured at any window, if 80 ms would show it" (
+  switch: Switch,
+  gap: u8,
+  bounce: u8,
+  balls: u8,
+) {
+  twice = [(0, switch.number), (1 + Int(gap) % 80, switch.number)]
+  first = each_minute(10, [(0, switch.number), (20, switch.number)])
+  windows = Windows { bounce: 40 + Int(bounce) % 41 }
+  [(_, outcome)] = compared(first, each_minute(3 + Int(balls) % 50, twice), windows)
+    else panic("the bounce is the only pattern")
+  expect outcome != :cured
 }
