@@ -78,7 +78,7 @@ judged with the current windows, and one's closures are never evidence in the ot
 |-|-|
 | Still there | It's a pattern in both. |
 | New | It's a pattern only in the retest. |
-| Cured | It's a pattern only in the first log, and the retest meets all four conditions below. |
+| Cured | It's a pattern only in the first log, and the retest meets all the conditions below. |
 | Unproved | Any other. The page says what's lacking. |
 
 1. Its sightings are under 3% of its chances.
@@ -87,6 +87,15 @@ judged with the current windows, and one's closures are never evidence in the ot
    toward those.
 3. The switch has an accepted hit.
 4. Neither window is narrower than it began.
+5. For a bounce, the switch isn't named there for [slow repeats](#warnings).
+
+## Warnings
+
+These are shown beside the suspects, for an invented machine too.
+
+- A **slow repeat** is a lone ball's hit within 80 ms of that switch's previous hit. A switch that
+  has at least 3, on at least 3% of its hits, is named, and a wider bounce window is suggested. That
+  doesn't make it a suspect.
 
 ## The rules, and what's proved
 

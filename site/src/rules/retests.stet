@@ -5,6 +5,7 @@ import ./recording { minute }
 import ./suspects {
   Findings, Suspect, chances_of, count_chances, gives_chance, is_chance, percent_for_a_pattern,
 }
+import ./warnings { as_repeater, repeats_slowly }
 
 // A fault that was still there would have to have been seen this often.
 const sightings_expected = 5
@@ -20,6 +21,7 @@ pub type Lack =
   | too_few_when_warm(more: Int, from_minute: Int)
   | no_hit
   | narrow_window
+  | slow_repeats
 
 pub type Outcome = still_there | new | cured | unproved(List<Lack>)
 
@@ -47,7 +49,7 @@ pub spec fn clean_chances(retest: Findings, charge: Charge, warm: Int) -> Int {
   )
 }
 
-// The four conditions of a cure, for a suspect of the first log with that cause.
+// The conditions of a cure, for a suspect of the first log with that cause.
 spec fn is_cure(suspect: Suspect, cause: Cause, retest: Findings, share: Share) -> Bool {
   warm = match cause {
     :heat(from_minute) => from_minute * 60_000
@@ -61,6 +63,8 @@ spec fn is_cure(suspect: Suspect, cause: Cause, retest: Findings, share: Share) 
     })
     and retest.journal.windows.bounce >= 40
     and retest.journal.windows.phantom >= 8
+    and not (suspect.charge.symptom == :bounce
+      and repeats_slowly(retest.journal, suspect.charge.switch))
 }
 
 pub spec fn is_fair(first: Findings, retest: Findings, row: Comparison) -> Bool {
@@ -127,6 +131,11 @@ fn find_lacks(suspect: Suspect, cause: Cause, retest: Findings, share: Share) ->
     retest.journal.entries.any(it => it.switch == suspect.charge.switch and it.verdict == :accepted)
   if not has_hit { lacks.push(:no_hit) }
   if retest.journal.windows.is_narrowed() { lacks.push(:narrow_window) }
+  if suspect.charge.symptom == :bounce
+      and as_repeater(retest.journal, suspect.charge.switch) is not none {
+    lacks.push(:slow_repeats)
+  }
+
   lacks
 }
 

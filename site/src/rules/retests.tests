@@ -1,5 +1,5 @@
 import ./log_file { read_log }
-import ./samples { each_minute, good_trips, log_of, trips }
+import ./samples { each_minute, good_trips, log_b, log_of, repeating_trips, trips }
 import ./sifting { Windows, sift }
 import ./suspects { investigate }
 import ./switches { Switch }
@@ -157,4 +157,10 @@ test "a switch that closes twice for every ball isn't cured at any window, if 80
   [(_, outcome)] = compared(first, each_minute(3 + Int(balls) % 50, twice), windows)
     else panic("the bounce is the only pattern")
   expect outcome != :cured
+}
+
+test "slow repeats hold back the cure of that switch's bounce, and no other cure" {
+  expect compared(half_bad(), repeating_trips(5, 45)) == [("42: 5 of 10, 0 of 15", :cured)]
+  expect compared(log_b(), each_minute(10, [(0, 34), (1000, 35), (1050, 35)]))
+    == [("34: 10 of 10, 0 of 10", :cured)]
 }

@@ -44,6 +44,8 @@ fn describe(lack: Lack, retest: Share) -> Text {
       "It needs {more_chances(more)} from minute {minute} on{and_since}, as heat was blamed."
     :no_hit => "The switch has no accepted hit in the retest."
     :narrow_window => "A timing window is narrower than it began."
+    :slow_repeats =>
+      "The switch has slow repeats in the retest, which may be bounces. Try a wider bounce window."
   }
 }
 

@@ -8,6 +8,7 @@ import ../rules/switches { Switch }
 import ./answer_key { AnswerKey }
 import ./evidence { Evidence }
 import ./method { WindowsWarning }
+import ./warnings { SlowRepeats }
 
 pub view SuspectList() {
   is_invented = bench.source == :machine
@@ -18,6 +19,7 @@ pub view SuspectList() {
       if is_invented { <AnswerKey/> }
     </header>
     <WindowsWarning/>
+    <SlowRepeats journal={bench.findings.journal}/>
     if is_invented and bench.findings.is_all_clear() {
       <p class="alert success">
         "Case closed. No switch shows a pattern of trouble in these games."

@@ -1,0 +1,2 @@
+.alert { margin: 0 }
+p { margin: 0; font-size: .84rem }

@@ -1,0 +1,15 @@
+// Warns where the suspects may not be the whole story.
+import ../rules/sifting { Journal }
+import ../rules/warnings { find_repeaters, slow_repeat_window }
+
+pub view SlowRepeats(journal: Journal) {
+  for it in find_repeaters(journal) {
+    <div class="alert warning slow-repeats">
+      <p>
+        <strong>"{it.switch.number} {it.switch.label}"</strong>
+        " has slow repeats: {it.repeats} of its {it.hits} hits came within {slow_repeat_window} ms "
+        "of the one before. They may be bounces, so try a wider bounce window in the Method tab."
+      </p>
+    </div>
+  }
+}
