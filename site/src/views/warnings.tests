@@ -1,6 +1,6 @@
 // What the page warns of beside the suspects.
 import test_tabs { BrowserTab, css, open_tab }
-import ../rules/samples { each_minute, repeating_trips }
+import ../rules/samples { each_minute, good_trips, log_b, log_f, repeating_trips, with_lines }
 import ./loading { load }
 
 with test_tabs
@@ -31,4 +31,52 @@ test "none is named for two repeats, or for slower ones" {
     load(tab, "Load a log", "twice.csv", file)
     expect repeaters(tab) == []
   }
+}
+
+fn lone_ball_warnings(tab: BrowserTab, place: Str) -> List<Text> {
+  tab.texts(css("{place} .few-lone-hits"))
+}
+
+fn warning(log: Str, counts: Str) -> Text {
+  "In {log}, {counts} had a lone ball. Misses and phantoms can go unseen without one, so check its serves and drains."
+}
+
+test "a log in which under half the hits had a lone ball gets a warning" {
+  tab = open_tab("/")
+  expect lone_ball_warnings(tab, ".suspects") == []
+  for (file, counts) in [
+    (log_f().replace("0,serve\n", ""), "0 of 35 hits"),
+    (with_lines(log_f(), ["0,serve"]), "0 of 35 hits"),
+    (with_lines(good_trips(10), ["243000,serve"]), "19 of 40 hits"),
+    ("ms,event\n0,11", "0 of 1 hit"),
+  ] {
+    load(tab, "Load a log", "crowded.csv", file)
+    expect lone_ball_warnings(tab, ".suspects") == [warning("this log", counts)]
+  }
+
+  load(tab, "Load a log", "half.csv", with_lines(good_trips(10), ["300000,serve"]))
+  expect lone_ball_warnings(tab, ".suspects") == []
+}
+
+test "the comparison warns of either log, and says which" {
+  tab = open_tab("/")
+  crowded = with_lines(log_f(), ["0,serve"])
+  of_first = warning("the first log", "0 of 35 hits")
+  load(tab, "Load a log", "crowded.csv", crowded)
+  load(tab, "Load a retest", "F.csv", log_f())
+  expect tab.texts(css(".comparison .badge")) == ["New"]
+  expect lone_ball_warnings(tab, ".comparison") == [of_first]
+  expect lone_ball_warnings(tab, ".suspects") == []
+
+  late_serve = with_lines(good_trips(10), ["243000,serve"])
+  of_retest = warning("the retest", "19 of 40 hits")
+  load(tab, "Load a retest", "late.csv", late_serve)
+  expect tab.is_visible("Neither log shows a pattern.")
+  expect lone_ball_warnings(tab, ".comparison") == [of_first, of_retest]
+
+  // A warning changes no verdict.
+  load(tab, "Load a log", "B.csv", log_b())
+  load(tab, "Load a retest", "unserved.csv", each_minute(5, [(0, 34)]).replace("0,serve\n", ""))
+  expect tab.texts(css(".comparison .badge")) == ["Cured"]
+  expect lone_ball_warnings(tab, ".comparison") == [warning("the retest", "0 of 5 hits")]
 }
