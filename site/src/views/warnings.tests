@@ -1,4 +1,5 @@
 // What the page warns of beside the suspects.
+import random
 import test_tabs { BrowserTab, css, open_tab }
 import ../rules/samples { each_minute, good_trips, log_b, log_f, repeating_trips, with_lines }
 import ./loading { load }
@@ -79,4 +80,35 @@ test "the comparison warns of either log, and says which" {
   load(tab, "Load a retest", "unserved.csv", each_minute(5, [(0, 34)]).replace("0,serve\n", ""))
   expect tab.texts(css(".comparison .badge")) == ["Cured"]
   expect lone_ball_warnings(tab, ".comparison") == [warning("the retest", "0 of 5 hits")]
+}
+
+test "however balls come and go, the page warns just when most hits could show no miss" {
+  set_time_limit(120s)
+  tab = open_tab("/")
+  var rng = random.new(each(1..=3))
+  for _ in 0..12 {
+    var file = "ms,event\n", balls = 0, hits = 0, lone = 0
+    for second in 0..1 + rng.below(12) {
+      at = second * 1000
+      wanted = [0, 1, 1, 2][rng.below(4)]
+      for _ in balls..wanted { file.add("{at},serve\n") }
+      for _ in wanted..balls { file.add("{at},drain\n") }
+      balls = wanted
+      file.add("{at + 100},34\n")
+      hits += 1
+      lone += Int(balls == 1)
+
+      // A bounce, a phantom and a press are no hits.
+      if rng.chance(0.5) {
+        file.add(
+          "{at + 102},35\n{at + 120},34\n{at + 500},pause\n{at + 600},23\n{at + 700},resume\n"
+        )
+      }
+    }
+
+    load(tab, "Load a log", "drawn.csv", file)
+    counts = "{lone} of {hits.with_noun("hit")}"
+    expected: List<Text> = if lone < hits - lone { [warning("this log", counts)] } else { [] }
+    expect lone_ball_warnings(tab, ".suspects") == expected
+  }
 }
