@@ -96,6 +96,8 @@ These are shown beside the suspects, for an invented machine too.
 - A **slow repeat** is a lone ball's hit within 80 ms of that switch's previous hit. A switch that
   has at least 3, on at least 3% of its hits, is named, and a wider bounce window is suggested. That
   doesn't make it a suspect.
+- **If under half of a log's hits had a lone ball,** the page gives both counts, since misses and
+  phantoms can go unseen. The comparison warns of either log too, and says which. No verdict changes.
 
 ## The rules, and what's proved
 
@@ -184,7 +186,7 @@ the browser is only tested.
   the fault. A dead 43 hides the misses of 42, and so does a pause between 41 and 43. A switch that
   bounces can hide the phantoms that it sets off.
 - **The log's serves and drains are taken as given.** If one is left out, there may be no lone ball
-  from then on. No miss or phantom is found there, and the page doesn't warn of it.
+  from then on. No miss or phantom is found there, and the page only warns if that's most hits.
 - **The map is taken as given, and has no travel times.** Two hits in a row on one switch show no
   miss, however far apart. But a false closure that's too slow for the windows and comes after
   another switch's hit passes for the ball, and the sound switches on the way are blamed.

@@ -39,8 +39,8 @@ pub live source = if @loaded is none { Source.machine } else { @own.value.on_ben
 
 // Each log is investigated by itself, so that none is evidence in another.
 live machine_findings = investigate(sift(@session.recording, @windows))
-live first_findings = investigate_log(@first_log, @windows)
-live retest_findings = investigate_log(@retest_log, @windows)
+pub live first_findings = investigate_log(@first_log, @windows)
+pub live retest_findings = investigate_log(@retest_log, @windows)
 
 fn investigate_log(given: LoadedLog?, chosen: Windows) -> Findings? {
   given.map(it => investigate(sift(it.log.recording(), chosen)))

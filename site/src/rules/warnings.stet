@@ -61,3 +61,18 @@ pub fn find_repeaters(journal: Journal) -> List<Repeater> {
 
   Switch.all.filter_map(switch => as_repeater(journal, switch))
 }
+
+pub data LoneHits { lone: Int, hits: Int }
+
+// The log's counts, if under half of its hits had a lone ball.
+pub fn too_few_lone_hits(journal: Journal) -> LoneHits? {
+  spec accepted = journal.entries.count(it => it.verdict == :accepted)
+  spec alone = journal.entries.count(it => is_lone_ball_hit(journal, it, it.switch))
+  claim (result is not none) == (alone < accepted - alone)
+  claim if result is some(found) { found.lone == alone and found.hits == accepted }
+
+  hits = journal.entries.count(entry => entry.verdict == :accepted)
+  lone = journal.entries.count(entry => has_lone_ball(journal, entry))
+  if 2 * lone >= hits { return none }
+  LoneHits { lone, hits }
+}

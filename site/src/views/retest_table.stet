@@ -4,6 +4,7 @@ import extra/data_table { column }
 import ../bench
 import ../rules/clues { Charge }
 import ../rules/retests { Comparison, Lack, Outcome, Share }
+import ./warnings { FewLoneHits }
 
 // `place` is the row's position among the comparisons.
 data Row {
@@ -82,6 +83,12 @@ pub view RetestTable(comparisons: [Comparison]) {
 
   <section class="panel comparison" aria-labelledby="comparison-title">
     <h2 id="comparison-title">"Did the repair work?"</h2>
+    if bench.first_findings is some(first) {
+      <FewLoneHits name="the first log" journal={first.journal}/>
+    }
+    if bench.retest_findings is some(retest) {
+      <FewLoneHits name="the retest" journal={retest.journal}/>
+    }
     if comparisons.is_empty() {
       <p class="muted">"Neither log shows a pattern."</p>
     } else {

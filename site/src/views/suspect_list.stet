@@ -8,7 +8,7 @@ import ../rules/switches { Switch }
 import ./answer_key { AnswerKey }
 import ./evidence { Evidence }
 import ./method { WindowsWarning }
-import ./warnings { SlowRepeats }
+import ./warnings { FewLoneHits, SlowRepeats }
 
 pub view SuspectList() {
   is_invented = bench.source == :machine
@@ -19,6 +19,7 @@ pub view SuspectList() {
       if is_invented { <AnswerKey/> }
     </header>
     <WindowsWarning/>
+    <FewLoneHits name="this log" journal={bench.findings.journal}/>
     <SlowRepeats journal={bench.findings.journal}/>
     if is_invented and bench.findings.is_all_clear() {
       <p class="alert success">
