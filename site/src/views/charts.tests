@@ -1,5 +1,7 @@
 // The figures here were worked out apart from the page's code, from machine 1's raw log.
 import test_tabs { css, open_tab, role, wait }
+import ../rules/samples { log_of }
+import ./loading { load }
 
 with test_tabs
 
@@ -93,4 +95,13 @@ test "multiball and the neighbors' bars are drawn to scale" {
   expect tab.count(css(".strip span")) == 13
   expect tab.attribute(css(".strip span:first-child"), "style")
     == "left: 2.14707%; width: 0.88087%;"
+}
+
+test "the multiball strip tells a screen reader how many stretches it has" {
+  tab = open_tab("/")
+  expect tab.is_visible(role(:img, "13 stretches of multiball"))
+  for (lines, count) in [("0,serve 0,23", "0 stretches"), ("0,serve 0,serve 0,23", "1 stretch")] {
+    load(tab, "Load a log", "short.csv", log_of(lines))
+    expect tab.attribute(css(".strip"), "aria-label") == "{count} of multiball"
+  }
 }
