@@ -132,7 +132,7 @@ view Minutes(switch: Switch, edit minutes: Range) {
     />
     <Strip
       kind="multiball"
-      label="{@stretches.size} stretches of multiball"
+      label="{@stretches.size.with_noun("stretch", "stretches")} of multiball"
       stretches={@stretches}
     />
     if not bench.pauses.is_empty() {
