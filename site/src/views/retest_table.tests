@@ -150,3 +150,21 @@ test "a bounce that has only slowed down isn't cured, and the row says why" {
     "34 Left target Bounces 10 of 10 0 of 20 Unproved The switch has slow repeats in the retest, which may be bounces. Try a wider bounce window.",
   ]
 }
+
+test "one early miss doesn't let a cold retest cure what may be a heat fault" {
+  tab = open_tab("/")
+  load(tab, "Load a log", "H.csv", log_h().replace("\n121000,42\n", "\n"))
+  for (count, expected) in [
+    (28, "Unproved It needs 28 more chances from minute 41 on, as heat may be the cause."),
+    (68, "Unproved It needs 1 more chance from minute 41 on, as heat may be the cause."),
+    (69, "Cured"),
+  ] {
+    load(tab, "Load a retest", "retest.csv", good_trips(count))
+    expect rows(tab) == ["{ramp_top} 11 of 60 0 of {count} {expected}"]
+  }
+
+  tab.click("H.csv")
+  expect tab.texts(css(".advice")) == [
+    "The ball can get past without closing it. Check the travel and gap of the opto beam. Heat may be the cause, from minute 41, as only one miss is seen before that.",
+  ]
+}
