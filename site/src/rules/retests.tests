@@ -1,5 +1,7 @@
 import ./log_file { read_log }
-import ./samples { each_minute, good_trips, log_b, log_of, repeating_trips, trips }
+import ./samples {
+  each_minute, good_trips, log_b, log_of, repeating_trips, trip_at, trips, with_lines,
+}
 import ./sifting { Windows, sift }
 import ./suspects { investigate }
 import ./switches { Switch }
@@ -163,4 +165,19 @@ test "slow repeats hold back the cure of that switch's bounce, and no other cure
   expect compared(half_bad(), repeating_trips(5, 45)) == [("42: 5 of 10, 0 of 15", :cured)]
   expect compared(log_b(), each_minute(10, [(0, 34), (1000, 35), (1050, 35)]))
     == [("34: 10 of 10, 0 of 10", :cured)]
+}
+
+test "where a cold retest can't cure a heat fault, it can't after one stray miss either" (
+  onset: u8,
+  warm_minutes: u8,
+  stray: u8,
+  cold_trips: u8,
+) {
+  (start, length) = (20 + Int(onset) % 40, 6 + Int(warm_minutes) % 20)
+  heated = trips(start + length, trip => trip >= start and trip % 2 == 0)
+  extra = trip_at(Int(stray) % (start + length) * 60_000 + 30_000, true)
+  cold = trips(Int(cold_trips) + 1, _ => false, apart: 4000)
+  for first in [heated, with_lines(heated, extra.lines().map(line => "{line}"))] {
+    expect compared(first, cold)[0].1 is :unproved(_)
+  }
 }
