@@ -83,8 +83,8 @@ judged with the current windows, and one's closures are never evidence in the ot
 
 1. Its sightings are under 3% of its chances.
 2. After its last sighting, it has enough chances that the first log's rate would have given 5
-   sightings. Where the first log blames heat, only chances from the minute that it names count
-   toward those.
+   sightings. Where the first log blames heat, or says that heat may be the cause, only chances from
+   the minute that it names count toward those.
 3. The switch has an accepted hit.
 4. Neither window is narrower than it began.
 5. For a bounce, the switch isn't named there for [slow repeats](#warnings).
@@ -233,6 +233,9 @@ Each has a known limit. The counts are from one run of all 9,999 machines, at th
    no phantom window, machine 1's sound Orbit entry "misses" 29 balls.
 3. **Heat is blamed when a switch's misses start late.** On 15 machines, such as 508, that's said of
    a fault that was there from the start. A stricter test would overlook some real heat faults.
+   Where heat isn't blamed, it's judged once more, with the first miss as neither a miss nor a
+   chance. If it would then be blamed, the card adds that heat may be the cause, from the minute of
+   the second miss.
 4. **Only the closure just after a hit can be a phantom.** Later ones are unclear, and one that came
    first would be taken for the ball. No invented fault does either, but a real machine's could.
 5. **A reload resets the windows,** so that a trial setting isn't forgotten. One that suits your
@@ -267,8 +270,10 @@ Each has a known limit. The counts are from one run of all 9,999 machines, at th
   a drain is a moment of multiball, whichever line comes first.
 - A retest goes on the bench when it's loaded. The selected switch stays the same between the two
   logs. The range of minutes does too, unless the columns' width changes, which resets it.
-- Where heat is blamed, the first log's rate is still its whole "N of M". A miss's minute is that of
-  the hit before it.
+- Where heat is blamed or may be the cause, the first log's rate is still its whole "N of M". A
+  miss's minute is that of the hit before it.
+- When heat is judged without the first miss, the suspect stays a pattern, even if that leaves only
+  two misses.
 - Closures by hand are raw closures, so the ledger, the matrix, the chart of minutes, the Log tab
   and its download have them. The Log tab's "Came after" and "Gap" go by the line before, whoever
   closed it. The other charts and the sequences leave them out.

@@ -11,21 +11,31 @@ const fluke_chance = 0.002
 pub type Cause =
   | chance
   | heat(from_minute: Int)
+  | maybe_heat(from_minute: Int)
   | adjustment
   | worn_contacts
   | vibration
   | shared_row
   | stray_wire
 
-fn cause_of_misses(journal: Journal, suspect: Suspect) -> Cause {
-  onset = journal.entries[suspect.sightings[0].first].at
+// The minute from which the misses look like heat, if they do. The first `ignored` of them count as
+// neither misses nor chances.
+fn heat_onset(journal: Journal, suspect: Suspect, ignored: Int) -> Int? {
+  onset = journal.entries[suspect.sightings[ignored].first].at
   clean_hits = lone_ball_hits(journal, suspect.charge.switch).count(hit => hit.at < onset)
-  later_rate = F64(suspect.sightings.size) / F64(suspect.chances - clean_hits)
+  later_rate = F64(suspect.sightings.size - ignored) / F64(suspect.chances - ignored - clean_hits)
   if onset >= warm_up_minutes * minute and (1.0 - later_rate).pow(F64(clean_hits)) < fluke_chance {
-    :heat(onset / minute)
+    onset / minute
   } else {
-    :adjustment
+    none
   }
+}
+
+// A sound switch can slip once, and that mustn't rule out heat.
+fn cause_of_misses(journal: Journal, suspect: Suspect) -> Cause {
+  if heat_onset(journal, suspect, 0) is some(from_minute) { return :heat(from_minute) }
+  if heat_onset(journal, suspect, 1) is some(from_minute) { return :maybe_heat(from_minute) }
+  :adjustment
 }
 
 fn cause_of_phantoms(suspect: Suspect) -> Cause {

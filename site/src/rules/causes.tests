@@ -1,5 +1,6 @@
 import ../machine/session { run_session }
-import ./samples { Play, journal_of, one_ball }
+import ./log_file { read_log }
+import ./samples { Play, journal_of, one_ball, trips }
 import ./sifting { Windows, sift }
 import ./suspects { investigate }
 import ./switches { Switch }
@@ -36,4 +37,33 @@ test "a phantom's cause goes by its partner's coil, and then by the wiring" {
   suspect = findings.suspects.first_where(it => it.charge.symptom == :phantom)
     else panic("there's a phantom")
   expect likely_cause(findings.journal, suspect) == expected
+}
+
+fn cause_in(count: Int, bad: [Int]) -> Cause {
+  file = trips(count, trip => bad.has(trip))
+  findings = investigate(sift(read_log(file).recording(), Windows {}))
+  likely_cause(findings.journal, findings.suspects[0])
+}
+
+test "heat may be the cause after one early miss, but not after two" {
+  expect cause_in(44, [41, 42, 43]) == :heat(41)
+  expect cause_in(44, [2, 41, 42, 43]) == :maybe_heat(41)
+  expect cause_in(44, [2, 42, 43]) == :maybe_heat(42)
+  expect cause_in(44, [2, 3, 41, 42, 43]) == :adjustment
+  expect cause_in(44, [2, 43]) == :chance
+}
+
+test "where heat is blamed from the first miss, that minute stands" {
+  expect cause_in(44, [30, 41, 42, 43]) == :heat(30)
+}
+
+test "the second miss has to come once the machine is warm" {
+  expect cause_in(23, [2, 20, 21, 22]) == :maybe_heat(20)
+  expect cause_in(23, [2, 19, 21, 22]) == :adjustment
+}
+
+// After 20 clean hits, a rate of 3 in 11 is too high for luck, and 3 in 12 isn't.
+test "the early miss is neither a miss nor a chance" {
+  expect cause_in(32, [2, 21, 22, 23]) == :maybe_heat(21)
+  expect cause_in(33, [2, 21, 22, 23]) == :adjustment
 }

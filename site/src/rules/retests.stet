@@ -19,6 +19,7 @@ pub type Lack =
   | still_seen(more: Int)
   | too_few_chances(more: Int)
   | too_few_when_warm(more: Int, from_minute: Int)
+  | too_few_if_heat(more: Int, from_minute: Int)
   | no_hit
   | narrow_window
   | slow_repeats
@@ -52,7 +53,7 @@ pub spec fn clean_chances(retest: Findings, charge: Charge, warm: Int) -> Int {
 // The conditions of a cure, for a suspect of the first log with that cause.
 spec fn is_cure(suspect: Suspect, cause: Cause, retest: Findings, share: Share) -> Bool {
   warm = match cause {
-    :heat(from_minute) => from_minute * 60_000
+    :heat(from_minute) | :maybe_heat(from_minute) => from_minute * 60_000
     else => 0
   }
 
@@ -118,12 +119,14 @@ fn find_lacks(suspect: Suspect, cause: Cause, retest: Findings, share: Share) ->
   }
 
   needed = (sightings_expected * suspect.chances).ceil_div(suspect.sightings.size)
-  if cause is :heat(from_minute) {
-    more = needed - count_clean_chances(retest, suspect.charge, from_minute)
-    if more > 0 { lacks.push(:too_few_when_warm(more, from_minute)) }
-  } else {
-    more = needed - count_clean_chances(retest, suspect.charge, 0)
-    if more > 0 { lacks.push(:too_few_chances(more)) }
+  from_minute = if cause is :heat(onset) | :maybe_heat(onset) { onset } else { 0 }
+  more = needed - count_clean_chances(retest, suspect.charge, from_minute)
+  if more > 0 {
+    lacks.push(match cause {
+      :heat(_) => :too_few_when_warm(more, from_minute)
+      :maybe_heat(_) => :too_few_if_heat(more, from_minute)
+      else => :too_few_chances(more)
+    })
   }
 
   // A switch that's been unplugged has no phantoms either.

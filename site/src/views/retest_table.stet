@@ -43,6 +43,8 @@ fn describe(lack: Lack, retest: Share) -> Text {
     :too_few_chances(more) => "It needs {more_chances(more)}{since}."
     :too_few_when_warm(more, minute) =>
       "It needs {more_chances(more)} from minute {minute} on{and_since}, as heat was blamed."
+    :too_few_if_heat(more, minute) =>
+      "It needs {more_chances(more)} from minute {minute} on{and_since}, as heat may be the cause."
     :no_hit => "The switch has no accepted hit in the retest."
     :narrow_window => "A timing window is narrower than it began."
     :slow_repeats =>

@@ -98,6 +98,7 @@ fn advice(cause: Cause, switch: Switch) -> Text {
     :chance =>
       "That's too seldom to call a fault. A sound switch can slip, or meet two balls at once."
     :heat(minute) => "No miss is seen until minute {minute}, so heat is likely. Look for a cracked solder joint at the {part}."
+    :maybe_heat(minute) => "{advice(:adjustment, switch)} Heat may be the cause, from minute {minute}, as only one miss is seen before that."
     :adjustment =>
       "The ball can get past without closing it. Check the travel and gap of the {part}."
     :worn_contacts =>

@@ -301,7 +301,8 @@ proof fn rows_agree(
 
   causes_agree(a.journal, b.journal, suspect)
   clean_chances_agree(c, d, one.charge, 0)
-  if likely_cause(a.journal, suspect) returns cause and cause is :heat(minute) {
+  if likely_cause(a.journal, suspect) returns cause
+      and cause is :heat(minute) | :maybe_heat(minute) {
     clean_chances_agree(c, d, one.charge, minute * 60_000)
   }
 }
