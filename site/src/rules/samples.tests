@@ -121,5 +121,10 @@ pub fn each_minute(minutes: Int, closures: [(Int, Int)]) -> Text {
 // In log B, 34 closes twice each minute, 20 ms apart.
 pub fn log_b() -> Text { each_minute(10, [(0, 34), (20, 34)]) }
 
+// The lines for `count` closures of one switch.
+pub fn run_of(number: Int, start: Int, count: Int, apart: Int) -> List<Text> {
+  List.filled_by(count, i => "{start + i * apart},{number}")
+}
+
 // A log of just these lines, which are given with spaces between them.
 pub fn log_of(lines: Str) -> Text { "ms,event\n{lines.replace(" ", "\n")}\n" }

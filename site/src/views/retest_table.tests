@@ -1,6 +1,7 @@
 import test_tabs { BrowserTab, css, open_tab }
 import ../rules/samples {
-  after_first_trip, each_minute, good_trips, log_b, log_f, log_h, trip_at, trips,
+  after_first_trip, each_minute, good_trips, log_b, log_f, log_h, log_of, run_of, trip_at, trips,
+  with_lines,
 }
 import ./loading { ledger, load }
 
@@ -167,4 +168,30 @@ test "one early miss doesn't let a cold retest cure what may be a heat fault" {
   expect tab.texts(css(".advice")) == [
     "The ball can get past without closing it. Check the travel and gap of the opto beam. Heat may be the cause, from minute 41, as only one miss is seen before that.",
   ]
+}
+
+test "a switch that chatters for a minute in its retest is still there" {
+  tab = open_tab("/")
+  load(tab, "Load a log", "B.csv", log_b())
+  retest = with_lines(each_minute(40, [(0, 34)]), run_of(34, 41 * 60_000, 3000, 20))
+  load(tab, "Load a retest", "retest.csv", retest)
+  expect rows(tab) == ["34 Left target Bounces 10 of 10 1 of 41 Still there"]
+}
+
+// The left target is hit once a second.
+fn target_hits(count: Int, bounces: [Text]) -> Text {
+  with_lines(log_of("0,serve"), run_of(34, 0, count, 1000) + bounces)
+}
+
+test "a pattern that rests on one burst is only cured at a lower rate" {
+  tab = open_tab("/")
+  load(tab, "Load a log", "first.csv", target_hits(200, run_of(34, 20, 10, 20)))
+  expect tab.texts(css(".heading :is(.symptom, .summary)"))
+    == ["Bounces", "Bounced on 1 of 200 hits"]
+  load(tab, "Load a retest", "retest.csv", target_hits(1006, run_of(34, 20, 6, 1000)))
+  expect rows(tab) == [
+    "34 Left target Bounces 1 of 200 6 of 1006 Unproved Its rate is no lower than the first log's, and it needs 195 more chances with no sighting to get under that.",
+  ]
+  load(tab, "Load a retest", "retest.csv", target_hits(1005, run_of(34, 20, 5, 1000)))
+  expect rows(tab) == ["34 Left target Bounces 1 of 200 5 of 1005 Cured"]
 }

@@ -1,6 +1,6 @@
 // The figures here were worked out apart from the page's code, from machine 1's raw log.
 import test_tabs { css, open_tab }
-import ../rules/samples { each_minute, log_a, repeating_trips }
+import ../rules/samples { each_minute, log_a, log_of, repeating_trips, run_of, with_lines }
 import ./loading { load }
 
 with test_tabs
@@ -98,5 +98,19 @@ test "a switch that closes twice gets no sound one blamed" {
   ] {
     load(tab, "Load a log", "twice.csv", file)
     expect tab.texts(css(".suspect .heading")) == [] and tab.count(css(".lamp.is-miss")) == 0
+  }
+}
+
+test "a burst of 10 bounces is a pattern, and the card says how long it was" {
+  tab = open_tab("/")
+  for (closures, symptom, lit) in [
+    (11, "Bounces", 1), (300, "Bounces", 1), (10, "Maybe chance", 0),
+  ] {
+    load(tab, "Load a log", "burst.csv", with_lines(log_of("0,serve"), run_of(23, 0, closures, 20)))
+    expect tab.texts(css(".heading :is(.token, .symptom, .summary)"))
+      == ["23", symptom, "Bounced on 1 of 1 hits"]
+    expect tab.count(css(".lamp.is-bounce", text: "23")) == lit
+    expect tab.has_text(css(".advice"), "too seldom") == (lit == 0)
+    expect tab.has_text(css(".advice"), "Its longest burst had {closures - 1} bounces.")
   }
 }
