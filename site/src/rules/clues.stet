@@ -28,6 +28,12 @@ pub spec fn is_burst(entries: [Entry], switch: Switch, first: Int, last: Int) ->
     }
 }
 
+// How many times the switch bounced in that run, after its first entry.
+pub spec fn bounces_in(entries: [Entry], switch: Switch, run: Sighting) -> Int {
+  if not (0 <= run.first <= run.last < entries.size) { return 0 }
+  entries[run.first + 1..=run.last].count(it => it.switch == switch and it.verdict == :bounce)
+}
+
 // Whether that part of the journal really shows what the switch is charged with.
 pub spec fn shows(journal: Journal, charge: Charge, sighting: Sighting) -> Bool {
   (entries, first, last) = (journal.entries, sighting.first, sighting.last)

@@ -1,6 +1,7 @@
 // Gathers the misses, bounces and phantoms into a list of suspects.
 import ./clues {
-  Charge, Clue, Sighting, Symptom, are_sound, find_clues, has_closure, has_miss, shows,
+  Charge, Clue, Sighting, Symptom, are_sound, bounces_in, find_clues, has_closure, has_miss,
+  is_burst, shows,
 }
 import ./misses { Hop, Miss, are_the_hops, are_the_misses, find_hops, find_misses }
 import ./recording { balls_in_play }
@@ -207,6 +208,19 @@ pub proof fn staying_put_blames_nobody(findings: Findings, switch: Switch, from:
   }
 
   claim every miss in findings.misses { miss.hop.from < from or to < miss.hop.to }
+}
+
+// Take any 10 bounces of a switch with no break. Whatever else the log has, that switch isn't
+// passed off as sound.
+pub proof fn chatter_is_never_chance(findings: Findings, switch: Switch, run: Sighting) {
+  require is_burst(findings.journal.entries, switch, run.first, run.last)
+  require bounces_in(findings.journal.entries, switch, run) >= 10
+
+  claim any it in findings.suspects {
+    it.charge == (Charge { symptom: :bounce, switch }) and it.is_pattern()
+  }
+
+  claim findings.symptom_of(switch) is not none and not findings.is_all_clear()
 }
 
 // Whether a suspect has a sighting at this place in its evidence.
