@@ -81,7 +81,7 @@ judged with the current windows, and one's closures are never evidence in the ot
 | Cured | It's a pattern only in the first log, and the retest meets all the conditions below. |
 | Unproved | Any other. The page says what's lacking. |
 
-1. Its sightings are under 3% of its chances.
+1. Its sightings are under 3% of its chances, and a smaller share of them than in the first log.
 2. After its last sighting, it has enough chances that the first log's rate would have given 5
    sightings. Where the first log blames heat, or says that heat may be the cause, only chances from
    the minute that it names count toward those.
@@ -241,7 +241,8 @@ Each has a known limit. The counts are from one run of all 9,999 machines, at th
 5. **A reload resets the windows,** so that a trial setting isn't forgotten. One that suits your
    machine has to be set again.
 6. **An unbroken burst of bounces is one sighting, however long.** So a switch that chatters without
-   a break reads "1 of 1" and "Maybe chance", even after thousands of bounces.
+   a break reads "1 of 1". A burst of 10 bounces or more makes its suspect a pattern, whatever its
+   "N of M", and an open card says how many bounces the longest burst had.
 7. **A cure allows sightings, if they're under 3% of the chances.** So a retest with 3 sightings in
    101 chances can be Cured, if enough of those come after the last one.
 
@@ -255,8 +256,9 @@ Each has a known limit. The counts are from one run of all 9,999 machines, at th
 - The Method tab changes both windows. Narrow ones let false closures into the recorded path, so
   bad switches go unnoticed and sound ones get blamed. The page warns of that, and doesn't say "Case
   closed" while either window is narrower than it began.
-- A suspect that's seen fewer than 3 times, or on under 3% of its chances, is marked "Maybe chance".
-  That line and the likely cause are guesses, and on rare machines they're wrong.
+- A suspect that's seen fewer than 3 times, or on under 3% of its chances, is marked "Maybe chance",
+  unless it has a burst of 10 bounces. That line and the likely cause are guesses, and on rare
+  machines they're wrong.
 - A ball can always get round some switches, such as the targets. For those, the page says that no
   path can prove a miss, and doesn't report zero.
 - The range of minutes narrows the selected switch's figures and log. The ledger and the suspects

@@ -34,6 +34,13 @@ pub spec fn bounces_in(entries: [Entry], switch: Switch, run: Sighting) -> Int {
   entries[run.first + 1..=run.last].count(it => it.switch == switch and it.verdict == :bounce)
 }
 
+pub fn count_bounces(entries: [Entry], switch: Switch, burst: Sighting) -> Int {
+  proved require is_burst(entries, switch, burst.first, burst.last)
+  claim result == bounces_in(entries, switch, burst)
+
+  entries[burst.first + 1..=burst.last].count(entry => entry.switch == switch)
+}
+
 // Whether that part of the journal really shows what the switch is charged with.
 pub spec fn shows(journal: Journal, charge: Charge, sighting: Sighting) -> Bool {
   (entries, first, last) = (journal.entries, sighting.first, sighting.last)

@@ -17,6 +17,7 @@ pub data Share { sightings: Int, chances: Int }
 // none of them showed the symptom.
 pub type Lack =
   | still_seen(more: Int)
+  | no_rarer(more: Int)
   | too_few_chances(more: Int)
   | too_few_when_warm(more: Int, from_minute: Int)
   | too_few_if_heat(more: Int, from_minute: Int)
@@ -38,8 +39,10 @@ pub spec fn is_share(findings: Findings, charge: Charge, share: Share) -> Bool {
     }
 }
 
-spec fn is_often(share: Share) -> Bool {
-  share.sightings >= 3 and 100 * share.sightings >= 3 * share.chances
+// Whether the charge, which has that share in this log, is a pattern there.
+spec fn is_serious(findings: Findings, charge: Charge, share: Share) -> Bool {
+  (share.sightings >= 3 and 100 * share.sightings >= 3 * share.chances)
+    or any it in findings.suspects { it.charge == charge and it.longest_burst >= 10 }
 }
 
 // The chances after the retest's last sighting of the charge, from the time `warm` on.
@@ -58,6 +61,7 @@ spec fn is_cure(suspect: Suspect, cause: Cause, retest: Findings, share: Share) 
   }
 
   100 * share.sightings < 3 * share.chances
+    and share.sightings * suspect.chances < suspect.sightings.size * share.chances
     and clean_chances(retest, suspect.charge, warm) * suspect.sightings.size >= 5 * suspect.chances
     and (any it in retest.journal.entries {
       it.switch == suspect.charge.switch and it.verdict == :accepted
@@ -69,20 +73,20 @@ spec fn is_cure(suspect: Suspect, cause: Cause, retest: Findings, share: Share) 
 }
 
 pub spec fn is_fair(first: Findings, retest: Findings, row: Comparison) -> Bool {
+  was_pattern = is_serious(first, row.charge, row.first)
+  is_pattern = is_serious(retest, row.charge, row.retest)
   is_share(first, row.charge, row.first)
     and is_share(retest, row.charge, row.retest)
     and match row.outcome {
-      :still_there => is_often(row.first) and is_often(row.retest)
-      :new => not is_often(row.first) and is_often(row.retest)
-      :cured | :unproved(_) => is_often(row.first)
-        and not is_often(row.retest)
-        and any suspect in first.suspects {
-          suspect.charge == row.charge
-            and likely_cause(first.journal, suspect) returns _
-            and if likely_cause(first.journal, suspect) returns cause {
-              (row.outcome == :cured) == is_cure(suspect, cause, retest, row.retest)
-            }
-        }
+      :still_there => was_pattern and is_pattern
+      :new => not was_pattern and is_pattern
+      :cured | :unproved(_) => was_pattern and not is_pattern and any suspect in first.suspects {
+        suspect.charge == row.charge
+          and likely_cause(first.journal, suspect) returns _
+          and if likely_cause(first.journal, suspect) returns cause {
+            (row.outcome == :cured) == is_cure(suspect, cause, retest, row.retest)
+          }
+      }
     }
 }
 
@@ -116,6 +120,12 @@ fn find_lacks(suspect: Suspect, cause: Cause, retest: Findings, share: Share) ->
   to_be_rare = 100 * share.sightings / percent_for_a_pattern + 1
   if share.sightings > 0 and share.chances < to_be_rare {
     lacks.push(:still_seen(to_be_rare - share.chances))
+  }
+
+  // Getting under 3% is a drop too, unless the first log's pattern rested on a long burst.
+  to_be_rarer = share.sightings * suspect.chances / suspect.sightings.size + 1
+  if to_be_rarer > max(to_be_rare, share.chances) {
+    lacks.push(:no_rarer(to_be_rarer - share.chances))
   }
 
   needed = (sightings_expected * suspect.chances).ceil_div(suspect.sightings.size)

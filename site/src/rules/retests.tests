@@ -1,6 +1,6 @@
 import ./log_file { read_log }
 import ./samples {
-  each_minute, good_trips, log_b, log_of, repeating_trips, trip_at, trips, with_lines,
+  each_minute, good_trips, log_b, log_of, repeating_trips, run_of, trip_at, trips, with_lines,
 }
 import ./sifting { Windows, sift }
 import ./suspects { investigate }
@@ -179,5 +179,14 @@ test "where a cold retest can't cure a heat fault, it can't after one stray miss
   cold = trips(Int(cold_trips) + 1, _ => false, apart: 4000)
   for first in [heated, with_lines(heated, extra.lines().map(line => "{line}"))] {
     expect compared(first, cold)[0].1 is :unproved(_)
+  }
+}
+
+test "after one long burst, a rate that's just the same is no cure, and a new burst is new" {
+  first = with_lines(log_of("0,serve"), run_of(34, 0, 40, 1000) + run_of(34, 20, 10, 20))
+  for (hits, expected) in [(240, Outcome.unproved([:no_rarer(1)])), (241, :cured)] {
+    retest = with_lines(log_of("0,serve"), run_of(34, 0, hits, 1000) + run_of(34, 20, 6, 1000))
+    expect compared(first, retest) == [("34: 1 of 40, 6 of {hits}", expected)]
+    expect compared(retest, first) == [("34: 6 of {hits}, 1 of 40", :new)]
   }
 }

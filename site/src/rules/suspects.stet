@@ -1,7 +1,7 @@
 // Gathers the misses, bounces and phantoms into a list of suspects.
 import ./clues {
-  Charge, Clue, Sighting, Symptom, are_sound, bounces_in, find_clues, has_closure, has_miss,
-  is_burst, shows,
+  Charge, Clue, Sighting, Symptom, are_sound, bounces_in, count_bounces, find_clues, has_closure,
+  has_miss, is_burst, shows,
 }
 import ./misses { Hop, Miss, are_the_hops, are_the_misses, find_hops, find_misses }
 import ./recording { balls_in_play }
@@ -15,15 +15,21 @@ part proofs/suspects
 const sightings_for_a_pattern = 3
 pub const percent_for_a_pattern = 3
 
-// `chances` is how many times the symptom could have been seen.
+// But no sound switch bounces this many times without a break.
+const bounces_for_a_pattern = 10
+
+// `chances` is how many times the symptom could have been seen. `longest_burst` is the most bounces
+// in one sighting, and is 0 for the other symptoms.
 pub type Suspect {
   pub readonly charge: Charge,
   pub readonly sightings: List<Sighting>,
   pub readonly chances: Int,
+  pub readonly longest_burst: Int,
 }
   claim 1 <= @sightings.size <= @chances
 
 pub fn Suspect.is_pattern(self) -> Bool {
+  if @longest_burst >= bounces_for_a_pattern { return true }
   @sightings.size >= sightings_for_a_pattern
     and 100 * @sightings.size >= percent_for_a_pattern * @chances
 }
@@ -41,6 +47,9 @@ pub type Findings {
   claim every suspect in @suspects { is_supported(@journal, suspect.charge, suspect.sightings) }
   claim every suspect in @suspects {
     suspect.chances == chances_of(@journal, suspect.charge, suspect.sightings.size)
+  }
+  claim every suspect in @suspects {
+    is_longest_burst(@journal, suspect.charge, suspect.sightings, suspect.longest_burst)
   }
   // Nothing that was found is left out of the evidence.
   claim every miss in @misses {
@@ -119,6 +128,26 @@ pub fn count_chances(journal: Journal, charge: Charge, sightings: Int) -> Int {
   if charge.symptom == :miss { closures + sightings } else { closures }
 }
 
+pub spec fn is_longest_burst(
+  journal: Journal,
+  charge: Charge,
+  sightings: [Sighting],
+  most: Int,
+) -> Bool {
+  if charge.symptom != :bounce { return most == 0 }
+  (any it in sightings { bounces_in(journal.entries, charge.switch, it) == most })
+    and every it in sightings { bounces_in(journal.entries, charge.switch, it) <= most }
+}
+
+fn find_longest_burst(journal: Journal, charge: Charge, sightings: [Sighting]) -> Int {
+  proved require is_supported(journal, charge, sightings)
+  claim is_longest_burst(journal, charge, sightings, result)
+
+  if charge.symptom != :bounce { return 0 }
+  lengths = sightings.map(burst => count_bounces(journal.entries, charge.switch, burst))
+  lengths.max() else panic("a suspect has a sighting")
+}
+
 fn sightings_by_charge(journal: Journal, clues: [Clue]) -> Map<Charge, List<Sighting>> {
   proved require are_sound(journal, clues)
   claim every charge, sightings in result { is_supported(journal, charge, sightings) }
@@ -149,6 +178,7 @@ fn gather(journal: Journal, clues: [Clue]) -> List<Suspect> {
   claim every suspect in result {
     is_supported(journal, suspect.charge, suspect.sightings)
       and suspect.chances == chances_of(journal, suspect.charge, suspect.sightings.size)
+      and is_longest_burst(journal, suspect.charge, suspect.sightings, suspect.longest_burst)
   }
 
   claim every clue in clues {
@@ -159,7 +189,12 @@ fn gather(journal: Journal, clues: [Clue]) -> List<Suspect> {
 
   sightings_by_charge(journal, clues).map((charge, sightings) => {
     proof each_sighting_was_a_chance(journal, charge, sightings)
-    Suspect { charge, sightings, chances: count_chances(journal, charge, sightings.size) }
+    Suspect {
+      charge,
+      sightings,
+      chances: count_chances(journal, charge, sightings.size),
+      longest_burst: find_longest_burst(journal, charge, sightings),
+    }
   })
 }
 

@@ -12,8 +12,21 @@ test "a burst of bounces is one sighting" {
     (2010, :left_sling),
   ]
   sightings = [Sighting { first: 0, last: 2 }, Sighting { first: 4, last: 5 }]
+  charge = Charge { symptom: :bounce, switch: :left_sling }
   expect investigate(journal_of(closures, one_ball)).suspects
-    == [Suspect { charge: Charge { symptom: :bounce, switch: :left_sling }, sightings, chances: 3 }]
+    == [Suspect { charge, sightings, chances: 3, longest_burst: 2 }]
+}
+
+fn burst(start: Int, bounces: Int) -> List<(Int, Switch)> {
+  List.filled_by(bounces + 1, i => (start + i * 30, Switch.low_bumper))
+}
+
+test "only the switch's own bounces in one burst count toward its length" {
+  (longest, expected) = each((9, false), (10, true))
+  closures = burst(0, 8) + burst(1000, longest) + [(1015, :left_sling), (1045, :left_sling)]
+  suspect = investigate(journal_of(closures, one_ball)).suspects[0]
+  expect suspect.charge.switch == :low_bumper and suspect.sightings.size == 2
+  expect suspect.longest_burst == longest and suspect.is_pattern() == expected
 }
 
 test "a hit in multiball was no chance to see a miss or a phantom" {

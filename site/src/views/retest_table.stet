@@ -40,6 +40,7 @@ fn describe(lack: Lack, retest: Share) -> Text {
   match lack {
     :still_seen(more) =>
       "It's still seen, and needs {more_chances(more)} with no sighting to get under 3%."
+    :no_rarer(more) => "Its rate is no lower than the first log's, and it needs {more_chances(more)} with no sighting to get under that."
     :too_few_chances(more) => "It needs {more_chances(more)}{since}."
     :too_few_when_warm(more, minute) =>
       "It needs {more_chances(more)} from minute {minute} on{and_since}, as heat was blamed."

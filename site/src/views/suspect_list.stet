@@ -130,7 +130,12 @@ view Card(suspect: Suspect) {
     </button>
     if @is_open {
       <div class="details">
-        <p class="advice">{advice(likely_cause(bench.findings.journal, suspect), switch)}</p>
+        <p class="advice">
+          {advice(likely_cause(bench.findings.journal, suspect), switch)}
+          if symptom == :bounce {
+            " Its longest burst had {suspect.longest_burst.with_noun("bounce")}."
+          }
+        </p>
         <Evidence key={suspect.sightings} sightings={suspect.sightings}/>
         if bench.source == :machine and not bench.serviced.has(switch) {
           <button class="primary" on.click={service(switch)}>
