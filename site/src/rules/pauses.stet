@@ -1,12 +1,16 @@
 // Nothing that's pressed in a pause changes what the detective finds.
 import ./causes { likely_cause }
-import ./clues { Charge, Sighting, has_closure, has_miss, shows }
+import ./clues { Charge, Sighting }
 import ./events { Event, EventLog, can_follow, closures_of, is_paused, most_events, times_of }
 import ./misses { Hop, Miss, is_miss }
 import ./recording { Ball, Closure, Recording, balls_in_play, has_one_ball }
 import ./retests { Comparison, Share, clean_chances, compare, is_fair, is_share }
 import ./sifting { Entry, Journal, Windows, sift }
-import ./suspects { Findings, Suspect, chances_of, investigate, is_lone_ball_hit, lone_ball_hits }
+import ./suspects {
+  Findings, Suspect, chances_of, investigate, is_covered, is_lone_ball_hit, what_shows_is_covered,
+}
+import ./switches { Switch }
+import ./warnings { as_repeater, is_slow_repeat, slow_repeats_of, too_few_lone_hits }
 
 part proofs/pauses
 
@@ -97,6 +101,23 @@ pub proof fn presses_change_no_suspect(one: EventLog, other: EventLog, windows: 
   // The argument is the same in each direction.
   suspects_agree(a, b)
   suspects_agree(b, a)
+}
+
+pub proof fn presses_change_no_warning(
+  one: EventLog,
+  other: EventLog,
+  windows: Windows,
+  switch: Switch,
+) {
+  require without_presses(one.events) == without_presses(other.events)
+
+  spec (a, b) = (sift(one.recording(), windows), sift(other.recording(), windows))
+  claim as_repeater(a, switch) == as_repeater(b, switch)
+  claim too_few_lone_hits(a) == too_few_lone_hits(b)
+
+  presses_change_no_verdict(one, other, windows)
+  slow_repeats_agree(a, b, switch)
+  lone_hits_agree(a, b)
 }
 
 pub spec fn is_same_verdict(one: Comparison, other: Comparison) -> Bool {

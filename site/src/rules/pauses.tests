@@ -4,6 +4,7 @@ import ./retests { compare }
 import ./samples { log_f }
 import ./sifting { Windows, sift }
 import ./suspects { Findings, investigate }
+import ./warnings { find_repeaters, too_few_lone_hits }
 
 const gaps = [0, 2, 8, 9, 40, 41, 1000, 600_000]
 const words = ["41", "42", "43", "41", "43", "14", "turn", "turn", "serve", "drain"]
@@ -50,7 +51,7 @@ fn findings_of(file: Str, windows: Windows) -> Findings {
   investigate(sift(read_log(file).recording(), windows))
 }
 
-test "whatever is pressed, the suspects and the comparison stay the same" (
+test "whatever is pressed, the suspects, the warnings and the comparison stay the same" (
   lines: Lines,
   bounce: u8,
   phantom: u8,
@@ -61,6 +62,8 @@ test "whatever is pressed, the suspects and the comparison stay the same" (
   other = findings_of(log_f(), windows)
   expect pressed.journal.raw.count(it => it.verdict == :by_hand) == files.presses
   expect pressed.suspects == unpressed.suspects
+  expect find_repeaters(pressed.journal) == find_repeaters(unpressed.journal)
+  expect too_few_lone_hits(pressed.journal) == too_few_lone_hits(unpressed.journal)
   expect compare(other, pressed) == compare(other, unpressed)
   expect compare(pressed, other) == compare(unpressed, other)
 }

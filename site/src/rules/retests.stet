@@ -4,6 +4,7 @@ import ./clues { Charge, Sighting, shows }
 import ./recording { minute }
 import ./suspects {
   Findings, Suspect, chances_of, count_chances, gives_chance, is_chance, percent_for_a_pattern,
+  what_shows_is_covered,
 }
 import ./warnings { as_repeater, repeats_slowly }
 
@@ -47,6 +48,8 @@ spec fn is_serious(findings: Findings, charge: Charge, share: Share) -> Bool {
 
 // The chances after the retest's last sighting of the charge, from the time `warm` on.
 pub spec fn clean_chances(retest: Findings, charge: Charge, warm: Int) -> Int {
+  claim result <= chances_of(retest.journal, charge, 0)
+
   spec latest = retest.suspects.first_where(it => it.charge == charge)?.sightings.last()
   retest.journal.entries[(latest?.last else -1) + 1..].count(
     it => is_chance(retest.journal, charge, it) and it.at >= warm
@@ -235,4 +238,32 @@ pub proof fn a_cure_outlasts_every_symptom(first: Findings, retest: Findings, se
       }
     }
   }
+
+  prove every charge: Charge {
+    every warm: Int {
+      if shows(journal, charge, seen) {
+        clean_chances(retest, charge, warm)
+          <= journal.entries[seen.last + 1..].count(it => is_chance(journal, charge, it))
+      }
+    }
+  } by {
+    if shows(journal, charge, seen) { clean_chances_come_later(retest, charge, seen, warm) }
+  }
+}
+
+proof fn clean_chances_come_later(retest: Findings, charge: Charge, seen: Sighting, warm: Int) {
+  require shows(retest.journal, charge, seen)
+
+  spec (journal, entries) = (retest.journal, retest.journal.entries)
+  claim clean_chances(retest, charge, warm)
+    <= entries[seen.last + 1..].count(it => is_chance(journal, charge, it))
+
+  what_shows_is_covered(retest, charge, seen)
+  suspect = retest.suspects.first_where(it => it.charge == charge) else return
+  latest = suspect.sightings[suspect.sightings.size - 1]
+  prove seen.last <= latest.last < entries.size
+  prove entries[seen.last + 1..]
+    == entries[seen.last + 1..latest.last + 1] + entries[latest.last + 1..]
+  prove clean_chances(retest, charge, warm)
+    <= entries[latest.last + 1..].count(it => is_chance(journal, charge, it))
 }

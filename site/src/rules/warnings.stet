@@ -42,7 +42,10 @@ pub fn as_repeater(journal: Journal, switch: Switch) -> Repeater? {
   }
 
   var repeats = 0, hits = 0, previous: Int? = none
-  for entry in journal.entries {
+  for done, entry in journal.entries {
+    invariant repeats == range_list(0, done).count(i => is_slow_repeat(journal, switch, i))
+    invariant previous == journal.entries[..done].last_where(it => is_hit(it, switch))?.at
+
     if entry.switch != switch or entry.verdict != :accepted { continue }
     is_soon = previous is some(at) and entry.at - at <= slow_repeat_window
     if is_soon and has_lone_ball(journal, entry) { repeats += 1 }
@@ -58,6 +61,8 @@ pub fn find_repeaters(journal: Journal) -> List<Repeater> {
   claim every switch: Switch {
     (any it in result { it.switch == switch }) == repeats_slowly(journal, switch)
   }
+
+  claim every found in result { as_repeater(journal, found.switch) == found }
 
   Switch.all.filter_map(switch => as_repeater(journal, switch))
 }

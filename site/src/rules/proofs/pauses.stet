@@ -140,41 +140,27 @@ proof fn chances_agree(one: Journal, other: Journal, charge: Charge, sightings: 
   hits_agree(one, other)
 }
 
+proof fn slow_repeats_agree(one: Journal, other: Journal, switch: Switch) {
+  require is_same_play(one, other)
+  claim slow_repeats_of(one, switch) == slow_repeats_of(other, switch)
+
+  hits_agree(one, other)
+  count_same(
+    range_list(0, one.entries.size),
+    i => is_slow_repeat(one, switch, i),
+    i => is_slow_repeat(other, switch, i),
+  )
+}
+
+proof fn lone_hits_agree(one: Journal, other: Journal) {
+  require is_same_play(one, other)
+  claim too_few_lone_hits(one) == too_few_lone_hits(other)
+
+  hits_agree(one, other)
+}
+
 spec fn is_listed(findings: Findings, charge: Charge, sighting: Sighting) -> Bool {
   any it in findings.suspects { it.charge == charge and it.sightings.has(sighting) }
-}
-
-spec fn is_covered(findings: Findings, charge: Charge, sighting: Sighting) -> Bool {
-  any suspect in findings.suspects {
-    suspect.charge == charge
-      and any it in suspect.sightings { it.first == sighting.first and it.last >= sighting.last }
-  }
-}
-
-// Whatever the journal shows is in the evidence, though a burst may go on for longer there.
-proof fn what_shows_is_covered(findings: Findings, charge: Charge, sighting: Sighting) {
-  require shows(findings.journal, charge, sighting)
-  claim is_covered(findings, charge, sighting)
-
-  entries = findings.journal.entries
-  if charge.symptom == :miss {
-    miss = Miss { switch: charge.switch, hop: Hop { from: sighting.first, to: sighting.last } }
-    prove findings.misses.has(miss)
-    prove every suspect in findings.suspects {
-      every it in suspect.sightings {
-        if has_miss(suspect.charge, it, miss) { suspect.charge == charge and it == sighting }
-      }
-    }
-  } else {
-    prove entries[sighting.last].verdict is :bounce | :phantom
-    prove every suspect in findings.suspects {
-      every it in suspect.sightings {
-        if has_closure(suspect.charge, it, entries, sighting.last) {
-          suspect.charge == charge and it.first == sighting.first and it.last >= sighting.last
-        }
-      }
-    }
-  }
 }
 
 proof fn is_covered_by(one: Findings, other: Findings, charge: Charge, sighting: Sighting) {
@@ -300,6 +286,7 @@ proof fn rows_agree(
   }
 
   causes_agree(a.journal, b.journal, suspect)
+  slow_repeats_agree(c.journal, d.journal, one.charge.switch)
   clean_chances_agree(c, d, one.charge, 0)
   if likely_cause(a.journal, suspect) returns cause
       and cause is :heat(minute) | :maybe_heat(minute) {
