@@ -262,8 +262,6 @@ proof fn clean_chances_come_later(retest: Findings, charge: Charge, seen: Sighti
   suspect = retest.suspects.first_where(it => it.charge == charge) else return
   latest = suspect.sightings[suspect.sightings.size - 1]
   prove seen.last <= latest.last < entries.size
-  prove entries[seen.last + 1..]
-    == entries[seen.last + 1..latest.last + 1] + entries[latest.last + 1..]
   prove clean_chances(retest, charge, warm)
     <= entries[latest.last + 1..].count(it => is_chance(journal, charge, it))
 }

@@ -257,16 +257,12 @@ pub proof fn chatter_is_never_chance(findings: Findings, switch: Switch, run: Si
 
   claim findings.symptom_of(switch) is not none and not findings.is_all_clear()
 
+  // The evidence has this burst, or one that begins with it and so has at least as many bounces.
   what_shows_is_covered(findings, Charge { symptom: :bounce, switch }, run)
   entries = findings.journal.entries
   prove every longer: Sighting {
     if longer.first == run.first and run.last <= longer.last < entries.size {
       bounces_in(entries, switch, longer) >= 10
-    }
-  } by {
-    if run.last <= longer.last < entries.size {
-      prove entries[run.first + 1..=longer.last]
-        == entries[run.first + 1..=run.last] + entries[run.last + 1..longer.last + 1]
     }
   }
 }
