@@ -1,6 +1,6 @@
 import test_tabs { BrowserTab, css, open_tab }
 import ./machine/session { run_session }
-import ./rules/samples { log_a, log_f, trips }
+import ./rules/samples { log_a, log_f, log_of, run_of, trips, with_lines }
 import ./views/loading { ledger, load }
 
 with test_tabs
@@ -118,5 +118,17 @@ test "a log of 50,000 events that's mostly pauses and presses is compared, and o
   expect ledger(tab) == "16,666 = 0 + 16,666" and tab.count(css(".strip .pause")) == 16_667
   expect tab.texts(css(".comparison tbody tr")) == [
     "42 Left ramp top Misses balls 5 of 10 0 of 0 Unproved It needs 10 more chances. The switch has no accepted hit in the retest.",
+  ]
+}
+
+test "a burst of 49,998 bounces is compared with a retest of as many slow repeats" {
+  set_time_limit(5m)
+  tab = open_tab("/")
+  load(tab, "Load a log", "first.csv", with_lines(log_of("0,serve"), run_of(34, 0, 49_999, 20)))
+  expect tab.has_text(css(".advice"), "Its longest burst had 49,998 bounces.")
+  load(tab, "Load a retest", "retest.csv", with_lines(log_of("0,serve"), run_of(34, 0, 49_999, 50)))
+  expect tab.has_text(css(".slow-repeats"), "49998 of its 49999 hits")
+  expect tab.texts(css(".comparison tbody tr")) == [
+    "34 Left target Bounces 1 of 1 0 of 49999 Unproved The switch has slow repeats in the retest, which may be bounces. Try a wider bounce window.",
   ]
 }
