@@ -24,14 +24,6 @@ Chromium. These commands need Node 22.15 or later.
     stet prove          # proves the claims
     stet release        # writes the site to site/dist
 
-## A question for the owner
-
-**Should a miss be counted across a pause?** For now it isn't, even if nothing was pressed. Take 41,
-a pause, and then 43. If 42 closed in the pause, that may have been the ball, and rule 1 below never
-blames a switch that closed. What's pressed mustn't change the suspects, so 42 can't be blamed when
-it didn't close either. The cost is that a real miss is overlooked if a pause falls between its two
-hits.
-
 ## Your own logs
 
 The file is text, headed `ms,event`. Each later line has whole milliseconds since power-on, a comma,
@@ -57,7 +49,7 @@ and a switch's number, `serve`, `drain`, `pause` or `resume`.
 ### Pauses
 
 Put `pause` and `resume` around whatever you press by hand. **Whatever is pressed in a pause, the
-suspects and the comparison stay the same.**
+suspects, the warnings and the comparison stay the same.**
 
 - The order of the lines decides what's in a pause, even at one time. A pause that's never resumed
   lasts to the end of the log.
@@ -97,7 +89,8 @@ These are shown beside the suspects, for an invented machine too.
   has at least 3, on at least 3% of its hits, is named, and a wider bounce window is suggested. That
   doesn't make it a suspect.
 - **If under half of a log's hits had a lone ball,** the page gives both counts, since misses and
-  phantoms can go unseen. The comparison warns of either log too, and says which. No verdict changes.
+  phantoms can go unseen, and says to check the serves and drains. The comparison warns of either
+  log too, and says which. No verdict changes.
 
 ## The rules, and what's proved
 
@@ -118,23 +111,27 @@ machine did.
 3. **Raw closures always equal accepted hits plus those set aside.** Each closure gets exactly one
    verdict, none is lost or made up, they stay in time order, and every tally adds up. Those by hand
    are among the ones set aside.
-4. **Every miss that rules 1 and 2 allow is found,** and is counted once.
+4. **Every miss that rules 1 and 2 allow is found,** and is counted once. Two hits in a row on the
+   same switch never show one, however far apart they are.
 5. **A closure is set aside just when it's in a pause, or comes too soon after another.** Too soon
    is within the bounce window of the same switch, or the phantom window of another. Closures in
    pauses don't count toward that. One that comes too soon is called a bounce, a phantom or unclear,
    just as the decisions below say.
 6. **Each miss, bounce and phantom is in the evidence of just one suspect, once, on the right
    switch,** and the evidence has nothing else. A burst of bounces is one sighting. No suspect is
-   listed twice.
+   listed twice. A bounce's longest burst is counted right, and any 10 bounces without a break make
+   it a pattern.
 7. **A suspect's "N of M" has N from 1 to M.** N is its *sightings*, the times that the symptom was
    seen, and M is its *chances*. For misses, the chances are the misses plus the switch's hits by a
    lone ball. For bounces, they're its closures that weren't bounces or by hand. For phantoms,
    they're a lone ball's hits on the switch that it fires with.
-8. **What's pressed in a pause changes no suspect and no verdict of a comparison.** Take two logs
-   whose lines differ only in the closures in their pauses. Every other closure gets the same
-   verdict in both, and they have the same suspects, with the same sightings and chances. As a first
-   log or as a retest, they give the same rows, with the same "N of M" and verdict. It's only tested
-   that presses don't reorder those lists, or change what an unproved repair is said to lack.
+8. **What's pressed in a pause changes no suspect, warning or verdict of a comparison.** Take two
+   logs whose lines differ only in the closures in their pauses. Every other closure gets the same
+   verdict in both. They have the same suspects, with the same sightings, chances and longest
+   bursts, and the same warnings, with the same counts. As a first log or as a retest, they give the
+   same rows, with the same "N of M" and verdict. It's only tested that presses don't reorder those
+   lists, or change what an unproved repair is said to lack.
+9. **Each [warning](#warnings) is found just when its rule says,** and has the right counts.
 
 These are proved of the figures behind the charts and lists.
 
@@ -154,9 +151,10 @@ These are proved of the figures behind the charts and lists.
 These are proved of a comparison.
 
 - Every pattern of either log is listed once, nothing else is, and each has the verdict in the table
-  above. So **a fault is never called cured unless the retest had enough chances,** as rule 7 counts
-  them. It isn't proved that the fault could have shown on those chances. Whether heat is blamed,
-  and from which minute, is only tested.
+  above. So **a fault is never called cured unless the retest had enough chances after its last
+  sighting, and a lower rate than before.** Chances are as rule 7 counts them, and it isn't proved
+  that the fault could have shown on them. Whether heat is blamed or may be the cause, and from
+  which minute, is only tested.
 - Each "N of M" is worked out from its own log alone.
 - Whatever the cause, a cured fault had at least 5 chances in the retest, was seen on a smaller
   share of them than before, and its switch closed there.
@@ -180,19 +178,17 @@ the browser is only tested.
 
 ### Where the proofs stop
 
-[REVIEWS.md](REVIEWS.md) has a log for each of the first three.
-
 - **A fault that's still there can be called Cured,** since a chance counts even when something hid
-  the fault. A dead 43 hides the misses of 42, and so does a pause between 41 and 43. A switch that
-  bounces can hide the phantoms that it sets off.
+  the fault. [The settled limits](#limits-that-the-owner-has-settled) say what can.
 - **The log's serves and drains are taken as given.** If one is left out, there may be no lone ball
-  from then on. No miss or phantom is found there, and the page only warns if that's most hits.
-- **The map is taken as given, and has no travel times.** Two hits in a row on one switch show no
-  miss, however far apart. But a false closure that's too slow for the windows and comes after
-  another switch's hit passes for the ball, and the sound switches on the way are blamed.
+  from then on, and no miss or phantom is found there.
+- **The map is taken as given, and has no travel times.** So a false closure that's too slow for the
+  windows passes for the ball. Unless the hit before was on the same switch, the sound switches on
+  the way to it can be blamed for misses.
 - Judging the closures and finding the suspects are proved to finish without a panic, taking some
   claims of Stet's library on trust. The figures for the chart of minutes can't panic either. The
-  other figures, the sequences and the comparison are proved right if they finish without one.
+  other figures, the sequences, the warnings and the comparison are proved right if they finish
+  without one.
 - No proof covers what's drawn, or that the page hands the right log and windows to the rules.
 
 ## What's checked at run time
@@ -214,16 +210,17 @@ proved. Two logs can only be compared if they were judged with the same windows.
 - The order and timing of a sequence's steps, the neighbors' hits and phantoms, the multiball strip,
   and which switches can show misses at all. These are compared with plain, slow models.
 - The chart of gaps, the log's rows, the order of the suspects, the line between a pattern and
-  chance, and the likely causes.
+  chance, and the likely causes. That one stray miss doesn't let a cold retest cure a heat fault is
+  tried on generated logs.
 - That the invented balls keep to the map and to their times in play, and that on a sample of
   machines the suspects are the faults that were planted, and each miss and phantom really happened.
 - That on a sample of machines, "Case closed" isn't shown while a planted fault is left.
 - Everything that's drawn. Page tests read back the figures, lists and charts of machine 1 and of
   loaded logs, up to two of 50,000 events, and check that the keys reach every tooltip.
 
-## Decisions that the owner has settled
+## Limits that the owner has settled
 
-Each has a known limit. The counts are from one run of all 9,999 machines, at the usual windows.
+No question is open. The counts are from runs of all 9,999 machines, at the usual windows.
 
 1. **A bounce in multiball is evidence,** so that the real bounces of multiball aren't dropped. But
    two balls on one switch look the same. On 518 machines a chattering switch is charged with more
@@ -235,7 +232,7 @@ Each has a known limit. The counts are from one run of all 9,999 machines, at th
    a fault that was there from the start. A stricter test would overlook some real heat faults.
    Where heat isn't blamed, it's judged once more, with the first miss as neither a miss nor a
    chance. If it would then be blamed, the card adds that heat may be the cause, from the minute of
-   the second miss.
+   the second miss. On 118 machines, such as 69, that's said of a fault that was always there.
 4. **Only the closure just after a hit can be a phantom.** Later ones are unclear, and one that came
    first would be taken for the ball. No invented fault does either, but a real machine's could.
 5. **A reload resets the windows,** so that a trial setting isn't forgotten. One that suits your
@@ -245,6 +242,17 @@ Each has a known limit. The counts are from one run of all 9,999 machines, at th
    "N of M", and an open card says how many bounces the longest burst had.
 7. **A cure allows sightings, if they're under 3% of the chances.** So a retest with 3 sightings in
    101 chances can be Cured, if enough of those come after the last one.
+8. **No miss is counted across a pause, even an empty one.** A switch that closed in the pause may
+   have met the ball, and what's pressed mustn't change the suspects. So a real miss is overlooked
+   if a pause falls between its two hits.
+9. **Another switch's fault can hide a symptom, and so can two switches that die together.** A dead
+   43 hides the misses of 42, and a switch that bounces can hide the phantoms that it sets off. If
+   42 and 43 both die, each ball seems to have rolled back down the ramp.
+10. **A bounce or phantom that's slower than these rules allow goes unseen.** At the usual windows,
+    that's a repeat after more than 80 ms, or a phantom after more than 8 ms.
+11. **A drain that's lost late in a log brings no warning,** since half of the hits or more still
+    had a lone ball.
+12. **Two early misses can still hide heat,** and a cold retest can then be Cured.
 
 ## Decisions where the brief is silent
 
@@ -253,6 +261,8 @@ Each has a known limit. The counts are from one run of all 9,999 machines, at th
 - A **phantom** is the next closure after another switch's accepted hit, within 8 ms and with one
   ball in play. Any other closure within 8 ms of another switch's, as in multiball, is set aside as
   **unclear** and blames nobody. A bounce is neither of these.
+- A **slow repeat** is timed from the switch's previous accepted hit, even if that was in multiball,
+  or other switches or a pause came between. Its 3% is of all the switch's accepted hits.
 - The Method tab changes both windows. Narrow ones let false closures into the recorded path, so
   bad switches go unnoticed and sound ones get blamed. The page warns of that, and doesn't say "Case
   closed" while either window is narrower than it began.
@@ -286,7 +296,7 @@ Each has a known limit. The counts are from one run of all 9,999 machines, at th
 
 | In site/src | |
 |-|-|
-| rules/ | The detective: log files, the map, sifting, pauses, misses, clues, suspects, retests and chart figures. Its claims are here, and the longer lemmas are in rules/proofs/. |
+| rules/ | The detective: log files, the map, sifting, pauses, misses, clues, suspects, warnings, retests and chart figures. Its claims are here, and the longer lemmas are in rules/proofs/. |
 | machine/ | The invented machine: its games, its faults and its geometry. |
 | job.stet, logs.stet | What the browser remembers, with its claims. |
 | bench.stet, replay.stet | The page's state. |

@@ -1,5 +1,8 @@
 # Reviews
 
+The owner has since decided all eleven cases below, so some of these logs now get other answers.
+README.md has today's rules, and the limits that were settled.
+
 ## 2027-01-08, at fe6d0de
 
 **No bug was found.** Six cases follow the written rules but could mislead a restorer, and are for
