@@ -1,6 +1,6 @@
 import test_tabs { css, open_tab, wait }
 import ../machine/session { run_session }
-import ../rules/samples { good_trips, log_a, log_f, log_of }
+import ../rules/samples { good_trips, log_a, log_b, log_f, log_of }
 import ./loading { ledger, load, on_bench }
 
 with test_tabs
@@ -62,6 +62,19 @@ test "a refusal names the line, and leaves the bench as it was" {
   load(tab, "Load a log", "bad.csv", "ms,event\n0,11")
   expect tab.count(css(".refusal")) == 0 and ledger(tab) == "1 = 1 + 0"
   expect tab.is_visible("No miss, bounce or phantom was found in this log.")
+}
+
+test "a bad heading or a third field is refused too, and the refusal can be dismissed" {
+  tab = open_tab("/")
+  for (text, why) in [
+    ("time,event\n0,11", "Line 1 should be the heading ms,event."),
+    ("ms,event\n0,11,5", "Line 2 should have a time, one comma and an event."),
+  ] {
+    load(tab, "Load a log", "bad.csv", text)
+    expect tab.texts(css(".refusal")) == ["bad.csv wasn't loaded. {why} Dismiss"]
+    tab.click("Dismiss")
+    expect tab.count(css(".refusal")) == 0 and ledger(tab) == "4,352 = 4,163 + 189"
+  }
 }
 
 test "a pause or a resume that's out of turn is refused, and so is a log of nothing else" {
@@ -171,6 +184,53 @@ test "a log and its retest keep their own figures, and the same switch stays sel
   tab.click("A.csv")
   expect tab.has_text(css(".dossier hgroup p"), "2 raw = 1 accepted + 1 set aside")
   expect tab.count(css(".suspect")) == 3 and tab.value("To minute") == "90"
+}
+
+test "the range of minutes stays between a log and its retest, and doesn't narrow a card" {
+  tab = open_tab("/")
+  load(tab, "Load a log", "first.csv", log_f())
+  load(tab, "Load a retest", "retest.csv", good_trips(10))
+  tab.type("To minute", "5")
+  expect tab.texts(css(".dossier hgroup p")) == ["5 raw = 5 accepted + 0 set aside · 0 misses"]
+  tab.click("first.csv")
+  expect tab.value("To minute") == "5"
+  expect tab.texts(css(".dossier hgroup p")) == ["0 raw = 0 accepted + 0 set aside · 5 misses"]
+  expect tab.texts(css(".suspect .summary")) == ["Missed 5 of 10 known crossings"]
+}
+
+test "a retest selects its prime suspect only if an invented machine was on the bench" {
+  tab = open_tab("/")
+  load(tab, "Load a log", "first.csv", log_f())
+  tab.click("Invented machines")
+  for expected in ["Left target", "Scoop"] {
+    tab.click("Scoop")
+    load(tab, "Load a retest", "retest.csv", log_b())
+    expect on_bench(tab) == ["Retest: retest.csv"] and tab.texts(css(".dossier h2")) == [expected]
+  }
+}
+
+test "a first log always selects its prime suspect, even if it's the same file again" {
+  tab = open_tab("/")
+  for _ in 0..2 {
+    tab.click("Scoop")
+    load(tab, "Load a log", "first.csv", log_b())
+    expect tab.texts(css(".dossier h2")) == ["Left target"]
+  }
+}
+
+test "choosing what's on the bench selects its prime suspect only if that's another machine" {
+  tab = open_tab("/")
+  load(tab, "Load a log", "first.csv", log_b())
+  for (choice, expected) in [
+    ("first.csv", "Scoop"),
+    ("Invented machines", "Left ramp entry"),
+    ("Invented machines", "Scoop"),
+    ("first.csv", "Left target"),
+  ] {
+    tab.click("Scoop")
+    tab.click(choice)
+    expect tab.texts(css(".dossier h2")) == [expected]
+  }
 }
 
 test "two tabs share the logs, and a removal in one reaches the other's replay" {

@@ -50,6 +50,17 @@ test "presses in a pause are raw closures that are set aside, and no gaps betwee
   expect lines.size == 1 + 39 and lines[4] == "11000,Left target,1,By hand"
 }
 
+test "a press is the line before in the Log tab, but never what fired before" {
+  tab = open_tab("/")
+  file = after_first_trip(log_f(), "10000,pause 11000,35 12000,resume")
+  load(tab, "Load a log", "first.csv", file)
+  tab.click("Left ramp entry")
+  expect tab.texts(css(".before :is(.name, .number)")) == ["Left inlane", "8"]
+  tab.click("Log")
+  expect tab.texts(css(".log tbody tr:nth-child(2) :is(th, td)"))
+    == ["1:00.000", "Center target", "49 s", "1", "Accepted"]
+}
+
 test "the order of the lines decides which closures are by hand" {
   tab = open_tab("/")
   lines = "0,serve 2000,23 2000,pause 2000,24 3000,34 3000,resume 3000,35 3020,34"

@@ -195,3 +195,38 @@ test "a pattern that rests on one burst is only cured at a lower rate" {
   load(tab, "Load a retest", "retest.csv", target_hits(1005, run_of(34, 20, 5, 1000)))
   expect rows(tab) == ["34 Left target Bounces 1 of 200 5 of 1005 Cured"]
 }
+
+test "where heat may be the cause, the chances have to come after a late miss too" {
+  tab = open_tab("/")
+  load(tab, "Load a log", "first.csv", log_h().replace("\n121000,42\n", "\n"))
+  load(tab, "Load a retest", "retest.csv", trips(70, trip => trip == 60))
+  expect rows(tab) == [
+    "{ramp_top} 11 of 60 1 of 70 Unproved It needs 19 more chances from minute 41 on and after its last sighting, as heat may be the cause.",
+  ]
+}
+
+test "a row gives all of its reasons in order, and a reload takes away the narrow window" {
+  tab = open_tab("/")
+  load(tab, "Load a log", "first.csv", log_b())
+  retest = with_lines(each_minute(3, [(0, 34), (50, 34)]), ["180000,34", "180020,34"])
+  load(tab, "Load a retest", "retest.csv", retest)
+  tab.click("Method")
+  tab.type("Bounce window", "39")
+  start = "34 Left target Bounces 10 of 10 1 of 7 Unproved It's still seen, and needs 27 more chances with no sighting to get under 3%. It needs 5 more chances after its last sighting."
+  end =
+    "The switch has slow repeats in the retest, which may be bounces. Try a wider bounce window."
+  expect rows(tab) == ["{start} A timing window is narrower than it began. {end}"]
+  tab.reload()
+  expect rows(tab) == ["{start} {end}"]
+}
+
+test "a switch that misses and bounces has two cards and two rows, and its lamp shows the miss" {
+  tab = open_tab("/")
+  load(tab, "Load a log", "first.csv", with_lines(log_f(), run_of(42, 301_020, 5, 60_000)))
+  expect tab.texts(css(".suspect.open .summary"))
+    == ["Missed 5 of 10 known crossings", "Bounced on 5 of 5 hits"]
+  expect tab.texts(css(".lamp.is-miss")) == ["42"] and tab.count(css(".lamp.is-bounce")) == 0
+  load(tab, "Load a retest", "retest.csv", good_trips(10))
+  expect rows(tab)
+    == ["{ramp_top} 5 of 10 0 of 10 Cured", "42 Left ramp top Bounces 5 of 5 0 of 10 Cured"]
+}

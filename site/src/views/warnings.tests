@@ -34,6 +34,19 @@ test "none is named for two repeats, or for slower ones" {
   }
 }
 
+test "switches are named in the order of their numbers, and only for the log on the bench" {
+  tab = open_tab("/")
+  load(tab, "Load a log", "first.csv", each_minute(3, [(0, 35), (50, 35), (1000, 23), (1060, 23)]))
+  named = ["23 Left bumper", "35 Center target"].map(
+    switch => "{switch} has slow repeats: 3 of its 6 hits came within 80 ms of the one before. They may be bounces, so try a wider bounce window in the Method tab."
+  )
+  expect repeaters(tab) == named
+  load(tab, "Load a retest", "retest.csv", good_trips(10))
+  expect repeaters(tab) == [] and tab.is_visible("Neither log shows a pattern.")
+  tab.click("first.csv")
+  expect repeaters(tab) == named
+}
+
 fn lone_ball_warnings(tab: BrowserTab, place: Str) -> List<Text> {
   tab.texts(css("{place} .few-lone-hits"))
 }
