@@ -1,7 +1,8 @@
 // Guesses what's behind a suspect, from the log alone.
+import ./lone_hits { lone_ball_hits }
 import ./recording { minute }
 import ./sifting { Journal }
-import ./suspects { Suspect, lone_ball_hits }
+import ./suspects { Suspect }
 
 // Heat is only blamed after the machine has had time to warm up, and if so clean a start would be
 // this unlikely by luck.

@@ -1,11 +1,9 @@
 // Compares a log with a retest, to tell whether a repair worked.
 import ./causes { Cause, likely_cause }
+import ./chances { chances_of, count_chances, gives_chance, is_chance }
 import ./clues { Charge, Sighting, shows }
 import ./recording { minute }
-import ./suspects {
-  Findings, Suspect, chances_of, count_chances, gives_chance, is_chance, percent_for_a_pattern,
-  what_shows_is_covered,
-}
+import ./suspects { Findings, Suspect, percent_for_a_pattern, what_shows_is_covered }
 import ./warnings { as_repeater, repeats_slowly }
 
 // A fault that was still there would have to have been seen this often.

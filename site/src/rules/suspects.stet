@@ -1,10 +1,10 @@
 // Gathers the misses, bounces and phantoms into a list of suspects.
+import ./chances { chances_of, count_chances, is_chance }
 import ./clues {
   Charge, Clue, Sighting, Symptom, are_sound, bounces_in, count_bounces, find_clues, has_closure,
   has_miss, is_burst, shows,
 }
 import ./misses { Hop, Miss, are_the_hops, are_the_misses, find_hops, find_misses }
-import ./recording { balls_in_play }
 import ./sifting { Entry, Journal }
 import ./switches { Switch }
 
@@ -74,58 +74,6 @@ pub spec fn is_supported(journal: Journal, charge: Charge, sightings: [Sighting]
     and every j in 0..sightings.size {
       every i in 0..j { sightings[i].last <= sightings[j].first }
     }
-}
-
-pub spec fn is_lone_ball_hit(journal: Journal, entry: Entry, switch: Switch?) -> Bool {
-  entry.switch == switch
-    and entry.verdict == :accepted
-    and balls_in_play(journal.balls, entry.at) == 1
-}
-
-pub spec fn chances_of(journal: Journal, charge: Charge, sightings: Int) -> Int {
-  match charge.symptom {
-    :miss => sightings + journal.entries.count(it => is_lone_ball_hit(journal, it, charge.switch))
-    :bounce => journal.entries.count(it => it.switch == charge.switch and it.verdict != :bounce)
-    :phantom => journal.entries.count(it => is_lone_ball_hit(journal, it, charge.partner))
-  }
-}
-
-// Whether the closure is among the charge's chances. A miss is one too, but has no closure.
-pub spec fn is_chance(journal: Journal, charge: Charge, entry: Entry) -> Bool {
-  match charge.symptom {
-    :miss => is_lone_ball_hit(journal, entry, charge.switch)
-    :bounce => entry.switch == charge.switch and entry.verdict != :bounce
-    :phantom => is_lone_ball_hit(journal, entry, charge.partner)
-  }
-}
-
-pub fn has_lone_ball(journal: Journal, entry: Entry) -> Bool {
-  claim result == is_lone_ball_hit(journal, entry, entry.switch)
-
-  entry.verdict == :accepted and journal.census.in_play(entry.at) == 1
-}
-
-pub fn lone_ball_hits(journal: Journal, switch: Switch?) -> List<Entry> {
-  claim result == journal.entries.filter(it => is_lone_ball_hit(journal, it, switch))
-
-  journal.entries.filter(entry => entry.switch == switch and has_lone_ball(journal, entry))
-}
-
-pub fn gives_chance(journal: Journal, charge: Charge, entry: Entry) -> Bool {
-  claim result == is_chance(journal, charge, entry)
-
-  match charge.symptom {
-    :miss => entry.switch == charge.switch and has_lone_ball(journal, entry)
-    :bounce => entry.switch == charge.switch and entry.verdict != :bounce
-    :phantom => entry.switch == charge.partner and has_lone_ball(journal, entry)
-  }
-}
-
-pub fn count_chances(journal: Journal, charge: Charge, sightings: Int) -> Int {
-  claim result == chances_of(journal, charge, sightings)
-
-  closures = journal.entries.count(entry => gives_chance(journal, charge, entry))
-  if charge.symptom == :miss { closures + sightings } else { closures }
 }
 
 pub spec fn is_longest_burst(

@@ -1,6 +1,6 @@
 // Finds what could make a log's list of suspects mislead.
+import ./lone_hits { is_lone_ball_hit, was_hit_by_lone_ball }
 import ./sifting { Entry, Journal }
-import ./suspects { has_lone_ball, is_lone_ball_hit }
 import ./switches { Switch }
 
 // This is the widest that the bounce window can be set.
@@ -48,7 +48,7 @@ pub fn as_repeater(journal: Journal, switch: Switch) -> Repeater? {
 
     if entry.switch != switch or entry.verdict != :accepted { continue }
     is_soon = previous is some(at) and entry.at - at <= slow_repeat_window
-    if is_soon and has_lone_ball(journal, entry) { repeats += 1 }
+    if is_soon and was_hit_by_lone_ball(journal, entry) { repeats += 1 }
     hits += 1
     previous = entry.at
   }
@@ -77,7 +77,7 @@ pub fn too_few_lone_hits(journal: Journal) -> LoneHits? {
   claim if result is some(found) { found.lone == alone and found.hits == accepted }
 
   hits = journal.entries.count(entry => entry.verdict == :accepted)
-  lone = journal.entries.count(entry => has_lone_ball(journal, entry))
+  lone = journal.entries.count(entry => was_hit_by_lone_ball(journal, entry))
   if 2 * lone >= hits { return none }
   LoneHits { lone, hits }
 }

@@ -32,22 +32,9 @@ proof fn each_sighting_was_a_chance(journal: Journal, charge: Charge, sightings:
   require is_supported(journal, charge, sightings)
   claim sightings.size <= chances_of(journal, charge, sightings.size)
 
+  if charge.symptom == :miss { return }
   entries = journal.entries
-  match charge.symptom {
-    :miss => {}
-    :bounce => starts_are_counted(
-      entries,
-      sightings,
-      entries.size,
-      it => it.switch == charge.switch and it.verdict != :bounce,
-    )
-    :phantom => starts_are_counted(
-      entries,
-      sightings,
-      entries.size,
-      it => is_lone_ball_hit(journal, it, charge.partner),
-    )
-  }
+  starts_are_counted(entries, sightings, entries.size, it => is_chance(journal, charge, it))
 }
 
 pub spec fn is_covered(findings: Findings, charge: Charge, sighting: Sighting) -> Bool {
