@@ -5,10 +5,10 @@ import ./logs { LoadedLog, LogFile, Logs, Source }
 import ./machine/session { run_session }
 import ./rules/events { EventLog }
 import ./rules/figures { minutes_charted }
+import ./rules/findings { Findings, investigate }
 import ./rules/log_file { write_log }
 import ./rules/retests { compare }
 import ./rules/sifting { Windows, sift }
-import ./rules/suspects { Findings, investigate }
 import ./rules/switches { Switch }
 
 live job = storage.slot("pinball-job", Job())

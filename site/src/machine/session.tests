@@ -1,8 +1,8 @@
 import ../rules/figures { by_minute }
+import ../rules/findings { investigate }
 import ../rules/misses { find_misses }
 import ../rules/samples { recorded }
 import ../rules/sifting { Windows, sift }
-import ../rules/suspects { investigate }
 
 test "a machine's number decides its whole session" {
   expect run_session(7, []) == run_session(7, [])

@@ -1,8 +1,8 @@
 import ../machine/session { run_session }
+import ./findings { investigate }
 import ./log_file { read_log }
 import ./samples { Play, journal_of, one_ball, trips }
 import ./sifting { Windows, sift }
-import ./suspects { investigate }
 import ./switches { Switch }
 
 test "each planted fault gets the cause that fits it" {

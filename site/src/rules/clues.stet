@@ -28,19 +28,6 @@ pub spec fn is_burst(entries: [Entry], switch: Switch, first: Int, last: Int) ->
     }
 }
 
-// How many times the switch bounced in that run, after its first entry.
-pub spec fn bounces_in(entries: [Entry], switch: Switch, run: Sighting) -> Int {
-  if not (0 <= run.first <= run.last < entries.size) { return 0 }
-  entries[run.first + 1..=run.last].count(it => it.switch == switch and it.verdict == :bounce)
-}
-
-pub fn count_bounces(entries: [Entry], switch: Switch, burst: Sighting) -> Int {
-  proved require is_burst(entries, switch, burst.first, burst.last)
-  claim result == bounces_in(entries, switch, burst)
-
-  entries[burst.first + 1..=burst.last].count(entry => entry.switch == switch)
-}
-
 // Whether that part of the journal really shows what the switch is charged with.
 pub spec fn shows(journal: Journal, charge: Charge, sighting: Sighting) -> Bool {
   (entries, first, last) = (journal.entries, sighting.first, sighting.last)
@@ -81,6 +68,15 @@ pub spec fn are_sound(journal: Journal, clues: [Clue]) -> Bool {
       every i in 0..j {
         clues[i].charge != clues[j].charge or clues[i].sighting.last <= clues[j].sighting.first
       }
+    }
+}
+
+// There's a sighting, each one is true, and they're in time order and don't overlap.
+pub spec fn is_supported(journal: Journal, charge: Charge, sightings: [Sighting]) -> Bool {
+  sightings.size > 0
+    and (every sighting in sightings { shows(journal, charge, sighting) })
+    and every j in 0..sightings.size {
+      every i in 0..j { sightings[i].last <= sightings[j].first }
     }
 }
 

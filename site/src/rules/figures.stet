@@ -1,10 +1,10 @@
 // The numbers behind the charts of one switch.
 import ./census { Census }
+import ./findings { Findings }
 import ./marks { Mark, mark_of }
 import ./misses { Miss }
 import ./recording { Ball, Stretch, Time, minute }
 import ./sifting { Entry, Verdict }
-import ./suspects { Findings }
 import ./switches { Switch }
 
 const minute_columns = 18

@@ -1,7 +1,7 @@
+import ./findings { investigate }
 import ./recording { Closure, Recording }
 import ./samples { Play, journal_of, recorded }
 import ./sifting { Windows, sift }
-import ./suspects { investigate }
 
 // The scoop is hit twice, bounces, sets off a phantom, misses a ball, and is hit in multiball.
 fn sample() -> Findings {

@@ -1,10 +1,10 @@
 import ../machine/session { run_session }
 import ./clues { Charge }
 import ./events { events_of }
+import ./findings { Findings, investigate }
 import ./recording { Closure, Recording, balls_in_play }
 import ./samples { Play, log_a, log_of }
 import ./sifting { Tally, Windows, sift }
-import ./suspects { Findings, investigate }
 
 fn findings_of(file: Str) -> Findings { investigate(sift(read_log(file).recording(), Windows {})) }
 

@@ -1,9 +1,9 @@
 // Generated logs with pauses, each written in three ways.
+import ./findings { Findings, investigate }
 import ./log_file { read_log }
 import ./retests { compare }
 import ./samples { log_f }
 import ./sifting { Windows, sift }
-import ./suspects { Findings, investigate }
 import ./warnings { find_repeaters, too_few_lone_hits }
 
 const gaps = [0, 2, 8, 9, 40, 41, 1000, 600_000]

@@ -2,8 +2,9 @@
 import ./causes { Cause, likely_cause }
 import ./chances { chances_of, count_chances, gives_chance, is_chance }
 import ./clues { Charge, Sighting, shows }
+import ./findings { Findings, what_shows_is_covered }
 import ./recording { minute }
-import ./suspects { Findings, Suspect, percent_for_a_pattern, what_shows_is_covered }
+import ./suspects { Suspect, percent_for_a_pattern }
 import ./warnings { as_repeater, repeats_slowly }
 
 // A fault that was still there would have to have been seen this often.

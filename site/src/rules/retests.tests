@@ -1,9 +1,9 @@
+import ./findings { investigate }
 import ./log_file { read_log }
 import ./samples {
   each_minute, good_trips, log_b, log_of, repeating_trips, run_of, trip_at, trips, with_lines,
 }
 import ./sifting { Windows, sift }
-import ./suspects { investigate }
 import ./switches { Switch }
 
 fn compared(first: Str, retest: Str, windows: Windows = Windows {}) -> List<(Text, Outcome)> {

@@ -1,10 +1,10 @@
 // Tells the story of one sighting, as a run of switches.
 import ./clues { Sighting }
+import ./findings { Findings }
 import ./marks { Mark, mark_of }
 import ./misses { Hop, Miss }
 import ./recording { has_multiball, meets_multiball }
 import ./sifting { Entry }
-import ./suspects { Findings }
 import ./switches { Switch }
 
 // `gap` is the time since the closure before. The first step has none, and nor does a miss.

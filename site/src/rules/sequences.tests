@@ -1,6 +1,6 @@
+import ./findings { investigate }
 import ./paths { unavoidable_between }
 import ./samples { Play, journal_of, one_ball }
-import ./suspects { investigate }
 
 fn first_sequence(closures: [(Int, Switch)], balls: [(Int, Int)]) -> List<(Switch, Mark, Int?)> {
   findings = investigate(journal_of(closures, balls))

@@ -1,6 +1,6 @@
-import ../machine/session { run_session }
+import ./findings { investigate }
 import ./samples { journal_of, one_ball }
-import ./sifting { Windows, sift }
+import ./switches { Switch }
 
 test "a burst of bounces is one sighting" {
   closures = [
@@ -51,32 +51,4 @@ test "three bounces are a pattern in 100 hits, but not in more" {
   closures = List.filled_by(hits, i => (i * 1000, Switch.low_bumper))
     + List.filled_by(bounces, i => (i * 1000 + 9, Switch.low_bumper))
   expect investigate(journal_of(closures, one_ball)).suspects[0].is_pattern() == expected
-}
-
-test "the patterns are just the faults that were planted" {
-  session = run_session(each(1..=20), [])
-  patterns = investigate(sift(session.recording, Windows {})).suspects.filter(it => it.is_pattern())
-  expect Set.of(patterns.map(it => it.charge))
-    == Set.of(session.faults.map(fault => fault.charge()))
-}
-
-test "a machine with one fault left isn't given the all-clear, whatever the windows" {
-  set_time_limit(120s)
-  machine = each(1..=3)
-  faults = run_session(machine, []).faults
-  left = each(faults)
-  session = run_session(machine, faults.filter(it => it != left).map(it => it.switch))
-  for bounce in [0, 4, 40, 80] {
-    for phantom in [0, 1, 8, 20] {
-      expect not investigate(sift(session.recording, Windows { bounce, phantom })).is_all_clear()
-    }
-  }
-}
-
-test "a machine with none left is, at the usual windows or wider" {
-  machine = each(1..=3)
-  session = run_session(machine, run_session(machine, []).faults.map(it => it.switch))
-  for windows in [Windows {}, Windows { bounce: 80, phantom: 20 }] {
-    expect investigate(sift(session.recording, windows)).is_all_clear()
-  }
 }
