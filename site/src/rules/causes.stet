@@ -19,6 +19,11 @@ pub type Cause =
   | shared_row
   | stray_wire
 
+// The minute from which the switch seems to fail, where heat is blamed or may be the cause.
+pub fn Cause.warm_from(self) -> Int? {
+  if self is :heat(from_minute) | :maybe_heat(from_minute) { from_minute } else { none }
+}
+
 // The minute from which the misses look like heat, if they do. The first `ignored` of them count as
 // neither misses nor chances.
 fn heat_onset(journal: Journal, suspect: Suspect, ignored: Int) -> Int? {

@@ -54,6 +54,10 @@ pub fn investigate(take journal: Journal) -> Findings {
   Findings { hops: find_hops(journal), journal, misses, suspects }
 }
 
+pub fn Findings.suspect_for(self, charge: Charge) -> read Suspect? {
+  @suspects.first_where(suspect => suspect.charge == charge)
+}
+
 // The first symptom that the switch shows as a pattern.
 pub fn Findings.symptom_of(self, switch: Switch) -> Symptom? {
   claim (result is none)

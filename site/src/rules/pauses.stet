@@ -2,12 +2,13 @@
 import ./causes { likely_cause }
 import ./chances { chances_of }
 import ./clues { Charge, Sighting }
+import ./cures { Share, clean_chances, is_share }
 import ./events { Event, EventLog, can_follow, closures_of, is_paused, most_events, times_of }
 import ./findings { Findings, investigate, is_covered, what_shows_is_covered }
 import ./lone_hits { is_lone_ball_hit }
 import ./misses { Hop, Miss, is_miss }
 import ./recording { Ball, Closure, Recording, balls_in_play, has_one_ball }
-import ./retests { Comparison, Share, clean_chances, compare, is_fair, is_share }
+import ./retests { Comparison, compare, is_fair }
 import ./sifting { Entry, Journal, Windows, sift }
 import ./suspects { Suspect }
 import ./switches { Switch }

@@ -1,82 +1,25 @@
 // Compares a log with a retest, to tell whether a repair worked.
-import ./causes { Cause, likely_cause }
-import ./chances { chances_of, count_chances, gives_chance, is_chance }
+import ./causes { likely_cause }
+import ./chances { is_chance }
 import ./clues { Charge, Sighting, shows }
-import ./findings { Findings, what_shows_is_covered }
-import ./recording { minute }
-import ./suspects { Suspect, percent_for_a_pattern }
-import ./warnings { as_repeater, repeats_slowly }
-
-// A fault that was still there would have to have been seen this often.
-const sightings_expected = 5
-
-// "N of M", from one log.
-pub data Share { sightings: Int, chances: Int }
-
-// What keeps a suspect from being called cured. `more` is how many more chances it would take, if
-// none of them showed the symptom.
-pub type Lack =
-  | still_seen(more: Int)
-  | no_rarer(more: Int)
-  | too_few_chances(more: Int)
-  | too_few_when_warm(more: Int, from_minute: Int)
-  | too_few_if_heat(more: Int, from_minute: Int)
-  | no_hit
-  | narrow_window
-  | slow_repeats
+import ./cures {
+  Lack, Share, clean_chances, clean_chances_come_later, find_lacks, is_cure, is_share, share_of,
+}
+import ./findings { Findings }
 
 pub type Outcome = still_there | new | cured | unproved(List<Lack>)
 
 pub data Comparison { charge: Charge, first: Share, retest: Share, outcome: Outcome }
 
-// The share is the charge's "N of M" in this log, and owes nothing to any other.
-pub spec fn is_share(findings: Findings, charge: Charge, share: Share) -> Bool {
-  share.chances == chances_of(findings.journal, charge, share.sightings)
-    and if share.sightings == 0 {
-      every it in findings.suspects { it.charge != charge }
-    } else {
-      any it in findings.suspects { it.charge == charge and it.sightings.size == share.sightings }
-    }
-}
-
 // Whether the charge, which has that share in this log, is a pattern there.
-spec fn is_serious(findings: Findings, charge: Charge, share: Share) -> Bool {
+spec fn makes_a_pattern(findings: Findings, charge: Charge, share: Share) -> Bool {
   (share.sightings >= 3 and 100 * share.sightings >= 3 * share.chances)
     or any it in findings.suspects { it.charge == charge and it.longest_burst >= 10 }
 }
 
-// The chances after the retest's last sighting of the charge, from the time `warm` on.
-pub spec fn clean_chances(retest: Findings, charge: Charge, warm: Int) -> Int {
-  claim result <= chances_of(retest.journal, charge, 0)
-
-  spec latest = retest.suspects.first_where(it => it.charge == charge)?.sightings.last()
-  retest.journal.entries[(latest?.last else -1) + 1..].count(
-    it => is_chance(retest.journal, charge, it) and it.at >= warm
-  )
-}
-
-// The conditions of a cure, for a suspect of the first log with that cause.
-spec fn is_cure(suspect: Suspect, cause: Cause, retest: Findings, share: Share) -> Bool {
-  warm = match cause {
-    :heat(from_minute) | :maybe_heat(from_minute) => from_minute * 60_000
-    else => 0
-  }
-
-  100 * share.sightings < 3 * share.chances
-    and share.sightings * suspect.chances < suspect.sightings.size * share.chances
-    and clean_chances(retest, suspect.charge, warm) * suspect.sightings.size >= 5 * suspect.chances
-    and (any it in retest.journal.entries {
-      it.switch == suspect.charge.switch and it.verdict == :accepted
-    })
-    and retest.journal.windows.bounce >= 40
-    and retest.journal.windows.phantom >= 8
-    and not (suspect.charge.symptom == :bounce
-      and repeats_slowly(retest.journal, suspect.charge.switch))
-}
-
 pub spec fn is_fair(first: Findings, retest: Findings, row: Comparison) -> Bool {
-  was_pattern = is_serious(first, row.charge, row.first)
-  is_pattern = is_serious(retest, row.charge, row.retest)
+  was_pattern = makes_a_pattern(first, row.charge, row.first)
+  is_pattern = makes_a_pattern(retest, row.charge, row.retest)
   is_share(first, row.charge, row.first)
     and is_share(retest, row.charge, row.retest)
     and match row.outcome {
@@ -92,74 +35,12 @@ pub spec fn is_fair(first: Findings, retest: Findings, row: Comparison) -> Bool 
     }
 }
 
-fn suspect_for(findings: Findings, charge: Charge) -> read Suspect? {
-  findings.suspects.first_where(suspect => suspect.charge == charge)
-}
-
-fn share_of(findings: Findings, charge: Charge) -> Share {
-  claim is_share(findings, charge, result)
-
-  sightings = suspect_for(findings, charge)?.sightings.size else 0
-  Share { sightings, chances: count_chances(findings.journal, charge, sightings) }
-}
-
-// A chance before the last sighting says nothing of whether the fault has gone since.
-fn count_clean_chances(retest: Findings, charge: Charge, from_minute: Int) -> Int {
-  claim result == clean_chances(retest, charge, from_minute * 60_000)
-
-  start = if suspect_for(retest, charge)?.sightings.last() is some(it) { it.last + 1 } else { 0 }
-  warm = from_minute * minute
-  retest.journal.entries[start..].count(
-    entry => gives_chance(retest.journal, charge, entry) and entry.at >= warm
-  )
-}
-
-fn find_lacks(suspect: Suspect, cause: Cause, retest: Findings, share: Share) -> List<Lack> {
-  proved require is_share(retest, suspect.charge, share)
-  claim result.is_empty() == is_cure(suspect, cause, retest, share)
-
-  var lacks = List<Lack>()
-  to_be_rare = 100 * share.sightings / percent_for_a_pattern + 1
-  if share.sightings > 0 and share.chances < to_be_rare {
-    lacks.push(:still_seen(to_be_rare - share.chances))
-  }
-
-  // Getting under 3% is a drop too, unless the first log's pattern rested on a long burst.
-  to_be_rarer = share.sightings * suspect.chances / suspect.sightings.size + 1
-  if to_be_rarer > max(to_be_rare, share.chances) {
-    lacks.push(:no_rarer(to_be_rarer - share.chances))
-  }
-
-  needed = (sightings_expected * suspect.chances).ceil_div(suspect.sightings.size)
-  from_minute = if cause is :heat(onset) | :maybe_heat(onset) { onset } else { 0 }
-  more = needed - count_clean_chances(retest, suspect.charge, from_minute)
-  if more > 0 {
-    lacks.push(match cause {
-      :heat(_) => :too_few_when_warm(more, from_minute)
-      :maybe_heat(_) => :too_few_if_heat(more, from_minute)
-      else => :too_few_chances(more)
-    })
-  }
-
-  // A switch that's been unplugged has no phantoms either.
-  has_hit =
-    retest.journal.entries.any(it => it.switch == suspect.charge.switch and it.verdict == :accepted)
-  if not has_hit { lacks.push(:no_hit) }
-  if retest.journal.windows.is_narrowed() { lacks.push(:narrow_window) }
-  if suspect.charge.symptom == :bounce
-      and as_repeater(retest.journal, suspect.charge.switch) is not none {
-    lacks.push(:slow_repeats)
-  }
-
-  lacks
-}
-
 fn compare_one(first: Findings, retest: Findings, charge: Charge) -> Comparison {
   proved require is_pattern_in(first, charge) or is_pattern_in(retest, charge)
   claim result.charge == charge and is_fair(first, retest, result)
 
   share = share_of(retest, charge)
-  outcome = if suspect_for(first, charge) is some(suspect) and suspect.is_pattern() {
+  outcome = if first.suspect_for(charge) is some(suspect) and suspect.is_pattern() {
     if is_pattern_in(retest, charge) {
       Outcome.still_there
     } else {
@@ -248,19 +129,4 @@ pub proof fn a_cure_outlasts_every_symptom(first: Findings, retest: Findings, se
   } by {
     if shows(journal, charge, seen) { clean_chances_come_later(retest, charge, seen, warm) }
   }
-}
-
-proof fn clean_chances_come_later(retest: Findings, charge: Charge, seen: Sighting, warm: Int) {
-  require shows(retest.journal, charge, seen)
-
-  spec (journal, entries) = (retest.journal, retest.journal.entries)
-  claim clean_chances(retest, charge, warm)
-    <= entries[seen.last + 1..].count(it => is_chance(journal, charge, it))
-
-  what_shows_is_covered(retest, charge, seen)
-  suspect = retest.suspects.first_where(it => it.charge == charge) else return
-  latest = suspect.sightings[suspect.sightings.size - 1]
-  prove seen.last <= latest.last < entries.size
-  prove clean_chances(retest, charge, warm)
-    <= entries[latest.last + 1..].count(it => is_chance(journal, charge, it))
 }

@@ -1,3 +1,4 @@
+import ./causes { Cause }
 import ./findings { investigate }
 import ./log_file { read_log }
 import ./samples {
@@ -22,12 +23,12 @@ fn half_bad() -> Text { trips(10, trip => trip < 5) }
 test "it's cured once the old rate would have given five sightings" {
   expect compared(half_bad(), good_trips(10)) == [("42: 5 of 10, 0 of 10", :cured)]
   expect compared(half_bad(), good_trips(9))
-    == [("42: 5 of 10, 0 of 9", :unproved([:too_few_chances(1)]))]
+    == [("42: 5 of 10, 0 of 9", :unproved([:too_few_chances(1, :adjustment)]))]
 }
 
 test "the chances that are needed are rounded up" {
   first = trips(10, trip => trip < 3)
-  expect compared(first, good_trips(16))[0].1 == :unproved([:too_few_chances(1)])
+  expect compared(first, good_trips(16))[0].1 == :unproved([:too_few_chances(1, :adjustment)])
   expect compared(first, good_trips(17))[0].1 == :cured
 }
 
@@ -41,7 +42,7 @@ test "nothing is cured while a window is narrowed, though a wider one will do" {
 
 test "one bad trip in ten is unproved, and three are still there" {
   expect compared(half_bad(), trips(10, trip => trip < 1))
-    == [("42: 5 of 10, 1 of 10", :unproved([:still_seen(24), :too_few_chances(1)]))]
+    == [("42: 5 of 10, 1 of 10", :unproved([:still_seen(24), :too_few_chances(1, :adjustment)]))]
   expect compared(half_bad(), trips(10, trip => trip < 3))
     == [("42: 5 of 10, 3 of 10", :still_there)]
 }
@@ -62,20 +63,20 @@ test "a pattern that's only in the retest is new, and a stray in both isn't list
 test "where heat is blamed, only the chances from its minute count" {
   first = trips(40, trip => trip >= 30)
   expect compared(first, good_trips(49))
-    == [("42: 10 of 40, 0 of 49", :unproved([:too_few_when_warm(1, 30)]))]
+    == [("42: 10 of 40, 0 of 49", :unproved([:too_few_chances(1, :heat(30))]))]
   expect compared(first, good_trips(50)) == [("42: 10 of 40, 0 of 50", :cured)]
 
   // They have to come after the last miss too.
   expect compared(first, trips(50, trip => trip == 30))[0].1
-    == :unproved([:too_few_when_warm(1, 30)])
+    == :unproved([:too_few_chances(1, :heat(30))])
   expect compared(first, trips(51, trip => trip == 30))[0].1 == :cured
   expect compared(first, trips(49, trip => trip == 29))[0].1
-    == :unproved([:too_few_when_warm(1, 30)])
+    == :unproved([:too_few_chances(1, :heat(30))])
 }
 
 test "a retest that never comes near the switch proves nothing" {
   expect compared(half_bad(), "ms,event\n0,11")
-    == [("42: 5 of 10, 0 of 0", :unproved([:too_few_chances(10), :no_hit]))]
+    == [("42: 5 of 10, 0 of 0", :unproved([:too_few_chances(10, :adjustment), :no_hit]))]
 }
 
 // The bumper is hit once a second, and each time it sets off the left target or doesn't.
@@ -99,7 +100,7 @@ test "a target that has stopped firing isn't cured until a ball has closed it" {
 
 test "a phantom with another partner is another suspect" {
   expect compared(bumps(23, true), bumps(24, true)) == [
-    ("34: 5 of 5, 0 of 0", :unproved([:too_few_chances(5), :no_hit])),
+    ("34: 5 of 5, 0 of 0", :unproved([:too_few_chances(5, :vibration), :no_hit])),
     ("34: 0 of 0, 5 of 5", :new),
   ]
 }
@@ -107,14 +108,15 @@ test "a phantom with another partner is another suspect" {
 test "a bounce's chances are the switch's hits, even with no ball in play" {
   chatter = "ms,event\n0,14\n9,14\n100,14\n109,14\n200,14\n209,14"
   quiet = "ms,event\n0,14\n100,14\n200,14\n300,14"
-  expect compared(chatter, quiet) == [("14: 3 of 3, 0 of 4", :unproved([:too_few_chances(1)]))]
+  expect compared(chatter, quiet)
+    == [("14: 3 of 3, 0 of 4", :unproved([:too_few_chances(1, :worn_contacts)]))]
   expect compared(chatter, quiet + "\n400,14") == [("14: 3 of 3, 0 of 5", :cured)]
 }
 
 test "a bounce's or a phantom's chances count from its last sighting too" {
-  echo = each(23, 34)
+  (echo, cause) = each((23, Cause.worn_contacts), (34, :vibration))
   first = log_of("0,serve 0,23 2,{echo} 1000,23 1002,{echo} 2000,23 2002,{echo}")
-  for (clean, expected) in [(4, Outcome.unproved([:too_few_chances(1)])), (5, :cured)] {
+  for (clean, expected) in [(4, Outcome.unproved([:too_few_chances(1, cause)])), (5, :cured)] {
     var retest = log_of("0,serve 0,34")
     for second in 1..=50 + clean {
       retest.add("{second * 1000},23\n")
@@ -137,7 +139,7 @@ test "playing just the chances that are asked for gets a cure, and one fewer doe
     compared(first, trips(count, trip => start <= trip < start + slips))[0].1 else return
   more = lacks
       .map(lack => match lack {
-        :still_seen(chances) | :too_few_chances(chances) => chances
+        :still_seen(chances) | :too_few_chances(chances, _) => chances
         else => 1
       })
       .max()

@@ -35,7 +35,7 @@ fn describe(fault: Fault) -> Text {
 view Answer(fault: Fault) {
   charge = fault.charge()
   happened = bench.session.incidents.count(incident => incident.switch == fault.switch)
-  counted = bench.findings.suspects.first_where(it => it.charge == charge)?.sightings.size else 0
+  counted = bench.findings.suspect_for(charge)?.sightings.size else 0
 
   <li>
     <span class="token is-{charge.symptom.name}">"{fault.switch.number}"</span>

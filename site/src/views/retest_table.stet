@@ -2,8 +2,10 @@
 import fields
 import extra/data_table { column }
 import ../bench
+import ../rules/causes { Cause }
 import ../rules/clues { Charge }
-import ../rules/retests { Comparison, Lack, Outcome, Share }
+import ../rules/cures { Lack, Share }
+import ../rules/retests { Comparison, Outcome }
 import ./warnings { FewLoneHits }
 
 // `place` is the row's position among the comparisons.
@@ -34,18 +36,27 @@ table tone_of(outcome: Outcome) -> Literal {
 
 fn more_chances(more: Int) -> Text { more.with_noun("more chance", "more chances") }
 
+// Which chances count toward a cure. This is empty if they all do.
+fn which_count(cause: Cause, retest: Share) -> Text {
+  var limits = List<Text>()
+  if cause.warm_from() is some(minute) { limits.push(" from minute {minute} on") }
+  if retest.sightings > 0 { limits.push(" after its last sighting") }
+  limits.join(" and")
+}
+
+table why_warm(cause: Cause) -> Str {
+  :heat(_)       => ", as heat was blamed"
+  :maybe_heat(_) => ", as heat may be the cause"
+  else           => ""
+}
+
 fn describe(lack: Lack, retest: Share) -> Text {
-  since = if retest.sightings > 0 { " after its last sighting" } else { "" }
-  and_since = if retest.sightings > 0 { " and{since}" } else { "" }
   match lack {
     :still_seen(more) =>
       "It's still seen, and needs {more_chances(more)} with no sighting to get under 3%."
     :no_rarer(more) => "Its rate is no lower than the first log's, and it needs {more_chances(more)} with no sighting to get under that."
-    :too_few_chances(more) => "It needs {more_chances(more)}{since}."
-    :too_few_when_warm(more, minute) =>
-      "It needs {more_chances(more)} from minute {minute} on{and_since}, as heat was blamed."
-    :too_few_if_heat(more, minute) =>
-      "It needs {more_chances(more)} from minute {minute} on{and_since}, as heat may be the cause."
+    :too_few_chances(more, cause) =>
+      "It needs {more_chances(more)}{which_count(cause, retest)}{why_warm(cause)}."
     :no_hit => "The switch has no accepted hit in the retest."
     :narrow_window => "A timing window is narrower than it began."
     :slow_repeats =>
