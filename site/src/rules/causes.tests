@@ -1,7 +1,6 @@
 import ../machine/session { run_session }
 import ./findings { investigate }
-import ./log_file { read_log }
-import ./samples { Play, journal_of, one_ball, trips }
+import ./samples { Play, journal_of, one_ball, read_findings, trips }
 import ./sifting { Windows, sift }
 import ./switches { Switch }
 
@@ -40,8 +39,7 @@ test "a phantom's cause goes by its partner's coil, and then by the wiring" {
 }
 
 fn cause_in(count: Int, bad: [Int]) -> Cause {
-  file = trips(count, trip => bad.has(trip))
-  findings = investigate(sift(read_log(file).recording(), Windows {}))
+  findings = read_findings(trips(count, trip => bad.has(trip)))
   likely_cause(findings.journal, findings.suspects[0])
 }
 

@@ -1,12 +1,10 @@
 import ../machine/session { run_session }
 import ./clues { Charge }
 import ./events { events_of }
-import ./findings { Findings, investigate }
+import ./findings { investigate }
 import ./recording { Closure, Recording, balls_in_play }
-import ./samples { Play, log_a, log_of }
+import ./samples { Play, log_a, log_of, read_findings }
 import ./sifting { Tally, Windows, sift }
-
-fn findings_of(file: Str) -> Findings { investigate(sift(read_log(file).recording(), Windows {})) }
 
 fn stays(file: Str) -> List<(Int, Int)> {
   read_log(file).recording().balls.map(ball => (ball.served, ball.drained))
@@ -17,7 +15,7 @@ const bounced = Charge { symptom: :bounce, switch: :left_inlane }
 const shaken = Charge { symptom: :phantom, switch: :left_target, partner: :left_bumper }
 
 test "log A has a miss, a bounce and a phantom, with or without its last line" {
-  findings = findings_of(log_a.replace("6500,drain\n", each("6500,drain\n", "")))
+  findings = read_findings(log_a.replace("6500,drain\n", each("6500,drain\n", "")))
   tally = Tally(findings.journal.entries)
   expect (tally.raw, tally.accepted, tally.bounces, tally.phantoms) == (11, 9, 1, 1)
   expect findings.suspects.map(it => (it.charge, it.sightings.size, it.chances))
@@ -25,13 +23,13 @@ test "log A has a miss, a bounce and a phantom, with or without its last line" {
 }
 
 test "a second ball takes away the miss, and leaves the ledger" {
-  findings = findings_of(log_a.replace("3000,41\n", "3000,41\n3500,serve\n"))
-  expect Tally(findings.journal.entries) == Tally(findings_of(log_a).journal.entries)
+  findings = read_findings(log_a.replace("3000,41\n", "3000,41\n3500,serve\n"))
+  expect Tally(findings.journal.entries) == Tally(read_findings(log_a).journal.entries)
   expect findings.suspects.map(it => it.charge) == [bounced, shaken]
 }
 
 test "with no ball in play, only a bounce is evidence" {
-  findings = findings_of(log_a.replace("0,serve\n", "").replace("6500,drain\n", ""))
+  findings = read_findings(log_a.replace("0,serve\n", "").replace("6500,drain\n", ""))
   expect findings.journal.entries.filter(it => it.switch == :left_target).map(it => it.verdict)
     == [:unclear]
   expect findings.suspects.map(it => it.charge) == [bounced]
@@ -125,8 +123,8 @@ test "the balls in play are those served and not yet drained, by a plain count" 
   steps: List<(u8, u8)>,
 ) {
   var file = "ms,event\n0,11", at = 0, serves = List<Int>(), drains = List<Int>()
-  for i, (pause, choice) in steps {
-    at += Int(pause) % 3
+  for i, (gap, choice) in steps {
+    at += Int(gap) % 3
     word = ["serve", "serve", "drain", "26"][Int(choice) % 4]
     file.add("\n{at},{word}")
     if word == "serve" { serves.push(at) }
@@ -153,7 +151,7 @@ test "a full log whose ball never drains is saved without a drain, so that it st
 
 fn loads_back_the_same(recording: Recording, windows: Windows) -> Bool {
   before = investigate(sift(recording, windows))
-  after = investigate(sift(read_log(write_log(events_of(recording))).recording(), windows))
+  after = read_findings(write_log(events_of(recording)), windows)
   after.journal.entries == before.journal.entries
     and after.misses == before.misses
     and after.suspects == before.suspects

@@ -1,7 +1,6 @@
-import ./log_file { read_log }
 import ./paths { unavoidable_between }
-import ./samples { journal_of, log_of, one_ball }
-import ./sifting { Entry, Windows, sift }
+import ./samples { journal_of, log_of, one_ball, read_journal }
+import ./sifting { Entry }
 
 const skipped_top = [(1000, Switch.left_ramp_entry), (2000, :left_ramp_exit)]
 
@@ -45,8 +44,7 @@ test "but another on the same trip that stayed silent did" {
 }
 
 fn missed(lines: Str) -> List<Int> {
-  find_misses(sift(read_log(log_of("0,serve {lines}")).recording(), Windows {}))
-    .map(miss => miss.switch.number)
+  find_misses(read_journal(log_of("0,serve {lines}"))).map(miss => miss.switch.number)
 }
 
 test "two hits in a row on one switch show no miss, but the hits on either side still can" {

@@ -1,9 +1,7 @@
 // Generated logs with pauses, each written in three ways.
-import ./findings { Findings, investigate }
-import ./log_file { read_log }
 import ./retests { compare }
-import ./samples { log_f }
-import ./sifting { Windows, sift }
+import ./samples { log_f, read_findings }
+import ./sifting { Windows }
 import ./warnings { find_repeaters, too_few_lone_hits }
 
 const gaps = [0, 2, 8, 9, 40, 41, 1000, 600_000]
@@ -47,10 +45,6 @@ fn versions(lines: Lines) -> Versions {
   made
 }
 
-fn findings_of(file: Str, windows: Windows) -> Findings {
-  investigate(sift(read_log(file).recording(), windows))
-}
-
 test "whatever is pressed, the suspects, the warnings and the comparison stay the same" (
   lines: Lines,
   bounce: u8,
@@ -58,8 +52,9 @@ test "whatever is pressed, the suspects, the warnings and the comparison stay th
 ) {
   windows = Windows { bounce: (Int(bounce) + 40) % 81, phantom: (Int(phantom) + 8) % 21 }
   files = versions(lines)
-  (pressed, unpressed) = (findings_of(files.whole, windows), findings_of(files.unpressed, windows))
-  other = findings_of(log_f(), windows)
+  (pressed, unpressed) =
+    (read_findings(files.whole, windows), read_findings(files.unpressed, windows))
+  other = read_findings(log_f(), windows)
   expect pressed.journal.raw.count(it => it.verdict == :by_hand) == files.presses
   expect pressed.suspects == unpressed.suspects
   expect find_repeaters(pressed.journal) == find_repeaters(unpressed.journal)
@@ -70,7 +65,7 @@ test "whatever is pressed, the suspects, the warnings and the comparison stay th
 
 test "a pause takes away the misses that it interrupts, and changes no verdict" (lines: Lines) {
   files = versions(lines)
-  (paused, plain) = (findings_of(files.whole, Windows {}), findings_of(files.plain, Windows {}))
+  (paused, plain) = (read_findings(files.whole), read_findings(files.plain))
   expect paused.journal.entries.map(it => (it.at, it.switch, it.verdict))
     == plain.journal.entries.map(it => (it.at, it.switch, it.verdict))
   expect paused.misses

@@ -1,19 +1,14 @@
 import ./causes { Cause }
-import ./findings { investigate }
-import ./log_file { read_log }
 import ./samples {
-  each_minute, good_trips, log_b, log_of, repeating_trips, run_of, trip_at, trips, with_lines,
+  each_minute, good_trips, log_b, log_of, read_findings, repeating_trips, run_of, trip_at, trips,
+  with_lines,
 }
-import ./sifting { Windows, sift }
+import ./sifting { Windows }
 import ./switches { Switch }
 
 fn compared(first: Str, retest: Str, windows: Windows = Windows {}) -> List<(Text, Outcome)> {
-  compare(findings_of(first, windows), findings_of(retest, windows))
+  compare(read_findings(first, windows), read_findings(retest, windows))
     .map(it => ("{it.charge.switch.number}: {shown(it.first)}, {shown(it.retest)}", it.outcome))
-}
-
-fn findings_of(file: Str, windows: Windows) -> Findings {
-  investigate(sift(read_log(file).recording(), windows))
 }
 
 fn shown(share: Share) -> Text { "{share.sightings} of {share.chances}" }

@@ -1,4 +1,6 @@
 // Helpers for writing small recordings by hand, and for generating them.
+import ./findings { Findings, investigate }
+import ./log_file { read_log }
 import ./recording { Ball, Closure, Recording }
 import ./sifting { Journal, Windows, sift }
 import ./switches { Switch }
@@ -20,9 +22,17 @@ pub fn journal_of(closures: [(Int, Switch)], balls: [(Int, Int)]) -> Journal {
   sift(recorded(closures, balls), Windows {})
 }
 
-// With so few switches and pauses, a short log has misses, bounces and phantoms that run together.
+pub fn read_journal(file: Str, windows: Windows = Windows {}) -> Journal {
+  sift(read_log(file).recording(), windows)
+}
+
+pub fn read_findings(file: Str, windows: Windows = Windows {}) -> Findings {
+  investigate(read_journal(file, windows))
+}
+
+// With so few switches and gaps, a short log has misses, bounces and phantoms that run together.
 const few_switches = [Switch.left_sling, :scoop, :popper, :left_ramp_exit]
-const pauses = [0, 2, 8, 9, 10, 40, 41, 1000, 60_000, 120_000]
+const gaps = [0, 2, 8, 9, 10, 40, 41, 1000, 60_000, 120_000]
 
 type Beat = (u8, u8)
 type Beats = List<Beat> where it.size <= 30
@@ -33,8 +43,8 @@ pub type Play { beats: Beats, stays: List<(u8, u8)>, bounce: u8, phantom: u8 }
 // The first ball drains at the closure before the last.
 pub fn Play.journal(self) -> Journal {
   var closures = List<(Int, Switch)>(), at = 0
-  for (pause, switch) in @beats {
-    at += pauses[Int(pause) % pauses.size]
+  for (gap, switch) in @beats {
+    at += gaps[Int(gap) % gaps.size]
     closures.push((at, few_switches[Int(switch) % few_switches.size]))
   }
 

@@ -1,5 +1,4 @@
-import ./log_file { read_log }
-import ./samples { journal_of, log_of, one_ball, recorded }
+import ./samples { journal_of, log_of, one_ball, read_journal, recorded }
 
 fn verdicts(journal: Journal) -> List<Verdict> { journal.entries.map(entry => entry.verdict) }
 
@@ -51,7 +50,7 @@ test "closures at the same moment keep their order, even with windows of nothing
 }
 
 fn raw_verdicts(lines: Str) -> List<Verdict> {
-  sift(read_log(log_of(lines)).recording(), Windows {}).raw.map(entry => entry.verdict)
+  read_journal(log_of(lines)).raw.map(entry => entry.verdict)
 }
 
 test "the order of the lines decides what's in a pause, and that sets nothing else aside" {
@@ -77,7 +76,7 @@ test "a switch whose only closure was set aside has still closed" {
 
 test "a switch is only by hand if it was pressed, and never closed outside a pause" {
   file = log_of("0,serve 0,23 3,34 5,pause 6,23 7,34 8,35 9,resume")
-  journal = sift(read_log(file).recording(), Windows {})
+  journal = read_journal(file)
   expect journal.only_by_hand() == [:center_target]
   expect journal.never_closed() == Switch.all.filter(it => it is not :left_bumper | :left_target)
 }

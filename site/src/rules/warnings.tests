@@ -1,6 +1,4 @@
-import ./log_file { read_log }
-import ./samples { journal_of, log_of, one_ball }
-import ./sifting { Windows, sift }
+import ./samples { journal_of, log_of, one_ball, read_journal }
 
 // The left target is hit once a second, and again after `gap` on the first few.
 fn repeating(balls: Int, repeats: Int, gap: Int) -> List<(Int, Switch)> {
@@ -31,5 +29,5 @@ test "a repeat is timed from the switch's last hit, whatever came between" {
     ("20,34", 81, []),
   )
   file = log_of("0,serve 0,34 {between} {gap},34 130,34 180,34")
-  expect named(sift(read_log(file).recording(), Windows {})) == expected
+  expect named(read_journal(file)) == expected
 }
