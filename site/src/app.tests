@@ -1,6 +1,6 @@
 import test_tabs { BrowserTab, css, open_tab }
 import ./machine/session { run_session }
-import ./rules/samples { log_a, log_f, log_of, run_of, trips, with_lines }
+import ./rules/samples { half_bad_log, log_of, run_of, three_symptoms_log, trips, with_lines }
 import ./views/loading { ledger, load }
 
 with test_tabs
@@ -83,7 +83,7 @@ test "nor with a log and a retest loaded, which fit a phone too" {
   set_time_limit(5m)
   tab = open_tab("/")
   load(tab, "Load a log", "{"long".repeat(30)}.csv", trips(400, trip => trip >= 300))
-  load(tab, "Load a retest", "{"longer".repeat(30)}.csv", log_a)
+  load(tab, "Load a retest", "{"longer".repeat(30)}.csv", three_symptoms_log)
   tab.resize(360, 800)
   expect tab.count(css(".comparison")) == 1 and not tab.overflows_horizontally(css("html"))
   tab.resize(1280, 800)
@@ -112,7 +112,7 @@ test "a log of 50,000 events that's mostly pauses and presses is compared, and o
   for i in 0..49_999 { file.add("{i * 575},{["pause", "42", "resume"][i % 3]}\n") }
 
   tab = open_tab("/")
-  load(tab, "Load a log", "first.csv", log_f())
+  load(tab, "Load a log", "first.csv", half_bad_log())
   load(tab, "Load a retest", "retest.csv", file)
   tab.reload()
   expect ledger(tab) == "16,666 = 0 + 16,666" and tab.count(css(".strip .pause")) == 16_667

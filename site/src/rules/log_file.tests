@@ -3,7 +3,7 @@ import ./clues { Charge }
 import ./events { events_of }
 import ./findings { investigate }
 import ./recording { Closure, Recording, balls_in_play }
-import ./samples { Play, log_a, log_of, read_findings }
+import ./samples { Play, log_of, read_findings, three_symptoms_log, with_lines, without_line }
 import ./sifting { Tally, Windows, sift }
 
 fn stays(file: Str) -> List<(Int, Int)> {
@@ -14,8 +14,9 @@ const missed_top = Charge { symptom: :miss, switch: :left_ramp_top }
 const bounced = Charge { symptom: :bounce, switch: :left_inlane }
 const shaken = Charge { symptom: :phantom, switch: :left_target, partner: :left_bumper }
 
-test "log A has a miss, a bounce and a phantom, with or without its last line" {
-  findings = read_findings(log_a.replace("6500,drain\n", each("6500,drain\n", "")))
+test "a miss, a bounce and a phantom are found, with or without the last drain" {
+  findings =
+    read_findings(each("{three_symptoms_log}", without_line(three_symptoms_log, "6500,drain")))
   tally = Tally(findings.journal.entries)
   expect (tally.raw, tally.accepted, tally.bounces, tally.phantoms) == (11, 9, 1, 1)
   expect findings.suspects.map(it => (it.charge, it.sightings.size, it.chances))
@@ -23,13 +24,13 @@ test "log A has a miss, a bounce and a phantom, with or without its last line" {
 }
 
 test "a second ball takes away the miss, and leaves the ledger" {
-  findings = read_findings(log_a.replace("3000,41\n", "3000,41\n3500,serve\n"))
-  expect Tally(findings.journal.entries) == Tally(read_findings(log_a).journal.entries)
+  findings = read_findings(with_lines(three_symptoms_log, "3500,serve"))
+  expect Tally(findings.journal.entries) == Tally(read_findings(three_symptoms_log).journal.entries)
   expect findings.suspects.map(it => it.charge) == [bounced, shaken]
 }
 
 test "with no ball in play, only a bounce is evidence" {
-  findings = read_findings(log_a.replace("0,serve\n", "").replace("6500,drain\n", ""))
+  findings = read_findings(without_line(without_line(three_symptoms_log, "0,serve"), "6500,drain"))
   expect findings.journal.entries.filter(it => it.switch == :left_target).map(it => it.verdict)
     == [:unclear]
   expect findings.suspects.map(it => it.charge) == [bounced]
@@ -46,9 +47,9 @@ test "closures at one time keep the file's order" {
 }
 
 test "blank lines, spaces, Windows line ends and a byte-order mark change nothing" {
-  untidy = "\n" + log_a.replace(",", " ,\t ").replace("\n", " \r\n  \r\n ")
-  expect read_log(concat([byte_order_mark, untidy])) == read_log(log_a)
-  expect read_log(log_a.trim()) == read_log(log_a)
+  untidy = "\n" + three_symptoms_log.replace(",", " ,\t ").replace("\n", " \r\n  \r\n ")
+  expect read_log(concat([byte_order_mark, untidy])) == read_log(three_symptoms_log)
+  expect read_log(three_symptoms_log.trim()) == read_log(three_symptoms_log)
 }
 
 test "a bad line is refused with its number" {
@@ -69,14 +70,18 @@ test "a bad line is refused with its number" {
     ("2304,34,", :not_two_fields),
     ("99999999999999999999999,34", :too_late),
   )
-  expect read_log(log_a.replace("2304,34", line)) fails Refusal.bad_line(7, problem)
+  expect read_log(three_symptoms_log.replace("2304,34", line)) fails Refusal.bad_line(7, problem)
 }
 
-expect read_log(log_a + "7000,drain") fails Refusal.bad_line(15, :misfit(:no_ball))
-expect read_log(log_a + "28800000,23") fails Refusal.bad_line(15, :too_late)
-expect read_log(log_a + "28799999,23").end() == 28_799_999
+expect read_log(three_symptoms_log + "7000,drain") fails Refusal.bad_line(15, :misfit(:no_ball))
+expect read_log(three_symptoms_log + "28800000,23") fails Refusal.bad_line(15, :too_late)
+expect read_log(three_symptoms_log + "28799999,23").end() == 28_799_999
 expect read_log("ms,event\n5,drain\n5,serve\n5,11") fails Refusal.bad_line(2, :misfit(:no_ball))
-expect read_log(concat([log_a, "7000,", [0xff]])) fails Refusal.bad_line(15, :unknown_event)
+
+expect read_log(concat([three_symptoms_log, "7000,", [0xff]])) fails Refusal.bad_line(
+  15,
+  :unknown_event,
+)
 
 test "the first bad line is the one that's named, and blank lines count" {
   expect read_log("\r\n\nms,event\n\n0,99\n1,98") fails Refusal.bad_line(5, :unknown_event)
@@ -142,7 +147,7 @@ test "the balls in play are those served and not yet drained, by a plain count" 
   }
 }
 
-expect write_log(read_log(log_a).events) == log_a
+expect write_log(read_log(three_symptoms_log).events) == three_symptoms_log
 
 test "a full log whose ball never drains is saved without a drain, so that it still loads" {
   full = read_log("ms,event\n0,serve\n" + "7,11\n".repeat(49_999))

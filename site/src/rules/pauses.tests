@@ -1,6 +1,6 @@
 // Generated logs with pauses, each written in three ways.
 import ./retests { compare }
-import ./samples { log_f, read_findings }
+import ./samples { half_bad_log, read_findings }
 import ./sifting { Windows }
 import ./warnings { find_repeaters, too_few_lone_hits }
 
@@ -54,7 +54,7 @@ test "whatever is pressed, the suspects, the warnings and the comparison stay th
   files = versions(lines)
   (pressed, unpressed) =
     (read_findings(files.whole, windows), read_findings(files.unpressed, windows))
-  other = read_findings(log_f(), windows)
+  other = read_findings(half_bad_log(), windows)
   expect pressed.journal.raw.count(it => it.verdict == :by_hand) == files.presses
   expect pressed.suspects == unpressed.suspects
   expect find_repeaters(pressed.journal) == find_repeaters(unpressed.journal)

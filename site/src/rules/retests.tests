@@ -1,7 +1,7 @@
 import ./causes { Cause }
 import ./samples {
-  each_minute, good_trips, log_b, log_of, read_findings, repeating_trips, run_of, trip_at, trips,
-  with_lines,
+  bouncing_log, each_minute, good_trips, half_bad_log, log_of, read_findings, repeating_trips,
+  run_of, trip_at, trips, with_lines,
 }
 import ./sifting { Windows }
 import ./switches { Switch }
@@ -13,11 +13,9 @@ fn compared(first: Str, retest: Str, windows: Windows = Windows {}) -> List<(Tex
 
 fn shown(share: Share) -> Text { "{share.sightings} of {share.chances}" }
 
-fn half_bad() -> Text { trips(10, trip => trip < 5) }
-
 test "it's cured once the old rate would have given five sightings" {
-  expect compared(half_bad(), good_trips(10)) == [("42: 5 of 10, 0 of 10", :cured)]
-  expect compared(half_bad(), good_trips(9))
+  expect compared(half_bad_log(), good_trips(10)) == [("42: 5 of 10, 0 of 10", :cured)]
+  expect compared(half_bad_log(), good_trips(9))
     == [("42: 5 of 10, 0 of 9", :unproved([:too_few_chances(1, :adjustment)]))]
 }
 
@@ -29,29 +27,29 @@ test "the chances that are needed are rounded up" {
 
 test "nothing is cured while a window is narrowed, though a wider one will do" {
   for windows in [Windows { bounce: 39 }, Windows { bounce: 80, phantom: 7 }] {
-    expect compared(half_bad(), good_trips(10), windows)[0].1 == :unproved([:narrow_window])
+    expect compared(half_bad_log(), good_trips(10), windows)[0].1 == :unproved([:narrow_window])
   }
 
-  expect compared(half_bad(), good_trips(10), Windows { bounce: 41, phantom: 9 })[0].1 == :cured
+  expect compared(half_bad_log(), good_trips(10), Windows { bounce: 41, phantom: 9 })[0].1 == :cured
 }
 
 test "one bad trip in ten is unproved, and three are still there" {
-  expect compared(half_bad(), trips(10, trip => trip < 1))
+  expect compared(half_bad_log(), trips(10, trip => trip < 1))
     == [("42: 5 of 10, 1 of 10", :unproved([:still_seen(24), :too_few_chances(1, :adjustment)]))]
-  expect compared(half_bad(), trips(10, trip => trip < 3))
+  expect compared(half_bad_log(), trips(10, trip => trip < 3))
     == [("42: 5 of 10, 3 of 10", :still_there)]
 }
 
 test "a few sightings don't stop a cure if they're under 3%" {
-  expect compared(half_bad(), trips(33, trip => trip < 1))[0].1 == :unproved([:still_seen(1)])
-  expect compared(half_bad(), trips(34, trip => trip < 1))[0].1 == :cured
-  expect compared(half_bad(), trips(100, trip => trip < 3))[0].1 == :still_there
-  expect compared(half_bad(), trips(101, trip => trip < 3))[0].1 == :cured
+  expect compared(half_bad_log(), trips(33, trip => trip < 1))[0].1 == :unproved([:still_seen(1)])
+  expect compared(half_bad_log(), trips(34, trip => trip < 1))[0].1 == :cured
+  expect compared(half_bad_log(), trips(100, trip => trip < 3))[0].1 == :still_there
+  expect compared(half_bad_log(), trips(101, trip => trip < 3))[0].1 == :cured
 }
 
 test "a pattern that's only in the retest is new, and a stray in both isn't listed" {
-  expect compared(good_trips(10), half_bad()) == [("42: 0 of 10, 5 of 10", :new)]
-  expect compared(trips(10, trip => trip < 2), half_bad()) == [("42: 2 of 10, 5 of 10", :new)]
+  expect compared(good_trips(10), half_bad_log()) == [("42: 0 of 10, 5 of 10", :new)]
+  expect compared(trips(10, trip => trip < 2), half_bad_log()) == [("42: 2 of 10, 5 of 10", :new)]
   expect compared(trips(10, trip => trip < 2), trips(10, trip => trip < 2)) == []
 }
 
@@ -70,7 +68,7 @@ test "where heat is blamed, only the chances from its minute count" {
 }
 
 test "a retest that never comes near the switch proves nothing" {
-  expect compared(half_bad(), "ms,event\n0,11")
+  expect compared(half_bad_log(), "ms,event\n0,11")
     == [("42: 5 of 10, 0 of 0", :unproved([:too_few_chances(10, :adjustment), :no_hit]))]
 }
 
@@ -88,8 +86,8 @@ fn bumps(bumper: Int, shakes: Bool) -> Text {
 test "a target that has stopped firing isn't cured until a ball has closed it" {
   expect compared(bumps(23, true), bumps(23, false))
     == [("34: 5 of 5, 0 of 5", :unproved([:no_hit]))]
-  expect compared(bumps(23, true), bumps(23, false) + "9000,34")[0].1 == :cured
-  expect compared(bumps(23, true), bumps(23, false) + "9000,24\n9002,34")[0].1
+  expect compared(bumps(23, true), with_lines(bumps(23, false), "9000,34"))[0].1 == :cured
+  expect compared(bumps(23, true), with_lines(bumps(23, false), "9000,24 9002,34"))[0].1
     == :unproved([:no_hit])
 }
 
@@ -159,8 +157,8 @@ test "a switch that closes twice for every ball isn't cured at any window, if 80
 }
 
 test "slow repeats hold back the cure of that switch's bounce, and no other cure" {
-  expect compared(half_bad(), repeating_trips(5, 45)) == [("42: 5 of 10, 0 of 15", :cured)]
-  expect compared(log_b(), each_minute(10, [(0, 34), (1000, 35), (1050, 35)]))
+  expect compared(half_bad_log(), repeating_trips(5, 45)) == [("42: 5 of 10, 0 of 15", :cured)]
+  expect compared(bouncing_log(), each_minute(10, [(0, 34), (1000, 35), (1050, 35)]))
     == [("34: 10 of 10, 0 of 10", :cured)]
 }
 
@@ -174,7 +172,7 @@ test "where a cold retest can't cure a heat fault, it can't after one stray miss
   heated = trips(start + length, trip => trip >= start and trip % 2 == 0)
   extra = trip_at(Int(stray) % (start + length) * 60_000 + 30_000, true)
   cold = trips(Int(cold_trips) + 1, _ => false, apart: 4000)
-  for first in [heated, with_lines(heated, extra.lines().map(line => "{line}"))] {
+  for first in [heated, with_lines(heated, extra)] {
     expect compared(first, cold)[0].1 is :unproved(_)
   }
 }

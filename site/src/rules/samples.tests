@@ -1,4 +1,4 @@
-// Helpers for writing small recordings by hand, and for generating them.
+// Helpers for writing recordings and logs by hand, and for generating them.
 import ./findings { Findings, investigate }
 import ./log_file { read_log }
 import ./recording { Ball, Closure, Recording }
@@ -61,8 +61,30 @@ pub fn Play.journal(self) -> Journal {
   })
 }
 
-// This is log A of the ticket that asked for loaded logs.
-pub const log_a = """
+// A log of just these lines, which are given with spaces between them.
+pub fn log_of(lines: Str) -> Text { "ms,event\n{lines.words().list().join("\n")}\n" }
+
+// Adds lines at their times, after any that the file has at the same time. They're given with
+// spaces or line ends between them.
+pub fn with_lines(file: Str, lines: Str) -> Text {
+  all = file.lines()[1..] + lines.words().list()
+  in_order = all.sorted_by(line => line.cut(',').0.to_int() else panic("a line has a time"))
+  log_of(in_order.join(" "))
+}
+
+pub fn without_line(file: Str, line: Str) -> Text {
+  require file.lines().has(line)
+
+  file.replace("\n{line}\n", "\n")
+}
+
+// The lines for `count` closures of one switch.
+pub fn run_of(number: Int, start: Int, count: Int, apart: Int) -> Text {
+  List.filled_by(count, i => "{start + i * apart},{number}\n").join("")
+}
+
+// One ball, during which 34 fires with 23, 42 misses and 14 bounces, once each.
+pub const three_symptoms_log = """
   ms,event
   0,serve
   0,11
@@ -95,27 +117,15 @@ pub fn trips(count: Int, is_bad: fn(Int) -> Bool, apart: Int = 60_000) -> Text {
 
 pub fn good_trips(count: Int) -> Text { trips(count, _ => false) }
 
-// This is log F of the ticket that asked for pauses.
-pub fn log_f() -> Text { trips(10, trip => trip < 5) }
+// Of ten trips, the first five are bad.
+pub fn half_bad_log() -> Text { trips(10, trip => trip < 5) }
 
-// In log H, every other trip from minute 41 is bad.
-pub fn log_h() -> Text { trips(60, trip => trip >= 41 and trip % 2 == 1) }
-
-// Adds lines, given with spaces between them, after the first of several trips.
-pub fn after_first_trip(file: Str, lines: Str) -> Text {
-  file.replace("\n60000,41\n", "\n{lines.replace(" ", "\n")}\n60000,41\n")
-}
-
-// Adds lines at their times, after any that the file has at the same time.
-pub fn with_lines(file: Str, lines: [Text]) -> Text {
-  all = file.lines()[1..].map(line => "{line}") + lines
-  in_order = all.sorted_by(line => line.cut(',').0.to_int() else panic("a line has a time"))
-  "ms,event\n{in_order.join("\n")}\n"
-}
+// Of 60 trips, every other one from minute 41 is bad.
+pub fn bad_when_warm_log() -> Text { trips(60, trip => trip >= 41 and trip % 2 == 1) }
 
 // Ten good trips. In the first `count` of them, 42 closes again after `gap`.
 pub fn repeating_trips(count: Int, gap: Int) -> Text {
-  with_lines(good_trips(10), List.filled_by(count, trip => "{trip * 60_000 + 1000 + gap},42"))
+  with_lines(good_trips(10), run_of(42, 1000 + gap, count, 60_000))
 }
 
 // A log in which the same closures come once a minute. Each has its time within the minute.
@@ -128,13 +138,5 @@ pub fn each_minute(minutes: Int, closures: [(Int, Int)]) -> Text {
   file
 }
 
-// In log B, 34 closes twice each minute, 20 ms apart.
-pub fn log_b() -> Text { each_minute(10, [(0, 34), (20, 34)]) }
-
-// The lines for `count` closures of one switch.
-pub fn run_of(number: Int, start: Int, count: Int, apart: Int) -> List<Text> {
-  List.filled_by(count, i => "{start + i * apart},{number}")
-}
-
-// A log of just these lines, which are given with spaces between them.
-pub fn log_of(lines: Str) -> Text { "ms,event\n{lines.replace(" ", "\n")}\n" }
+// For ten minutes, 34 closes twice each minute, 20 ms apart.
+pub fn bouncing_log() -> Text { each_minute(10, [(0, 34), (20, 34)]) }

@@ -1,6 +1,6 @@
 import test_tabs { css, open_tab, wait }
 import ../machine/session { run_session }
-import ../rules/samples { good_trips, log_a, log_b, log_f, log_of }
+import ../rules/samples { bouncing_log, good_trips, half_bad_log, log_of, three_symptoms_log }
 import ./loading { ledger, load, on_bench }
 
 with test_tabs
@@ -20,7 +20,7 @@ test "a loaded log is investigated under its name, with no answer key, service o
   tab.click("Service it and retest")
   tab.click("Orbit top")
   expect tab.is_visible("Answer key") and tab.is_visible("Service it and retest")
-  load(tab, "Load a log", "A.csv", log_a)
+  load(tab, "Load a log", "A.csv", three_symptoms_log)
   expect on_bench(tab) == ["A.csv"]
   expect tab.texts(css(".ledger dd")) == ["11", "9", "2", "1", "1", "0"]
   expect tab.texts(css(".suspect .heading :is(.token, .symptom, .summary)")) == [
@@ -42,16 +42,16 @@ test "a loaded log is investigated under its name, with no answer key, service o
 
 test "a refusal names the line, and leaves the bench as it was" {
   tab = open_tab("/")
-  load(tab, "Load a log", "A.csv", log_a)
+  load(tab, "Load a log", "A.csv", three_symptoms_log)
   for (text, why) in [
     (
-      log_a.replace("2304,34", "2304,38"),
+      three_symptoms_log.replace("2304,34", "2304,38"),
       "Line 7 has an event that isn't serve, drain, pause, resume or a",
     ),
-    (log_a.replace("2304,34", "2299,34"), "Line 7 has an earlier time"),
-    (log_a.replace("2304,34", "2304.5,34"), "Line 7 has a time that isn't whole"),
-    (log_a + "7000,drain", "Line 15 has a drain with no ball"),
-    (log_a + "28800000,23", "Line 15 has a time of 8 hours"),
+    (three_symptoms_log.replace("2304,34", "2299,34"), "Line 7 has an earlier time"),
+    (three_symptoms_log.replace("2304,34", "2304.5,34"), "Line 7 has a time that isn't whole"),
+    (three_symptoms_log + "7000,drain", "Line 15 has a drain with no ball"),
+    (three_symptoms_log + "28800000,23", "Line 15 has a time of 8 hours"),
     ("ms,event", "It has no closure"),
   ] {
     load(tab, "Load a log", "bad.csv", text)
@@ -79,7 +79,7 @@ test "a bad heading or a third field is refused too, and the refusal can be dism
 
 test "a pause or a resume that's out of turn is refused, and so is a log of nothing else" {
   tab = open_tab("/")
-  load(tab, "Load a log", "F.csv", log_f())
+  load(tab, "Load a log", "first.csv", half_bad_log())
   for (lines, why) in [
     ("0,23 5,pause 9,pause", "Line 4 has a pause during a pause."),
     ("0,23 5,resume", "Line 3 has a resume outside a pause."),
@@ -87,14 +87,14 @@ test "a pause or a resume that's out of turn is refused, and so is a log of noth
   ] {
     load(tab, "Load a log", "bad.csv", log_of(lines))
     expect tab.has_text(css(".refusal"), "bad.csv wasn't loaded. {why}")
-    expect on_bench(tab) == ["F.csv"] and ledger(tab) == "35 = 35 + 0"
+    expect on_bench(tab) == ["first.csv"] and ledger(tab) == "35 = 35 + 0"
   }
 }
 
 test "the chart of minutes and the range take in the last line" {
   tab = open_tab("/")
   for (at, width) in [(5_399_999, 5), (5_400_000, 10), (28_799_999, 30), (5_399_999, 5)] {
-    load(tab, "Load a log", "long.csv", "{log_a}{at},23")
+    load(tab, "Load a log", "long.csv", "{three_symptoms_log}{at},23")
     tab.click("Left bumper")
     expect ledger(tab) == "12 = 10 + 2"
     expect tab.texts(css(".minutes b")) == ["1", "1"] and tab.count(css(".minutes .column")) == 18
@@ -109,17 +109,17 @@ test "the chart of minutes and the range take in the last line" {
 
 test "a loaded log is saved as it was, and its closures are downloaded under its name" {
   tab = open_tab("/")
-  load(tab, "Load a log", "A.txt", log_a)
+  load(tab, "Load a log", "A.txt", three_symptoms_log)
   tab.click("Save this log")
   tab.click("Log")
   tab.click("Download the whole log as CSV")
   expect tab.downloads().map(file => file.name) == ["A.txt", "A-closures.csv"]
-  expect tab.downloads()[0].text() == log_a
+  expect tab.downloads()[0].text() == three_symptoms_log
 }
 
 test "a reload keeps the log and what's on the bench, until the log is removed" {
   tab = open_tab("/")
-  load(tab, "Load a log", "A.csv", log_a)
+  load(tab, "Load a log", "A.csv", three_symptoms_log)
   tab.reload()
   expect on_bench(tab) == ["A.csv"] and ledger(tab) == "11 = 9 + 2"
   tab.click("Invented machines")
@@ -135,7 +135,7 @@ test "a reload keeps the log and what's on the bench, until the log is removed" 
 test "if the browser can't store a log, the page says so and carries on" {
   tab = open_tab("/")
   tab.set_storage_full(true)
-  load(tab, "Load a log", "A.csv", log_a)
+  load(tab, "Load a log", "A.csv", three_symptoms_log)
   expect tab.has_text(css(".unstored"), "couldn't store") and ledger(tab) == "11 = 9 + 2"
   load(tab, "Load a retest", "B.csv", good_trips(3))
   expect ledger(tab) == "12 = 12 + 0"
@@ -161,7 +161,7 @@ test "a stored log that has been damaged gives way to the invented machine" {
 test "a retest replaces the last one, and a new log drops both" {
   tab = open_tab("/")
   expect not tab.is_visible("Load a retest")
-  load(tab, "Load a log", "A.csv", log_a)
+  load(tab, "Load a log", "A.csv", three_symptoms_log)
   load(tab, "Load a retest", "B.csv", good_trips(2))
   load(tab, "Load a retest", "C.csv", good_trips(3))
   load(tab, each("Load a log", "Load a retest"), "D.csv", "ms,event")
@@ -176,7 +176,7 @@ test "a retest replaces the last one, and a new log drops both" {
 
 test "a log and its retest keep their own figures, and the same switch stays selected" {
   tab = open_tab("/")
-  load(tab, "Load a log", "A.csv", log_a)
+  load(tab, "Load a log", "A.csv", three_symptoms_log)
   load(tab, "Load a retest", "B.csv", good_trips(100))
   tab.click("Left inlane")
   expect tab.has_text(css(".dossier hgroup p"), "100 raw = 100 accepted + 0 set aside")
@@ -188,7 +188,7 @@ test "a log and its retest keep their own figures, and the same switch stays sel
 
 test "the range of minutes stays between a log and its retest, and doesn't narrow a card" {
   tab = open_tab("/")
-  load(tab, "Load a log", "first.csv", log_f())
+  load(tab, "Load a log", "first.csv", half_bad_log())
   load(tab, "Load a retest", "retest.csv", good_trips(10))
   tab.type("To minute", "5")
   expect tab.texts(css(".dossier hgroup p")) == ["5 raw = 5 accepted + 0 set aside · 0 misses"]
@@ -200,11 +200,11 @@ test "the range of minutes stays between a log and its retest, and doesn't narro
 
 test "a retest selects its prime suspect only if an invented machine was on the bench" {
   tab = open_tab("/")
-  load(tab, "Load a log", "first.csv", log_f())
+  load(tab, "Load a log", "first.csv", half_bad_log())
   tab.click("Invented machines")
   for expected in ["Left target", "Scoop"] {
     tab.click("Scoop")
-    load(tab, "Load a retest", "retest.csv", log_b())
+    load(tab, "Load a retest", "retest.csv", bouncing_log())
     expect on_bench(tab) == ["Retest: retest.csv"] and tab.texts(css(".dossier h2")) == [expected]
   }
 }
@@ -213,14 +213,14 @@ test "a first log always selects its prime suspect, even if it's the same file a
   tab = open_tab("/")
   for _ in 0..2 {
     tab.click("Scoop")
-    load(tab, "Load a log", "first.csv", log_b())
+    load(tab, "Load a log", "first.csv", bouncing_log())
     expect tab.texts(css(".dossier h2")) == ["Left target"]
   }
 }
 
 test "choosing what's on the bench selects its prime suspect only if that's another machine" {
   tab = open_tab("/")
-  load(tab, "Load a log", "first.csv", log_b())
+  load(tab, "Load a log", "first.csv", bouncing_log())
   for (choice, expected) in [
     ("first.csv", "Scoop"),
     ("Invented machines", "Left ramp entry"),
@@ -235,8 +235,8 @@ test "choosing what's on the bench selects its prime suspect only if that's anot
 
 test "two tabs share the logs, and a removal in one reaches the other's replay" {
   (one, other) = (open_tab("/"), open_tab("/"))
-  load(one, "Load a log", "A.csv", log_a)
-  load(other, "Load a retest", "B.csv", log_a)
+  load(one, "Load a log", "A.csv", three_symptoms_log)
+  load(other, "Load a retest", "B.csv", three_symptoms_log)
   expect one.texts(css(".file-name")) == ["Invented machines", "A.csv", "Retest: B.csv"]
   one.click("Left ramp top")
   one.click("Replay 0:03")

@@ -1,6 +1,6 @@
 // What the page shows of a log with pauses.
 import test_tabs { BrowserTab, css, open_tab, role }
-import ../rules/samples { after_first_trip, log_f, log_of }
+import ../rules/samples { half_bad_log, log_of, with_lines }
 import ./loading { ledger, load }
 
 with test_tabs
@@ -17,7 +17,7 @@ fn only_by_hand(tab: BrowserTab) -> List<Text> { tab.texts(css(".never-closed li
 
 test "a retest in which 42 was only pressed proves nothing, with or without its resume" {
   tab = open_tab("/")
-  load(tab, "Load a log", "F.csv", log_f())
+  load(tab, "Load a log", "first.csv", half_bad_log())
   pressed = List.filled_by(10, i => "{(i + 1) * 1000},42").join(" ")
   retest = log_of("0,serve 500,pause {pressed}{each(" 11000,resume", "")}")
   load(tab, "Load a retest", "retest.csv", retest)
@@ -33,9 +33,9 @@ const presses = "10000,pause 11000,34 11020,34 12000,23 12004,35 13000,resume"
 
 test "presses in a pause are raw closures that are set aside, and no gaps between hits" {
   tab = open_tab("/")
-  load(tab, "Load a log", "F.csv", log_f())
+  load(tab, "Load a log", "first.csv", half_bad_log())
   expect tab.count(css(":is(.ledger, .legend) .is-by_hand")) == 0
-  load(tab, "Load a log", "F.csv", after_first_trip(log_f(), presses))
+  load(tab, "Load a log", "first.csv", with_lines(half_bad_log(), presses))
   expect tab.texts(css(".ledger dd")) == ["39", "35", "4", "0", "0", "0", "4"]
   tab.click("Left target")
   expect tab.has_text(css(".dossier hgroup p"), "2 raw = 0 accepted + 2 set aside")
@@ -52,7 +52,7 @@ test "presses in a pause are raw closures that are set aside, and no gaps betwee
 
 test "a press is the line before in the Log tab, but never what fired before" {
   tab = open_tab("/")
-  file = after_first_trip(log_f(), "10000,pause 11000,35 12000,resume")
+  file = with_lines(half_bad_log(), "10000,pause 11000,35 12000,resume")
   load(tab, "Load a log", "first.csv", file)
   tab.click("Left ramp entry")
   expect tab.texts(css(".before :is(.name, .number)")) == ["Left inlane", "8"]
@@ -74,14 +74,19 @@ test "the order of the lines decides which closures are by hand" {
 test "serves and drains in a pause count as usual" {
   tab = open_tab("/")
   for (balls, share) in [("11000,serve", "1 of 1"), ("11000,serve 11500,drain", "5 of 10")] {
-    load(tab, "Load a log", "F.csv", after_first_trip(log_f(), "10000,pause {balls} 12000,resume"))
+    load(
+      tab,
+      "Load a log",
+      "first.csv",
+      with_lines(half_bad_log(), "10000,pause {balls} 12000,resume"),
+    )
     expect suspects(tab) == ["42", "Missed {share} known crossings"]
   }
 }
 
 test "a log's pause and its presses outlast a reload, and saving it and loading it again" {
   tab = open_tab("/")
-  load(tab, "Load a log", "F.csv", after_first_trip(log_f(), presses))
+  load(tab, "Load a log", "first.csv", with_lines(half_bad_log(), presses))
   match each("loaded", "reloaded", "saved") {
     "reloaded" => tab.reload()
     "saved" => {

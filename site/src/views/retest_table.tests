@@ -1,7 +1,7 @@
 import test_tabs { BrowserTab, css, open_tab }
 import ../rules/samples {
-  after_first_trip, each_minute, good_trips, log_b, log_f, log_h, log_of, run_of, trip_at, trips,
-  with_lines,
+  bad_when_warm_log, bouncing_log, each_minute, good_trips, half_bad_log, log_of, run_of, trip_at,
+  trips, with_lines, without_line,
 }
 import ./loading { ledger, load }
 
@@ -43,7 +43,7 @@ const ramp_top = "42 Left ramp top Misses balls"
 
 test "an unproved repair says what's lacking" {
   tab = open_tab("/")
-  load(tab, "Load a log", "first.csv", trips(10, trip => trip < 5))
+  load(tab, "Load a log", "first.csv", half_bad_log())
   for (retest, expected) in [
     (good_trips(9), "0 of 9 Unproved It needs 1 more chance."),
     (
@@ -84,7 +84,7 @@ test "a new fault is listed, and its row selects its switch" {
   load(tab, "Load a log", "first.csv", good_trips(10))
   load(tab, "Load a retest", "retest.csv", good_trips(10))
   expect tab.is_visible("Neither log shows a pattern.")
-  load(tab, "Load a retest", "retest.csv", trips(10, trip => trip < 5))
+  load(tab, "Load a retest", "retest.csv", half_bad_log())
   expect rows(tab) == ["{ramp_top} 0 of 10 5 of 10 New"]
   tab.click("Scoop")
   tab.click(css(".comparison tbody button"))
@@ -104,18 +104,18 @@ test "both logs are judged with the current windows" {
 
 test "a trip that's made by hand is no chance" {
   tab = open_tab("/")
-  load(tab, "Load a log", "F.csv", log_f())
+  load(tab, "Load a log", "first.csv", half_bad_log())
   trip = "11000,41 12000,42 13000,43 14000,14"
-  paused = after_first_trip(good_trips(9), "10000,pause {trip} 15000,resume")
+  paused = with_lines(good_trips(9), "10000,pause {trip} 15000,resume")
   load(tab, "Load a retest", "retest.csv", paused)
   expect rows(tab) == ["{ramp_top} 5 of 10 0 of 9 Unproved It needs 1 more chance."]
-  load(tab, "Load a retest", "retest.csv", after_first_trip(good_trips(9), trip))
+  load(tab, "Load a retest", "retest.csv", with_lines(good_trips(9), trip))
   expect rows(tab) == ["{ramp_top} 5 of 10 0 of 10 Cured"]
 }
 
 test "a switch that's still failing at the end of its retest isn't cured" {
   tab = open_tab("/")
-  load(tab, "Load a log", "F.csv", log_f())
+  load(tab, "Load a log", "first.csv", half_bad_log())
   for (retest, expected) in [
     (
       trips(412, trip => trip >= 400, apart: 10_000),
@@ -136,7 +136,7 @@ test "nor is one that still misses when warm, however many balls it met when col
   tab = open_tab("/")
   var retest = trips(500, _ => false, apart: 4000)
   for minute in 41..=70 { retest.add(trip_at(minute * 60_000, minute % 2 == 1)) }
-  load(tab, "Load a log", "H.csv", log_h())
+  load(tab, "Load a log", "first.csv", bad_when_warm_log())
   load(tab, "Load a retest", "retest.csv", retest)
   expect rows(tab) == [
     "{ramp_top} 10 of 60 15 of 530 Unproved It needs 29 more chances from minute 41 on and after its last sighting, as heat was blamed.",
@@ -145,7 +145,7 @@ test "nor is one that still misses when warm, however many balls it met when col
 
 test "a bounce that has only slowed down isn't cured, and the row says why" {
   tab = open_tab("/")
-  load(tab, "Load a log", "B.csv", log_b())
+  load(tab, "Load a log", "first.csv", bouncing_log())
   load(tab, "Load a retest", "retest.csv", each_minute(10, [(0, 34), (80, 34)]))
   expect rows(tab) == [
     "34 Left target Bounces 10 of 10 0 of 20 Unproved The switch has slow repeats in the retest, which may be bounces. Try a wider bounce window.",
@@ -154,7 +154,7 @@ test "a bounce that has only slowed down isn't cured, and the row says why" {
 
 test "one early miss doesn't let a cold retest cure what may be a heat fault" {
   tab = open_tab("/")
-  load(tab, "Load a log", "H.csv", log_h().replace("\n121000,42\n", "\n"))
+  load(tab, "Load a log", "first.csv", without_line(bad_when_warm_log(), "121000,42"))
   for (count, expected) in [
     (28, "Unproved It needs 28 more chances from minute 41 on, as heat may be the cause."),
     (68, "Unproved It needs 1 more chance from minute 41 on, as heat may be the cause."),
@@ -164,7 +164,7 @@ test "one early miss doesn't let a cold retest cure what may be a heat fault" {
     expect rows(tab) == ["{ramp_top} 11 of 60 0 of {count} {expected}"]
   }
 
-  tab.click("H.csv")
+  tab.click("first.csv")
   expect tab.texts(css(".advice")) == [
     "The ball can get past without closing it. Check the travel and gap of the opto beam. Heat may be the cause, from minute 41, as only one miss is seen before that.",
   ]
@@ -172,14 +172,14 @@ test "one early miss doesn't let a cold retest cure what may be a heat fault" {
 
 test "a switch that chatters for a minute in its retest is still there" {
   tab = open_tab("/")
-  load(tab, "Load a log", "B.csv", log_b())
+  load(tab, "Load a log", "first.csv", bouncing_log())
   retest = with_lines(each_minute(40, [(0, 34)]), run_of(34, 41 * 60_000, 3000, 20))
   load(tab, "Load a retest", "retest.csv", retest)
   expect rows(tab) == ["34 Left target Bounces 10 of 10 1 of 41 Still there"]
 }
 
 // The left target is hit once a second.
-fn target_hits(count: Int, bounces: [Text]) -> Text {
+fn target_hits(count: Int, bounces: Str) -> Text {
   with_lines(log_of("0,serve"), run_of(34, 0, count, 1000) + bounces)
 }
 
@@ -198,7 +198,7 @@ test "a pattern that rests on one burst is only cured at a lower rate" {
 
 test "where heat may be the cause, the chances have to come after a late miss too" {
   tab = open_tab("/")
-  load(tab, "Load a log", "first.csv", log_h().replace("\n121000,42\n", "\n"))
+  load(tab, "Load a log", "first.csv", without_line(bad_when_warm_log(), "121000,42"))
   load(tab, "Load a retest", "retest.csv", trips(70, trip => trip == 60))
   expect rows(tab) == [
     "{ramp_top} 11 of 60 1 of 70 Unproved It needs 19 more chances from minute 41 on and after its last sighting, as heat may be the cause.",
@@ -207,8 +207,8 @@ test "where heat may be the cause, the chances have to come after a late miss to
 
 test "a row gives all of its reasons in order, and a reload takes away the narrow window" {
   tab = open_tab("/")
-  load(tab, "Load a log", "first.csv", log_b())
-  retest = with_lines(each_minute(3, [(0, 34), (50, 34)]), ["180000,34", "180020,34"])
+  load(tab, "Load a log", "first.csv", bouncing_log())
+  retest = with_lines(each_minute(3, [(0, 34), (50, 34)]), "180000,34 180020,34")
   load(tab, "Load a retest", "retest.csv", retest)
   tab.click("Method")
   tab.type("Bounce window", "39")
@@ -222,7 +222,7 @@ test "a row gives all of its reasons in order, and a reload takes away the narro
 
 test "a switch that misses and bounces has two cards and two rows, and its lamp shows the miss" {
   tab = open_tab("/")
-  load(tab, "Load a log", "first.csv", with_lines(log_f(), run_of(42, 301_020, 5, 60_000)))
+  load(tab, "Load a log", "first.csv", with_lines(half_bad_log(), run_of(42, 301_020, 5, 60_000)))
   expect tab.texts(css(".suspect.open .summary"))
     == ["Missed 5 of 10 known crossings", "Bounced on 5 of 5 hits"]
   expect tab.texts(css(".lamp.is-miss")) == ["42"] and tab.count(css(".lamp.is-bounce")) == 0

@@ -1,6 +1,8 @@
 // The figures here were worked out apart from the page's code, from machine 1's raw log.
 import test_tabs { css, open_tab }
-import ../rules/samples { each_minute, log_a, log_of, repeating_trips, run_of, with_lines }
+import ../rules/samples {
+  each_minute, log_of, repeating_trips, run_of, three_symptoms_log, with_lines,
+}
 import ./loading { load }
 
 with test_tabs
@@ -69,7 +71,7 @@ test "a switch that no path forces a ball across isn't said to have no misses" {
 test "a loaded log lists the switches that never closed" {
   tab = open_tab("/")
   expect tab.count(css(".never-closed")) == 0
-  load(tab, "Load a log", "A.csv", log_a)
+  load(tab, "Load a log", "A.csv", three_symptoms_log)
   expect tab.texts(css(".never-closed h3")) == ["18 switches never closed"]
   expect tab.texts(css(".never-closed .token")).join(" ")
     == "15 16 21 22 24 25 26 27 32 33 35 36 37 42 44 45 46 47"

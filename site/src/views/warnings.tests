@@ -1,7 +1,10 @@
 // What the page warns of beside the suspects.
 import random
 import test_tabs { BrowserTab, css, open_tab }
-import ../rules/samples { each_minute, good_trips, log_b, log_f, repeating_trips, with_lines }
+import ../rules/samples {
+  bouncing_log, each_minute, good_trips, half_bad_log, log_of, repeating_trips, run_of, with_lines,
+  without_line,
+}
 import ./loading { load }
 
 with test_tabs
@@ -59,38 +62,38 @@ test "a log in which under half the hits had a lone ball gets a warning" {
   tab = open_tab("/")
   expect lone_ball_warnings(tab, ".suspects") == []
   for (file, counts) in [
-    (log_f().replace("0,serve\n", ""), "0 of 35 hits"),
-    (with_lines(log_f(), ["0,serve"]), "0 of 35 hits"),
-    (with_lines(good_trips(10), ["243000,serve"]), "19 of 40 hits"),
+    (without_line(half_bad_log(), "0,serve"), "0 of 35 hits"),
+    (with_lines(half_bad_log(), "0,serve"), "0 of 35 hits"),
+    (with_lines(good_trips(10), "243000,serve"), "19 of 40 hits"),
     ("ms,event\n0,11", "0 of 1 hit"),
   ] {
     load(tab, "Load a log", "crowded.csv", file)
     expect lone_ball_warnings(tab, ".suspects") == [warning("this log", counts)]
   }
 
-  load(tab, "Load a log", "half.csv", with_lines(good_trips(10), ["300000,serve"]))
+  load(tab, "Load a log", "half.csv", with_lines(good_trips(10), "300000,serve"))
   expect lone_ball_warnings(tab, ".suspects") == []
 }
 
 test "the comparison warns of either log, and says which" {
   tab = open_tab("/")
-  crowded = with_lines(log_f(), ["0,serve"])
+  crowded = with_lines(half_bad_log(), "0,serve")
   of_first = warning("the first log", "0 of 35 hits")
   load(tab, "Load a log", "crowded.csv", crowded)
-  load(tab, "Load a retest", "F.csv", log_f())
+  load(tab, "Load a retest", "retest.csv", half_bad_log())
   expect tab.texts(css(".comparison .badge")) == ["New"]
   expect lone_ball_warnings(tab, ".comparison") == [of_first]
   expect lone_ball_warnings(tab, ".suspects") == []
 
-  late_serve = with_lines(good_trips(10), ["243000,serve"])
+  late_serve = with_lines(good_trips(10), "243000,serve")
   of_retest = warning("the retest", "19 of 40 hits")
   load(tab, "Load a retest", "late.csv", late_serve)
   expect tab.is_visible("Neither log shows a pattern.")
   expect lone_ball_warnings(tab, ".comparison") == [of_first, of_retest]
 
   // A warning changes no verdict.
-  load(tab, "Load a log", "B.csv", log_b())
-  load(tab, "Load a retest", "unserved.csv", each_minute(5, [(0, 34)]).replace("0,serve\n", ""))
+  load(tab, "Load a log", "first.csv", bouncing_log())
+  load(tab, "Load a retest", "unserved.csv", log_of(run_of(34, 0, 5, 60_000)))
   expect tab.texts(css(".comparison .badge")) == ["Cured"]
   expect lone_ball_warnings(tab, ".comparison") == [warning("the retest", "0 of 5 hits")]
 }
