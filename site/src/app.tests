@@ -1,7 +1,7 @@
 import test_tabs { BrowserTab, css, open_tab }
 import ./machine/session { run_session }
 import ./rules/samples { half_bad_log, log_of, run_of, three_symptoms_log, trips, with_lines }
-import ./views/loading { ledger, load }
+import ./views/page_helpers { comparison_rows, ledger, load }
 
 with test_tabs
 
@@ -102,8 +102,7 @@ test "two logs of 50,000 events are compared, and outlast a reload" {
   load(tab, "Load a retest", "retest.csv", file.replace(",43", ",42"))
   tab.reload()
   expect ledger(tab) == "25,000 = 25,000 + 0" and tab.value("To minute") == "540"
-  expect tab.texts(css(".comparison tbody tr"))
-    == ["42 Left ramp top Misses balls 12500 of 12500 0 of 12500 Cured"]
+  expect comparison_rows(tab) == ["42 Left ramp top Misses balls 12500 of 12500 0 of 12500 Cured"]
 }
 
 test "a log of 50,000 events that's mostly pauses and presses is compared, and outlasts a reload" {
@@ -116,7 +115,7 @@ test "a log of 50,000 events that's mostly pauses and presses is compared, and o
   load(tab, "Load a retest", "retest.csv", file)
   tab.reload()
   expect ledger(tab) == "16,666 = 0 + 16,666" and tab.count(css(".strip .pause")) == 16_667
-  expect tab.texts(css(".comparison tbody tr")) == [
+  expect comparison_rows(tab) == [
     "42 Left ramp top Misses balls 5 of 10 0 of 0 Unproved It needs 10 more chances. The switch has no accepted hit in the retest.",
   ]
 }
@@ -128,7 +127,7 @@ test "a burst of 49,998 bounces is compared with a retest of as many slow repeat
   expect tab.has_text(css(".advice"), "Its longest burst had 49,998 bounces.")
   load(tab, "Load a retest", "retest.csv", with_lines(log_of("0,serve"), run_of(34, 0, 49_999, 50)))
   expect tab.has_text(css(".slow-repeats"), "49998 of its 49999 hits")
-  expect tab.texts(css(".comparison tbody tr")) == [
+  expect comparison_rows(tab) == [
     "34 Left target Bounces 1 of 1 0 of 49999 Unproved The switch has slow repeats in the retest, which may be bounces. Try a wider bounce window.",
   ]
 }

@@ -1,4 +1,5 @@
 import test_tabs { css, open_tab }
+import ./views/page_helpers { open_suspects }
 
 with test_tabs
 
@@ -17,7 +18,7 @@ test "servicing a switch brings back the hits that it lost, until that's undone"
   tab.reload()
   tab.click("Undo the service of Left ramp entry")
   expect tab.texts(css(".ledger dd"))[0] == "4,352"
-  expect tab.texts(css(".suspect.open strong")) == ["Left ramp entry"]
+  expect open_suspects(tab) == ["Left ramp entry"]
 }
 
 test "the case is closed once every pattern has been serviced" {
@@ -75,7 +76,7 @@ test "a machine still has its repairs after a look at another" {
   tab.type("Machine", "1")
   tab.press("enter")
   expect tab.texts(css(".serviced span")) == ["Left ramp entry was serviced"]
-  expect tab.texts(css(".suspect.open strong")) == ["Orbit top"]
+  expect open_suspects(tab) == ["Orbit top"]
   tab.click("Next machine")
   expect tab.count(css(".serviced")) == 1 and tab.count(css(".lamp.is-miss")) == 1
 }

@@ -1,7 +1,8 @@
-// The figures here were worked out apart from the page's code, from machine 1's raw log.
+// A test that loads no log is of machine 1. Those figures were worked out apart from the page's
+// code, from its raw log.
 import test_tabs { css, open_tab, role, wait }
 import ../rules/samples { log_of }
-import ./loading { load }
+import ./page_helpers { load }
 
 with test_tabs
 

@@ -1,7 +1,7 @@
 import test_tabs { css, open_tab, wait }
 import ../machine/session { run_session }
 import ../rules/samples { bouncing_log, good_trips, half_bad_log, log_of, three_symptoms_log }
-import ./loading { ledger, load, on_bench }
+import ./page_helpers { ledger, load, on_bench, open_suspects, suspects }
 
 with test_tabs
 
@@ -23,10 +23,10 @@ test "a loaded log is investigated under its name, with no answer key, service o
   load(tab, "Load a log", "A.csv", three_symptoms_log)
   expect on_bench(tab) == ["A.csv"]
   expect tab.texts(css(".ledger dd")) == ["11", "9", "2", "1", "1", "0"]
-  expect tab.texts(css(".suspect .heading :is(.token, .symptom, .summary)")) == [
-    "42", "Maybe chance", "Missed 1 of 1 known crossings",
-    "14", "Maybe chance", "Bounced on 1 of 1 hits",
-    "34", "Maybe chance", "Fired with Left bumper on 1 of 1 hits",
+  expect suspects(tab) == [
+    "42 Left ramp top Maybe chance Missed 1 of 1 known crossings",
+    "14 Left inlane Maybe chance Bounced on 1 of 1 hits",
+    "34 Left target Maybe chance Fired with Left bumper on 1 of 1 hits",
   ]
   for words in ["Answer key", "Service it", "was serviced", "Case closed", "Next machine"] {
     expect not tab.has_text(css("body"), words)
@@ -127,7 +127,7 @@ test "a reload keeps the log and what's on the bench, until the log is removed" 
   expect ledger(tab) == "4,352 = 4,163 + 189"
   tab.click("A.csv")
   tab.click("Remove my logs")
-  expect on_bench(tab) == [] and tab.texts(css(".suspect.open strong")) == ["Left ramp entry"]
+  expect on_bench(tab) == [] and open_suspects(tab) == ["Left ramp entry"]
   tab.reload()
   expect on_bench(tab) == [] and ledger(tab) == "4,352 = 4,163 + 189"
 }

@@ -1,11 +1,9 @@
 // What the page shows of a log with pauses.
 import test_tabs { BrowserTab, css, open_tab, role }
 import ../rules/samples { half_bad_log, log_of, with_lines }
-import ./loading { ledger, load }
+import ./page_helpers { comparison_rows, ledger, load, suspects }
 
 with test_tabs
-
-fn suspects(tab: BrowserTab) -> List<Text> { tab.texts(css(".heading :is(.token, .summary)")) }
 
 fn verdicts(tab: BrowserTab, switch: Str) -> List<Text> {
   tab.click(css(".lamp", text: switch))
@@ -24,7 +22,7 @@ test "a retest in which 42 was only pressed proves nothing, with or without its 
   expect suspects(tab) == [] and ledger(tab) == "10 = 0 + 10"
   expect tab.is_visible("28 switches never closed") and tab.count(css(".never-closed li")) == 28
   expect only_by_hand(tab) == ["42 Left ramp top only by hand"]
-  expect tab.texts(css(".comparison tbody tr")) == [
+  expect comparison_rows(tab) == [
     "42 Left ramp top Misses balls 5 of 10 0 of 0 Unproved It needs 10 more chances. The switch has no accepted hit in the retest.",
   ]
 }
@@ -73,14 +71,17 @@ test "the order of the lines decides which closures are by hand" {
 
 test "serves and drains in a pause count as usual" {
   tab = open_tab("/")
-  for (balls, share) in [("11000,serve", "1 of 1"), ("11000,serve 11500,drain", "5 of 10")] {
+  for (balls, card) in [
+    ("11000,serve", "Maybe chance Missed 1 of 1"),
+    ("11000,serve 11500,drain", "Misses balls Missed 5 of 10"),
+  ] {
     load(
       tab,
       "Load a log",
       "first.csv",
       with_lines(half_bad_log(), "10000,pause {balls} 12000,resume"),
     )
-    expect suspects(tab) == ["42", "Missed {share} known crossings"]
+    expect suspects(tab) == ["42 Left ramp top {card} known crossings"]
   }
 }
 
@@ -96,7 +97,7 @@ test "a log's pause and its presses outlast a reload, and saving it and loading 
     else => {}
   }
 
-  expect suspects(tab) == ["42", "Missed 5 of 10 known crossings"]
+  expect suspects(tab) == ["42 Left ramp top Misses balls Missed 5 of 10 known crossings"]
   expect tab.is_visible("24 switches never closed")
   expect only_by_hand(tab) == [
     "23 Left bumper only by hand",

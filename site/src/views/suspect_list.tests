@@ -1,9 +1,10 @@
-// The figures here were worked out apart from the page's code, from machine 1's raw log.
+// A test that loads no log is of machine 1. Those figures were worked out apart from the page's
+// code, from its raw log.
 import test_tabs { css, open_tab }
 import ../rules/samples {
   each_minute, log_of, repeating_trips, run_of, three_symptoms_log, with_lines,
 }
-import ./loading { load }
+import ./page_helpers { load, suspects }
 
 with test_tabs
 
@@ -99,7 +100,7 @@ test "a switch that closes twice gets no sound one blamed" {
     each_minute(10, [(0, 26), (1000, 26), (2000, 27)]),
   ] {
     load(tab, "Load a log", "twice.csv", file)
-    expect tab.texts(css(".suspect .heading")) == [] and tab.count(css(".lamp.is-miss")) == 0
+    expect suspects(tab) == [] and tab.count(css(".lamp.is-miss")) == 0
   }
 }
 
@@ -109,8 +110,7 @@ test "a burst of 10 bounces is a pattern, and the card says how long it was" {
     (11, "Bounces", 1), (300, "Bounces", 1), (10, "Maybe chance", 0),
   ] {
     load(tab, "Load a log", "burst.csv", with_lines(log_of("0,serve"), run_of(23, 0, closures, 20)))
-    expect tab.texts(css(".heading :is(.token, .symptom, .summary)"))
-      == ["23", symptom, "Bounced on 1 of 1 hits"]
+    expect suspects(tab) == ["23 Left bumper {symptom} Bounced on 1 of 1 hits"]
     expect tab.count(css(".lamp.is-bounce", text: "23")) == lit
     expect tab.has_text(css(".advice"), "too seldom") == (lit == 0)
     expect tab.has_text(css(".advice"), "Its longest burst had {closures - 1} bounces.")

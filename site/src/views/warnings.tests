@@ -5,7 +5,7 @@ import ../rules/samples {
   bouncing_log, each_minute, good_trips, half_bad_log, log_of, repeating_trips, run_of, with_lines,
   without_line,
 }
-import ./loading { load }
+import ./page_helpers { load, suspects }
 
 with test_tabs
 
@@ -21,7 +21,7 @@ test "a switch is named for its slow repeats, until the window makes them bounce
   tab.click("Method")
   tab.type("Bounce window", "45")
   expect repeaters(tab) == []
-  expect tab.texts(css(".heading :is(.token, .summary)")) == ["42", "Bounced on 5 of 10 hits"]
+  expect suspects(tab) == ["42 Left ramp top Bounces Bounced on 5 of 10 hits"]
 }
 
 test "none is named for two repeats, or for slower ones" {
