@@ -33,7 +33,7 @@ view Page() {
       <Ledger tally={Tally(bench.findings.journal.raw)}/>
     </header>
     <LogBar/>
-    if bench.source != :machine and bench.comparisons is some(comparisons) {
+    if not bench.is_invented and bench.comparisons is some(comparisons) {
       <RetestTable comparisons={comparisons}/>
     }
     <main class="bench">

@@ -28,32 +28,34 @@ pub live first_log = @first_file?.load()
 pub live retest_log = if @first_log is none { none } else { @retest_file?.load() }
 pub live is_unstored = @own.has_failed
 
-// The restorer's own log, if that's what is on the bench.
-pub live loaded = match @own.value.on_bench {
-  :machine => none
-  :first => @first_log
-  :retest => @retest_log
-}
-
-pub live source = if @loaded is none { Source.machine } else { @own.value.on_bench }
+// One of the restorer's own logs, with what was found in it.
+pub data InvestigatedLog { source: Source, name: Str, log: read EventLog, findings: Findings }
 
 // Each log is investigated by itself, so that none is evidence in another.
 live machine_findings = investigate(sift(@session.recording, @windows))
-pub live first_findings = investigate_log(@first_log, @windows)
-pub live retest_findings = investigate_log(@retest_log, @windows)
+pub live investigated_first = investigate_log(:first, @first_log, @windows)
+pub live investigated_retest = investigate_log(:retest, @retest_log, @windows)
 
-fn investigate_log(given: LoadedLog?, chosen: Windows) -> Findings? {
-  given.map(it => investigate(sift(it.log.recording(), chosen)))
+fn investigate_log(source: Source, given: LoadedLog?, chosen: Windows) -> InvestigatedLog? {
+  loaded = try given
+  found = investigate(sift(loaded.log.recording(), chosen))
+  InvestigatedLog { source, name: loaded.name, log: loaded.log, findings: found }
 }
 
-pub live findings = match @source {
-  :machine => @machine_findings
-  :first => @first_findings else panic("the first log is on the bench")
-  :retest => @retest_findings else panic("the retest is on the bench")
+// What's on the bench is this log, or else the invented machine. The stored choice can't be taken
+// for it, since that may name a log that no longer loads.
+pub live own_log = match @own.value.on_bench {
+  :machine => none
+  :first => @investigated_first
+  :retest => @investigated_retest
 }
 
-pub live comparisons = if @first_findings is some(first) and @retest_findings is some(retest) {
-  some(compare(first, retest))
+pub live is_invented = @own_log is none
+pub live findings = @own_log?.findings else @machine_findings
+
+pub live comparisons = if @investigated_first is some(first)
+    and @investigated_retest is some(retest) {
+  some(compare(first.findings, retest.findings))
 } else {
   none
 }
@@ -61,10 +63,12 @@ pub live comparisons = if @first_findings is some(first) and @retest_findings is
 // How many minutes the charts cover.
 pub live span = minutes_charted(@findings.journal.end)
 
-pub live pauses = @loaded?.log.paused_stretches() else []
+// This has a name of its own so that the pauses aren't found again whenever a window moves.
+live own_events = @own_log?.log
+pub live pauses = @own_events?.paused_stretches() else []
 
 // The proofs start from the recording and the windows that they're given, so those must be these.
-live recording = @loaded?.log.recording() else @session.recording
+live recording = @own_events?.recording() else @session.recording
 
 tested claim @findings.journal.balls == @recording.balls
   and @findings.journal.raw.size == @recording.closures.size
@@ -104,7 +108,7 @@ pub fn load_log(name: Str, log: EventLog) {
 // Returns false if there's no log for it to be a retest of.
 pub fn load_retest(name: Str, log: EventLog) -> Bool {
   file = LogFile { name, text: write_log(log.events) }
-  was_invented = @source == :machine
+  was_invented = @is_invented
   if not @own.change(it => it.load_retest(file)) { return false }
   if was_invented { @selected = prime_suspect() }
   true
@@ -112,7 +116,7 @@ pub fn load_retest(name: Str, log: EventLog) -> Bool {
 
 // The same switch stays selected between a log and its retest, so that its charts can be compared.
 pub fn show(chosen: Source) {
-  changes_machine = (chosen == :machine) != (@source == :machine)
+  changes_machine = (chosen == :machine) != @is_invented
   @own.change(it => it.show(chosen))
   if changes_machine { @selected = prime_suspect() }
 }

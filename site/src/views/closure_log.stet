@@ -18,7 +18,7 @@ fn rows_in_focus(journal: Journal, focus: Focus) -> List<LogRow> {
 }
 
 fn download() {
-  stem = bench.loaded.map(it => "{it.name.cut_last('.').0}") else "machine-{bench.machine}"
+  stem = bench.own_log.map(it => "{it.name.cut_last('.').0}") else "machine-{bench.machine}"
   Files.download(File([log_as_csv(bench.findings.journal)], "{stem}-closures.csv"))
 }
 

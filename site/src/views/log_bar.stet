@@ -58,8 +58,8 @@ action load(file: File, is_retest: Bool) {
 
 fn save() {
   Files.download(
-    if bench.loaded is some(loaded) {
-      File([write_log(loaded.log.events)], loaded.name)
+    if bench.own_log is some(own) {
+      File([write_log(own.log.events)], own.name)
     } else {
       File([write_log(events_of(bench.session.recording))], "machine-{bench.machine}.csv")
     }
@@ -109,7 +109,9 @@ view LoadButton(label: Str, is_retest: Bool) {
 }
 
 view Choice(source: Source, label: Str) {
-  <button class="small" aria-pressed={bench.source == source} on.click={bench.show(source)}>
+  live is_chosen = source == (bench.own_log?.source else :machine)
+
+  <button class="small" aria-pressed={@is_chosen} on.click={bench.show(source)}>
     <span class="file-name">{label}</span>
   </button>
 }

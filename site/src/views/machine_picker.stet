@@ -3,7 +3,7 @@ import ../bench
 import ../machine/games { session_minutes }
 
 pub view MachinePicker() {
-  if bench.loaded is not none { return }
+  if not bench.is_invented { return }
 
   played = bench.session.recording.balls.last()?.game else 0
 

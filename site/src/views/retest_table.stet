@@ -97,11 +97,11 @@ pub view RetestTable(comparisons: [Comparison]) {
 
   <section class="panel comparison" aria-labelledby="comparison-title">
     <h2 id="comparison-title">"Did the repair work?"</h2>
-    if bench.first_findings is some(first) {
-      <FewLoneHits name="the first log" journal={first.journal}/>
+    if bench.investigated_first is some(first) {
+      <FewLoneHits name="the first log" journal={first.findings.journal}/>
     }
-    if bench.retest_findings is some(retest) {
-      <FewLoneHits name="the retest" journal={retest.journal}/>
+    if bench.investigated_retest is some(retest) {
+      <FewLoneHits name="the retest" journal={retest.findings.journal}/>
     }
     if comparisons.is_empty() {
       <p class="muted">"Neither log shows a pattern."</p>

@@ -11,23 +11,21 @@ import ./method { WindowsWarning }
 import ./warnings { FewLoneHits, SlowRepeats }
 
 pub view SuspectList() {
-  is_invented = bench.source == :machine
-
   <section class="suspects" aria-labelledby="suspects-title" tabindex="-1">
     <header>
       <h2 id="suspects-title">"Suspects"</h2>
-      if is_invented { <AnswerKey/> }
+      if bench.is_invented { <AnswerKey/> }
     </header>
     <WindowsWarning/>
     <FewLoneHits name="this log" journal={bench.findings.journal}/>
     <SlowRepeats journal={bench.findings.journal}/>
-    if is_invented and bench.findings.is_all_clear() {
+    if bench.is_invented and bench.findings.is_all_clear() {
       <p class="alert success">
         "Case closed. No switch shows a pattern of trouble in these games."
       </p>
     }
     for suspect in bench.findings.suspects key suspect.charge { <Card suspect={suspect}/> }
-    if is_invented {
+    if bench.is_invented {
       for switch in bench.serviced { <Serviced switch={switch}/> }
     } else {
       if bench.findings.suspects.is_empty() {
@@ -137,7 +135,7 @@ view Card(suspect: Suspect) {
           }
         </p>
         <Evidence key={suspect.sightings} sightings={suspect.sightings}/>
-        if bench.source == :machine and not bench.serviced.has(switch) {
+        if bench.is_invented and not bench.serviced.has(switch) {
           <button class="primary" on.click={service(switch)}>
             <Icon name={icons.wrench}/>"Service it and retest"
           </button>
