@@ -80,14 +80,29 @@ fn prime_suspect() -> Switch {
   @findings.suspects.first()?.charge.switch else :left_ramp_top
 }
 
+// Each first log is taken to be of another real machine, even if it's the same file again. Its
+// retests are of the same one.
+type Identity = invented(MachineNumber) | real(Int)
+
+var first_logs_loaded = 0
+live identity = if @is_invented { Identity.invented(@machine) } else { :real(@first_logs_loaded) }
+
+// The prime suspect is selected just when another machine comes on the bench. So the same switch
+// stays selected between a log and its retest, and its charts can be compared.
+fn change_bench<T>(change: fn() -> T) -> T {
+  before = @identity
+  outcome = change()
+  if @identity != before { @selected = prime_suspect() }
+  outcome
+}
+
 pub fn select(switch: Switch) { @selected = switch }
 
 pub fn set_windows(chosen: Windows) { @windows = chosen }
 
 pub fn load_machine(number: MachineNumber) {
   if number == @machine { return }
-  @job.change(it => it.load(number))
-  @selected = prime_suspect()
+  change_bench(() => @job.change(it => it.load(number)))
 }
 
 pub fn load_next_machine() { load_machine(@machine % machine_count + 1) }
@@ -99,27 +114,23 @@ pub fn undo_service(switch: Switch) {
   @selected = switch
 }
 
-pub fn load_log(name: Str, log: EventLog) {
+// What a file is loaded as.
+pub type Role = first | retest
+
+// Returns false if it's a retest, and there's no log for it to be a retest of.
+pub fn load_log(role: Role, name: Str, log: EventLog) -> Bool {
   file = LogFile { name, text: write_log(log.events) }
-  @own.change(it => it.load_first(file))
-  @selected = prime_suspect()
+  change_bench(() => match role {
+    :first => {
+      @own.change(it => it.load_first(file))
+      @first_logs_loaded += 1
+      true
+    }
+    :retest => @own.change(it => it.load_retest(file))
+  })
 }
 
-// Returns false if there's no log for it to be a retest of.
-pub fn load_retest(name: Str, log: EventLog) -> Bool {
-  file = LogFile { name, text: write_log(log.events) }
-  was_invented = @is_invented
-  if not @own.change(it => it.load_retest(file)) { return false }
-  if was_invented { @selected = prime_suspect() }
-  true
-}
-
-// The same switch stays selected between a log and its retest, so that its charts can be compared.
-pub fn show(chosen: Source) {
-  changes_machine = (chosen == :machine) != @is_invented
-  @own.change(it => it.show(chosen))
-  if changes_machine { @selected = prime_suspect() }
-}
+pub fn show(chosen: Source) { change_bench(() => @own.change(it => it.show(chosen))) }
 
 pub fn remove_logs() {
   show(:machine)

@@ -2,7 +2,7 @@
 import browser
 import icons { Icon }
 import uploads
-import ../bench
+import ../bench { Role }
 import ../logs { Source }
 import ../rules/events { events_of, most_events }
 import ../rules/log_file { Problem, Refusal, read_log, write_log }
@@ -34,7 +34,8 @@ fn explain(refusal: Refusal) -> Text {
   }
 }
 
-action load(file: File, is_retest: Bool) {
+// Both buttons share this queue, so that a retest never overtakes its first log.
+action load(role: Role, file: File) {
   queue if running
 
   name = Files.name(file)
@@ -49,9 +50,7 @@ action load(file: File, is_retest: Bool) {
   }
 
   @complaint = none
-  if not is_retest {
-    bench.load_log(name, log)
-  } else if not bench.load_retest(name, log) {
+  if not bench.load_log(role, name, log) {
     @complaint = "{name} wasn't loaded. The first log has been removed."
   }
 }
@@ -77,8 +76,8 @@ pub view LogBar() {
         }
       </div>
     }
-    <LoadButton label="Load a log" is_retest={false}/>
-    if bench.first_log is not none { <LoadButton label="Load a retest" is_retest={true}/> }
+    <LoadButton role={:first}/>
+    if bench.first_log is not none { <LoadButton role={:retest}/> }
     <button class="small" on.click={save()}><Icon name={icons.download}/>"Save this log"</button>
     <FileForm/>
     if bench.first_log is not none {
@@ -98,13 +97,18 @@ pub view LogBar() {
   </div>
 }
 
-view LoadButton(label: Str, is_retest: Bool) {
+table button_label(role: Role) -> Str {
+  :first  => "Load a log"
+  :retest => "Load a retest"
+}
+
+view LoadButton(role: Role) {
   <uploads.FileButton
     class="small"
     multiple={false}
-    on.files={for file in value { load(file, is_retest) }}
+    on.files={for file in value { load(role, file) }}
   >
-    <Icon name={icons.upload}/>{label}
+    <Icon name={icons.upload}/>{button_label(role)}
   </uploads.FileButton>
 }
 
