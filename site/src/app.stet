@@ -30,7 +30,7 @@ view Page() {
         <p>"Some shots don't score. Click a switch, or follow a suspect."</p>
       </hgroup>
       <MachinePicker/>
-      <Ledger tally={Tally(bench.findings.journal.raw)}/>
+      <Ledger tally={Tally(bench.findings.journal.played_and_pressed)}/>
     </header>
     <LogBar/>
     if not bench.is_invented and bench.comparisons is some(comparisons) {

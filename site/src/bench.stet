@@ -71,7 +71,7 @@ pub live pauses = @own_events?.paused_stretches() else []
 live recording = @own_events?.recording() else @session.recording
 
 tested claim @findings.journal.balls == @recording.balls
-  and @findings.journal.raw.size == @recording.closures.size
+  and @findings.journal.played_and_pressed.size == @recording.closures.size
   and @findings.journal.windows == @windows
 
 pub var selected = prime_suspect()

@@ -12,7 +12,7 @@ test "a lone ball keeps to the known paths, so sound switches are never blamed" 
   hops = find_hops(journal)
   expect hops.size > 1500
   for hop in hops {
-    expect leads_to(journal.entries[hop.from].switch, journal.entries[hop.to].switch)
+    expect leads_to(journal.played[hop.from].switch, journal.played[hop.to].switch)
   }
 
   expect find_misses(journal) == []

@@ -15,11 +15,11 @@ test "every miss and phantom that's reported really happened" {
   misses = find_misses(journal)
   expect misses.size >= 10
   for miss in misses {
-    (from, to) = (journal.entries[miss.hop.from].at, journal.entries[miss.hop.to].at)
+    (from, to) = (journal.played[miss.hop.from].at, journal.played[miss.hop.to].at)
     expect session.incidents.any(it => it.switch == miss.switch and from < it.at < to)
   }
 
-  for entry in journal.entries.filter(it => it.verdict == :phantom) {
+  for entry in journal.played.filter(it => it.verdict == :phantom) {
     expect session.incidents.any(it => it.switch == entry.switch and 0 < entry.at - it.at <= 4)
   }
 }

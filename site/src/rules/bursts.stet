@@ -23,8 +23,8 @@ pub spec fn is_longest_burst(
   most: Int,
 ) -> Bool {
   if charge.symptom != :bounce { return most == 0 }
-  (any it in sightings { bounces_in(journal.entries, charge.switch, it) == most })
-    and every it in sightings { bounces_in(journal.entries, charge.switch, it) <= most }
+  (any it in sightings { bounces_in(journal.played, charge.switch, it) == most })
+    and every it in sightings { bounces_in(journal.played, charge.switch, it) <= most }
 }
 
 pub fn find_longest_burst(journal: Journal, charge: Charge, sightings: [Sighting]) -> Int {
@@ -32,6 +32,6 @@ pub fn find_longest_burst(journal: Journal, charge: Charge, sightings: [Sighting
   claim is_longest_burst(journal, charge, sightings, result)
 
   if charge.symptom != :bounce { return 0 }
-  lengths = sightings.map(burst => count_bounces(journal.entries, charge.switch, burst))
+  lengths = sightings.map(burst => count_bounces(journal.played, charge.switch, burst))
   lengths.max() else panic("a suspect has a sighting")
 }

@@ -27,7 +27,7 @@ pub fn Cause.warm_from(self) -> Int? {
 // The minute from which the misses look like heat, if they do. The first `ignored` of them count as
 // neither misses nor chances.
 fn heat_onset(journal: Journal, suspect: Suspect, ignored: Int) -> Int? {
-  onset = journal.entries[suspect.sightings[ignored].first].at
+  onset = journal.played[suspect.sightings[ignored].first].at
   clean_hits = lone_ball_hits(journal, suspect.charge.switch).count(hit => hit.at < onset)
   later_rate = F64(suspect.sightings.size - ignored) / F64(suspect.chances - ignored - clean_hits)
   if onset >= warm_up_minutes * minute and (1.0 - later_rate).pow(F64(clean_hits)) < fluke_chance {

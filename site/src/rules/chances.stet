@@ -13,7 +13,7 @@ pub spec fn is_chance(journal: Journal, charge: Charge, entry: Entry) -> Bool {
 }
 
 pub spec fn chances_of(journal: Journal, charge: Charge, sightings: Int) -> Int {
-  journal.entries.count(it => is_chance(journal, charge, it))
+  journal.played.count(it => is_chance(journal, charge, it))
     + if charge.symptom == :miss { sightings } else { 0 }
 }
 
@@ -30,6 +30,6 @@ pub fn gives_chance(journal: Journal, charge: Charge, entry: Entry) -> Bool {
 pub fn count_chances(journal: Journal, charge: Charge, sightings: Int) -> Int {
   claim result == chances_of(journal, charge, sightings)
 
-  closures = journal.entries.count(entry => gives_chance(journal, charge, entry))
+  closures = journal.played.count(entry => gives_chance(journal, charge, entry))
   if charge.symptom == :miss { closures + sightings } else { closures }
 }

@@ -9,7 +9,7 @@ pub table Symptom | label: Str {
   phantom         | "Phantom hits"
 }
 
-// The run of the journal's entries that shows a symptom once, including both ends.
+// The run of the journal's played entries that shows a symptom once, including both ends.
 pub data Sighting { first: Int, last: Int }
 
 // `partner` is the switch that a phantom fires with.
@@ -30,7 +30,7 @@ pub spec fn is_burst(entries: [Entry], switch: Switch, first: Int, last: Int) ->
 
 // Whether that part of the journal really shows what the switch is charged with.
 pub spec fn shows(journal: Journal, charge: Charge, sighting: Sighting) -> Bool {
-  (entries, first, last) = (journal.entries, sighting.first, sighting.last)
+  (entries, first, last) = (journal.played, sighting.first, sighting.last)
   0 <= first < last < entries.size and match charge.symptom {
     :miss => charge.partner is none
       and is_miss(journal, Miss { switch: charge.switch, hop: Hop { from: first, to: last } })
@@ -100,9 +100,9 @@ fn bounce_clues(journal: Journal) -> List<Clue> {
   claim never panics
   claim every clue in result { clue.charge.symptom == :bounce }
   claim are_sound(journal, result)
-    and has_each(result, journal.entries, :bounce, journal.entries.size)
+    and has_each(result, journal.played, :bounce, journal.played.size)
 
-  entries = journal.entries
+  entries = journal.played
   var clues = List<Clue>()
   for i, entry in entries {
     invariant every clue in clues { clue.charge.symptom == :bounce and clue.sighting.last < i }
@@ -129,9 +129,9 @@ fn phantom_clues(journal: Journal) -> List<Clue> {
   claim never panics
   claim every clue in result { clue.charge.symptom == :phantom }
   claim are_sound(journal, result)
-    and has_each(result, journal.entries, :phantom, journal.entries.size)
+    and has_each(result, journal.played, :phantom, journal.played.size)
 
-  entries = journal.entries
+  entries = journal.played
   var clues = List<Clue>()
   for i, entry in entries {
     invariant every clue in clues { clue.charge.symptom == :phantom and clue.sighting.last < i }
@@ -151,8 +151,8 @@ pub fn find_clues(journal: Journal, misses: [Miss]) -> List<Clue> {
     any clue in result { has_miss(clue.charge, clue.sighting, miss) }
   }
 
-  claim has_each(result, journal.entries, :bounce, journal.entries.size)
-  claim has_each(result, journal.entries, :phantom, journal.entries.size)
+  claim has_each(result, journal.played, :bounce, journal.played.size)
+  claim has_each(result, journal.played, :phantom, journal.played.size)
 
   miss_clues(misses) + bounce_clues(journal) + phantom_clues(journal)
 }

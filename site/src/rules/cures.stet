@@ -44,7 +44,7 @@ pub spec fn clean_chances(retest: Findings, charge: Charge, warm: Int) -> Int {
   claim result <= chances_of(retest.journal, charge, 0)
 
   spec latest = retest.suspects.first_where(it => it.charge == charge)?.sightings.last()
-  retest.journal.entries[(latest?.last else -1) + 1..].count(
+  retest.journal.played[(latest?.last else -1) + 1..].count(
     it => is_chance(retest.journal, charge, it) and it.at >= warm
   )
 }
@@ -59,7 +59,7 @@ pub spec fn is_cure(suspect: Suspect, cause: Cause, retest: Findings, share: Sha
   100 * share.sightings < 3 * share.chances
     and share.sightings * suspect.chances < suspect.sightings.size * share.chances
     and clean_chances(retest, suspect.charge, warm) * suspect.sightings.size >= 5 * suspect.chances
-    and (any it in retest.journal.entries {
+    and (any it in retest.journal.played {
       it.switch == suspect.charge.switch and it.verdict == :accepted
     })
     and retest.journal.windows.bounce >= 40
@@ -88,7 +88,7 @@ fn count_clean_chances(retest: Findings, charge: Charge, from_minute: Int) -> In
 
   start = if retest.suspect_for(charge)?.sightings.last() is some(it) { it.last + 1 } else { 0 }
   warm = from_minute * minute
-  retest.journal.entries[start..].count(
+  retest.journal.played[start..].count(
     entry => gives_chance(retest.journal, charge, entry) and entry.at >= warm
   )
 }
@@ -99,7 +99,7 @@ fn more_to_be_sure(first: Share, clean: Int) -> Int {
 }
 
 fn has_hit(journal: Journal, switch: Switch) -> Bool {
-  journal.entries.any(entry => entry.switch == switch and entry.verdict == :accepted)
+  journal.played.any(entry => entry.switch == switch and entry.verdict == :accepted)
 }
 
 fn may_bounce_slowly(journal: Journal, charge: Charge) -> Bool {

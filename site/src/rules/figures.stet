@@ -34,7 +34,7 @@ pub fn Focus.has(self, switch: Switch, at: Int) -> Bool {
 // With the range at its widest, a switch's figures and log leave out none of its closures.
 pub proof fn whole_session_has_every_closure(findings: Findings, switch: Switch) {
   spec widest = Focus { switch, from_minute: 0, to_minute: minutes_charted(findings.journal.end) }
-  claim every entry in findings.journal.raw {
+  claim every entry in findings.journal.played_and_pressed {
     widest.has(entry.switch, entry.at) == (entry.switch == switch)
   }
 }
@@ -66,8 +66,8 @@ pub spec fn is_beside(
   side: Side,
   neighbor: Switch,
 ) -> Bool {
-  from = findings.journal.entries.get(miss.hop.from) else return false
-  to = findings.journal.entries.get(miss.hop.to) else return false
+  from = findings.journal.played.get(miss.hop.from) else return false
+  to = findings.journal.played.get(miss.hop.to) else return false
   miss.switch == focus.switch
     and focus.from_minute <= from.at / minute < focus.to_minute
     and neighbor == match side {
@@ -94,7 +94,7 @@ pub fn neighbors(findings: Findings, focus: Focus, side: Side) -> List<Neighbor>
     }
   }
 
-  entries = findings.journal.entries
+  entries = findings.journal.played
   var bars = Map<Switch, Bar>()
   for (earlier, later, mark) in linked_entries(findings) {
     invariant every _, bar in bars { bar.count(:miss) == 0 }
@@ -127,7 +127,7 @@ fn linked_entries(findings: Findings) -> List<(Int, Int, Mark)> {
   claim every link in result { link.2 != :miss }
 
   var links = findings.hops.map(hop => (hop.from, hop.to, Mark.accepted))
-  for i, entry in findings.journal.entries {
+  for i, entry in findings.journal.played {
     if entry.verdict == :phantom { links.push((i - 1, i, :phantom)) }
   }
 
@@ -161,13 +161,13 @@ pub fn by_minute(findings: Findings, switch: Switch) -> List<Bar> {
   claim every column, bar in result {
     bar.count(:miss) == findings.misses.count(
       it => it.switch == switch
-        and is_in_column(findings.journal.entries[it.hop.from].at, column, minutes)
+        and is_in_column(findings.journal.played[it.hop.from].at, column, minutes)
     )
   }
 
   claim every column, bar in result {
     every verdict: Verdict {
-      bar.count(mark_of(verdict)) == findings.journal.raw.count(
+      bar.count(mark_of(verdict)) == findings.journal.played_and_pressed.count(
         it => it.switch == switch and it.verdict == verdict and is_in_column(it.at, column, minutes)
       )
     }
@@ -175,7 +175,7 @@ pub fn by_minute(findings: Findings, switch: Switch) -> List<Bar> {
 
   width = minutes_per_column(findings.journal.end) * minute
   var bars = List.filled(minute_columns, Bar {})
-  for entry in findings.journal.raw {
+  for entry in findings.journal.played_and_pressed {
     if entry.switch == switch { bars[entry.at / width].marks.push(mark_of(entry.verdict)) }
   }
 

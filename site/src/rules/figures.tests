@@ -36,7 +36,7 @@ test "a moment on the edge of a range belongs to the later one" {
 }
 
 test "gaps are timed from the switch's last closure, even one outside the range" {
-  entries = sample().journal.entries
+  entries = sample().journal.played
   expect filled(gaps(entries, whole)) == [(1, [:bounce]), (7, [:accepted]), (13, [:accepted])]
   expect filled(gaps(entries, Focus { ..whole, from_minute: 5 })) == [(13, [:accepted])]
 }
@@ -78,7 +78,7 @@ test "the neighbors' hits and phantoms agree with a plain count" (
   is_late: Bool,
 ) {
   findings = investigate(play.journal())
-  (entries, from_minute) = (findings.journal.entries, Int(is_late))
+  (entries, from_minute) = (findings.journal.played, Int(is_late))
   var links = findings.hops.map(hop => (entries[hop.from], entries[hop.to]))
   for i in 1..max(1, entries.size) {
     if entries[i].verdict == :phantom { links.push((entries[i - 1], entries[i])) }
@@ -109,6 +109,6 @@ test "the neighbors' hits and phantoms agree with a plain count" (
 test "a gap on the edge of two columns belongs to the later one" {
   column = each(1..gap_edges.size)
   edge = gap_edges[column]
-  entries = journal_of([(0, :scoop), (edge - 1, :scoop), (2 * edge - 1, :scoop)], []).entries
+  entries = journal_of([(0, :scoop), (edge - 1, :scoop), (2 * edge - 1, :scoop)], []).played
   expect filled(gaps(entries, whole)).map(it => (it.0, it.1.size)) == [(column - 1, 1), (column, 1)]
 }

@@ -32,11 +32,11 @@ pub type Findings {
       any sighting in suspect.sightings { has_miss(suspect.charge, sighting, miss) }
     }
   }
-  claim every i, entry in @journal.entries {
+  claim every i, entry in @journal.played {
     if entry.verdict is :bounce | :phantom {
       any suspect in @suspects {
         any sighting in suspect.sightings {
-          has_closure(suspect.charge, sighting, @journal.entries, i)
+          has_closure(suspect.charge, sighting, @journal.played, i)
         }
       }
     }
@@ -76,4 +76,4 @@ pub fn Findings.is_all_clear(self) -> Bool {
 }
 
 // A silent switch leaves no time in the log, so a miss goes by the hit before it.
-pub fn Findings.time_of(self, miss: Miss) -> Int { @journal.entries[miss.hop.from].at }
+pub fn Findings.time_of(self, miss: Miss) -> Int { @journal.played[miss.hop.from].at }

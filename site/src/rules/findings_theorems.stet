@@ -14,17 +14,17 @@ pub proof fn multiball_blames_nobody(findings: Findings, at: Int, first: Size, s
   require journal.balls[second].served <= at <= journal.balls[second].drained
 
   claim every miss in findings.misses {
-    at < journal.entries[miss.hop.from].at or journal.entries[miss.hop.to].at < at
+    at < journal.played[miss.hop.from].at or journal.played[miss.hop.to].at < at
   }
 }
 
 // Take any closure in play, whatever was made of it. Its switch isn't said to have missed the ball
 // between the hit before and the hit after. For those by hand, see `no_miss_spans_a_press`.
 pub proof fn closing_is_never_missing(findings: Findings, closure: Size) {
-  require closure < findings.journal.entries.size
+  require closure < findings.journal.played.size
 
   claim every miss in findings.misses {
-    miss.switch != findings.journal.entries[closure].switch
+    miss.switch != findings.journal.played[closure].switch
       or not (miss.hop.from < closure < miss.hop.to)
   }
 }
@@ -32,8 +32,8 @@ pub proof fn closing_is_never_missing(findings: Findings, closure: Size) {
 // Take any run of closures in which the hits are all on one switch. The ball needn't have left that
 // switch, so however long the run lasts, nobody is said to have missed the ball in it.
 pub proof fn staying_put_blames_nobody(findings: Findings, switch: Switch, from: Size, to: Size) {
-  require from <= to < findings.journal.entries.size
-  require every it in findings.journal.entries[from..=to] {
+  require from <= to < findings.journal.played.size
+  require every it in findings.journal.played[from..=to] {
     it.verdict != :accepted or it.switch == switch
   }
 
@@ -43,8 +43,8 @@ pub proof fn staying_put_blames_nobody(findings: Findings, switch: Switch, from:
 // Take any 10 bounces of a switch with no break. Whatever else the log has, that switch isn't
 // passed off as sound.
 pub proof fn chatter_is_never_chance(findings: Findings, switch: Switch, run: Sighting) {
-  require is_burst(findings.journal.entries, switch, run.first, run.last)
-  require bounces_in(findings.journal.entries, switch, run) >= 10
+  require is_burst(findings.journal.played, switch, run.first, run.last)
+  require bounces_in(findings.journal.played, switch, run) >= 10
 
   claim any it in findings.suspects {
     it.charge == (Charge { symptom: :bounce, switch }) and it.is_pattern()
@@ -54,7 +54,7 @@ pub proof fn chatter_is_never_chance(findings: Findings, switch: Switch, run: Si
 
   // The evidence has this burst, or one that begins with it and so has at least as many bounces.
   what_shows_is_covered(findings, Charge { symptom: :bounce, switch }, run)
-  entries = findings.journal.entries
+  entries = findings.journal.played
   prove every longer: Sighting {
     if longer.first == run.first and run.last <= longer.last < entries.size {
       bounces_in(entries, switch, longer) >= 10
@@ -80,7 +80,7 @@ pub proof fn nothing_counts_twice(findings: Findings, one: (Int, Int), other: (I
 
   spec a = clue_at(findings, one)
   spec b = clue_at(findings, other)
-  spec entries = findings.journal.entries
+  spec entries = findings.journal.played
   claim every miss: Miss {
     not (has_miss(a.charge, a.sighting, miss) and has_miss(b.charge, b.sighting, miss))
   }

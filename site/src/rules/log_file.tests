@@ -17,7 +17,7 @@ const shaken = Charge { symptom: :phantom, switch: :left_target, partner: :left_
 test "a miss, a bounce and a phantom are found, with or without the last drain" {
   findings =
     read_findings(each("{three_symptoms_log}", without_line(three_symptoms_log, "6500,drain")))
-  tally = Tally(findings.journal.entries)
+  tally = Tally(findings.journal.played)
   expect (tally.raw, tally.accepted, tally.bounces, tally.phantoms) == (11, 9, 1, 1)
   expect findings.suspects.map(it => (it.charge, it.sightings.size, it.chances))
     == [(missed_top, 1, 1), (bounced, 1, 1), (shaken, 1, 1)]
@@ -25,13 +25,13 @@ test "a miss, a bounce and a phantom are found, with or without the last drain" 
 
 test "a second ball takes away the miss, and leaves the ledger" {
   findings = read_findings(with_lines(three_symptoms_log, "3500,serve"))
-  expect Tally(findings.journal.entries) == Tally(read_findings(three_symptoms_log).journal.entries)
+  expect Tally(findings.journal.played) == Tally(read_findings(three_symptoms_log).journal.played)
   expect findings.suspects.map(it => it.charge) == [bounced, shaken]
 }
 
 test "with no ball in play, only a bounce is evidence" {
   findings = read_findings(without_line(without_line(three_symptoms_log, "0,serve"), "6500,drain"))
-  expect findings.journal.entries.filter(it => it.switch == :left_target).map(it => it.verdict)
+  expect findings.journal.played.filter(it => it.switch == :left_target).map(it => it.verdict)
     == [:unclear]
   expect findings.suspects.map(it => it.charge) == [bounced]
 }
@@ -157,7 +157,7 @@ test "a full log whose ball never drains is saved without a drain, so that it st
 fn loads_back_the_same(recording: Recording, windows: Windows) -> Bool {
   before = investigate(sift(recording, windows))
   after = read_findings(write_log(events_of(recording)), windows)
-  after.journal.entries == before.journal.entries
+  after.journal.played == before.journal.played
     and after.misses == before.misses
     and after.suspects == before.suspects
 }
@@ -169,7 +169,7 @@ test "an invented machine's log loads back with the same verdicts, misses and su
 
 test "so does any other, though its balls tie, or drain out of turn" (play: Play) {
   journal = play.journal()
-  closures = journal.entries.map(it => Closure { at: it.at, switch: it.switch })
+  closures = journal.played.map(it => Closure { at: it.at, switch: it.switch })
   if closures.is_empty() { return }
   expect loads_back_the_same(
     Recording { closures, balls: journal.balls, end: journal.end },

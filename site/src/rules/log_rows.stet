@@ -17,8 +17,8 @@ pub data LogRow {
 pub LogRow is fields.Fields
 
 pub fn log_row(journal: Journal, i: Int) -> LogRow {
-  entry = journal.raw[i]
-  previous = journal.raw[..i].last()
+  entry = journal.played_and_pressed[i]
+  previous = journal.played_and_pressed[..i].last()
   LogRow {
     number: i + 1,
     at: entry.at,
@@ -33,7 +33,7 @@ pub fn log_row(journal: Journal, i: Int) -> LogRow {
 pub fn log_as_csv(journal: Journal) -> Text {
   var writer = csv.Writer.for_people(',')
   writer.write_row(["Milliseconds since power-on", "Switch", "Balls in play", "Verdict"])
-  for i in 0..journal.raw.size {
+  for i in 0..journal.played_and_pressed.size {
     row = log_row(journal, i)
     writer.write_row(["{row.at}", row.switch, "{row.balls}", row.verdict])
   }

@@ -16,7 +16,7 @@ pub fn was_hit_by_lone_ball(journal: Journal, entry: Entry) -> Bool {
 }
 
 pub fn lone_ball_hits(journal: Journal, switch: Switch?) -> List<Entry> {
-  claim result == journal.entries.filter(it => is_lone_ball_hit(journal, it, switch))
+  claim result == journal.played.filter(it => is_lone_ball_hit(journal, it, switch))
 
-  journal.entries.filter(entry => entry.switch == switch and was_hit_by_lone_ball(journal, entry))
+  journal.played.filter(entry => entry.switch == switch and was_hit_by_lone_ball(journal, entry))
 }

@@ -5,34 +5,34 @@ import ./recording { has_one_ball }
 import ./sifting { Journal }
 import ./switches { Switch }
 
-// One ball's trip from an accepted hit to the next. Both are positions in the journal's entries.
+// One ball's trip from an accepted hit to the next. Both are positions in the journal's `played`.
 pub data Hop { from: Int, to: Int }
 
 pub data Miss { switch: Switch, hop: Hop }
 
 pub spec fn joins_two_hits(journal: Journal, hop: Hop) -> Bool {
-  0 <= hop.from < hop.to < journal.entries.size
-    and journal.entries[hop.from].verdict == :accepted
-    and journal.entries[hop.to].verdict == :accepted
-    and every i in hop.from + 1..hop.to { journal.entries[i].verdict != :accepted }
+  0 <= hop.from < hop.to < journal.played.size
+    and journal.played[hop.from].verdict == :accepted
+    and journal.played[hop.to].verdict == :accepted
+    and every i in hop.from + 1..hop.to { journal.played[i].verdict != :accepted }
 }
 
 pub spec fn is_lone_ball_hop(journal: Journal, hop: Hop) -> Bool {
   joins_two_hits(journal, hop)
-    and journal.entries[hop.from].spell == journal.entries[hop.to].spell
-    and has_one_ball(journal.balls, journal.entries[hop.from].at, journal.entries[hop.to].at)
+    and journal.played[hop.from].spell == journal.played[hop.to].spell
+    and has_one_ball(journal.balls, journal.played[hop.from].at, journal.played[hop.to].at)
 }
 
 // The lone ball had to cross the switch to get from the one hit to the next, and it didn't close.
 // If both hits are on one switch, the ball may never have left it.
 pub spec fn is_miss(journal: Journal, miss: Miss) -> Bool {
   is_lone_ball_hop(journal, miss.hop)
-    and journal.entries[miss.hop.from].switch != journal.entries[miss.hop.to].switch
-    and (every i in miss.hop.from + 1..miss.hop.to { journal.entries[i].switch != miss.switch })
+    and journal.played[miss.hop.from].switch != journal.played[miss.hop.to].switch
+    and (every i in miss.hop.from + 1..miss.hop.to { journal.played[i].switch != miss.switch })
     and had_to_cross(
       miss.switch,
-      journal.entries[miss.hop.from].switch,
-      journal.entries[miss.hop.to].switch,
+      journal.played[miss.hop.from].switch,
+      journal.played[miss.hop.to].switch,
     )
 }
 
@@ -67,11 +67,11 @@ pub fn find_hops(journal: Journal) -> List<Hop> {
   claim are_the_hops(journal, result)
 
   var hops = List<Hop>()
-  for to, entry in journal.entries {
+  for to, entry in journal.played {
     if entry.verdict != :accepted { continue }
-    from = journal.entries[..to].find_last_where(other => other.verdict == :accepted) else continue
-    if journal.entries[from].spell != entry.spell { continue }
-    if journal.census.is_single_ball(journal.entries[from].at, entry.at) {
+    from = journal.played[..to].find_last_where(other => other.verdict == :accepted) else continue
+    if journal.played[from].spell != entry.spell { continue }
+    if journal.census.is_single_ball(journal.played[from].at, entry.at) {
       hops.push(Hop { from, to })
     }
   }
@@ -85,9 +85,9 @@ fn silent_switches(edit crossings: Crossings, journal: Journal, hop: Hop) -> Lis
   claim every switch: Switch { result.has(switch) == is_miss(journal, Miss { switch, hop }) }
   claim result.all_distinct(it => it)
 
-  (from, to) = (journal.entries[hop.from].switch, journal.entries[hop.to].switch)
+  (from, to) = (journal.played[hop.from].switch, journal.played[hop.to].switch)
   if from == to { return [] }
-  set_aside = journal.entries[hop.from + 1..hop.to]
+  set_aside = journal.played[hop.from + 1..hop.to]
   crossings.between(from, to).filter(switch => set_aside.all(entry => entry.switch != switch))
 }
 

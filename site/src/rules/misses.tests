@@ -28,7 +28,7 @@ test "a switch that closed as the ball went by didn't miss it, though the closur
   // The entry's gate is still chattering when the ball comes to the top of the ramp.
   chatter = List.filled_by(20, i => (Int(i) * 20, Switch.left_ramp_entry))
   journal = journal_of(chatter + [(385, :left_ramp_top), (900, :left_ramp_exit)], one_ball)
-  expect journal.entries[20].verdict == :unclear
+  expect journal.played[20].verdict == :unclear
   expect find_misses(journal) == []
 }
 
@@ -76,7 +76,7 @@ test "every miss that a plain model finds is found" (
   journal = journal_of(steps.map(((at, switch)) => (Int(at), switch)), balls)
 
   var expected = List<Switch>(), last_hit: Entry? = none, closed_since = List<Switch>()
-  for entry in journal.entries {
+  for entry in journal.played {
     if entry.verdict != :accepted {
       closed_since.push(entry.switch)
       continue

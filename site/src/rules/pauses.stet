@@ -26,7 +26,7 @@ pub proof fn by_hand_is_in_a_pause(log: EventLog, windows: Windows, line: Size) 
 
   spec earlier = log.events[..line]
   spec place = earlier.count(event => event.what is :closure(_))
-  spec raw = sift(log.recording(), windows).raw
+  spec raw = sift(log.recording(), windows).played_and_pressed
   claim place < raw.size and (raw[place].verdict == :by_hand) == is_paused(earlier)
 
   spell_of_line(log.events, line)
@@ -37,7 +37,7 @@ pub proof fn by_hand_is_in_a_pause(log: EventLog, windows: Windows, line: Size) 
 // the raw closures, there's none by hand between them.
 pub proof fn no_miss_spans_a_press(log: EventLog, windows: Windows, from: Size, to: Size) {
   spec findings = found_in(log, windows)
-  spec (raw, entries) = (findings.journal.raw, findings.journal.entries)
+  spec (raw, entries) = (findings.journal.played_and_pressed, findings.journal.played)
   claim every miss in findings.misses {
     if to < raw.size
         and from < to
@@ -61,9 +61,9 @@ pub spec fn without_presses(events: [Event]) -> [Event] {
 // The two agree on every closure that isn't by hand, and on the balls in play up to the last of
 // those. They may differ after that, since a press can be a log's last line.
 pub spec fn is_same_play(one: Journal, other: Journal) -> Bool {
-  one.entries == other.entries
+  one.played == other.played
     and one.windows == other.windows
-    and every it in one.entries { are_alike_until(one.balls, other.balls, it.at) }
+    and every it in one.played { are_alike_until(one.balls, other.balls, it.at) }
 }
 
 pub spec fn are_alike_until(one: [Ball], other: [Ball], end: Int) -> Bool {
@@ -84,7 +84,7 @@ pub proof fn presses_change_no_verdict(one: EventLog, other: EventLog, windows: 
   entries_are_the_play(a, windows)
   entries_are_the_play(b, windows)
   (first, second) = (sift(a, windows), sift(b, windows))
-  verdicts_agree(first, second, first.entries.size)
+  verdicts_agree(first, second, first.played.size)
 }
 
 // Every suspect of the one is in the other, with the same sightings and the same chances.

@@ -55,7 +55,7 @@ test "whatever is pressed, the suspects, the warnings and the comparison stay th
   (pressed, unpressed) =
     (read_findings(files.whole, windows), read_findings(files.unpressed, windows))
   other = read_findings(half_bad_log(), windows)
-  expect pressed.journal.raw.count(it => it.verdict == :by_hand) == files.presses
+  expect pressed.journal.played_and_pressed.count(it => it.verdict == :by_hand) == files.presses
   expect pressed.suspects == unpressed.suspects
   expect find_repeaters(pressed.journal) == find_repeaters(unpressed.journal)
   expect too_few_lone_hits(pressed.journal) == too_few_lone_hits(unpressed.journal)
@@ -66,8 +66,8 @@ test "whatever is pressed, the suspects, the warnings and the comparison stay th
 test "a pause takes away the misses that it interrupts, and changes no verdict" (lines: Lines) {
   files = versions(lines)
   (paused, plain) = (read_findings(files.whole), read_findings(files.plain))
-  expect paused.journal.entries.map(it => (it.at, it.switch, it.verdict))
-    == plain.journal.entries.map(it => (it.at, it.switch, it.verdict))
+  expect paused.journal.played.map(it => (it.at, it.switch, it.verdict))
+    == plain.journal.played.map(it => (it.at, it.switch, it.verdict))
   expect paused.misses
     == plain.misses.filter(it => not files.turns.any(turn => it.hop.from < turn <= it.hop.to))
 }

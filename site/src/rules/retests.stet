@@ -97,7 +97,7 @@ pub proof fn no_false_comfort(first: Findings, retest: Findings) {
         row.retest.chances >= 5
           and row.retest.chances * row.first.sightings >= 5 * row.first.chances
           and row.retest.sightings * row.first.chances < row.first.sightings * row.retest.chances
-          and any it in retest.journal.entries { it.switch == row.charge.switch }
+          and any it in retest.journal.played { it.switch == row.charge.switch }
       }
     }
   }
@@ -112,7 +112,7 @@ pub proof fn a_cure_outlasts_every_symptom(first: Findings, retest: Findings, se
   claim if compare(first, retest) returns rows {
     every row in rows {
       if row.outcome == :cured and shows(journal, row.charge, seen) {
-        journal.entries[seen.last + 1..].count(it => is_chance(journal, row.charge, it))
+        journal.played[seen.last + 1..].count(it => is_chance(journal, row.charge, it))
             * row.first.sightings
           >= 5 * row.first.chances
       }
@@ -123,7 +123,7 @@ pub proof fn a_cure_outlasts_every_symptom(first: Findings, retest: Findings, se
     every warm: Int {
       if shows(journal, charge, seen) {
         clean_chances(retest, charge, warm)
-          <= journal.entries[seen.last + 1..].count(it => is_chance(journal, charge, it))
+          <= journal.played[seen.last + 1..].count(it => is_chance(journal, charge, it))
       }
     }
   } by {

@@ -27,12 +27,12 @@ pub spec fn touches(hop: Hop, sighting: Sighting) -> Bool {
 
 // The sighting, along with the ball's hit before it and its hit after, where those are known.
 pub fn sequence_of(findings: Findings, sighting: Sighting) -> Sequence {
-  require 0 <= sighting.first < sighting.last < findings.journal.entries.size
+  require 0 <= sighting.first < sighting.last < findings.journal.played.size
   spec journal = findings.journal
   claim result.is_multiball == has_multiball(
     journal.balls,
-    journal.entries[sighting.first].at,
-    journal.entries[sighting.last].at,
+    journal.played[sighting.first].at,
+    journal.played[sighting.last].at,
   )
 
   // It shows each of the misses that were found in or beside the sighting once, and no other.
@@ -45,7 +45,7 @@ pub fn sequence_of(findings: Findings, sighting: Sighting) -> Sequence {
       }
   }
 
-  entries = findings.journal.entries
+  entries = findings.journal.played
   start = entries[sighting.first]
   if meets_multiball(findings.journal.balls, start.at, entries[sighting.last].at) {
     // Only a bounce is seen in multiball, and other balls' hits are no part of it.
@@ -80,7 +80,7 @@ fn steps_between(findings: Findings, first: Int, last: Int) -> List<Step> {
     misses_shown(result, switch) == misses_ending(findings.misses, switch, first, last)
   }
 
-  run = findings.journal.entries[first..=last]
+  run = findings.journal.played[first..=last]
   var steps: List<Step> = [step_for(run, 0)]
   for i in 1..run.size {
     invariant every switch: Switch {

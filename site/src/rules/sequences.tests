@@ -51,7 +51,7 @@ test "every sequence is a piece of the log, with each miss just before the hit t
   play: Play,
 ) {
   findings = investigate(play.journal())
-  entries = findings.journal.entries
+  entries = findings.journal.played
   for sighting in findings.suspects.flat_map(suspect => suspect.sightings) {
     sequence = sequence_of(findings, sighting)
     expect sequence.at == entries[sighting.first].at

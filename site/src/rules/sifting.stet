@@ -60,23 +60,24 @@ pub spec fn is_in_time_order(entries: [Entry]) -> Bool {
   }
 }
 
-// Only `sift` makes a journal, so no other module can change its verdicts or its balls. `raw` has
-// every closure. `entries` leaves out those by hand, and all the evidence comes from that.
+// Only `sift` makes a journal, so no other module can change its verdicts or its balls.
+// `played_and_pressed` has every raw closure. `played` leaves out the presses, which are the
+// closures by hand, and all the evidence comes from that.
 pub type Journal {
-  pub readonly raw: List<Entry>,
-  pub readonly entries: List<Entry>,
+  pub readonly played_and_pressed: List<Entry>,
+  pub readonly played: List<Entry>,
   pub readonly balls: List<Ball>,
   pub readonly census: Census,
   pub readonly end: Time,
   pub readonly windows: Windows,
 }
   claim @census.balls == @balls
-  claim is_in_time_order(@entries)
-  claim every entry in @entries { entry.at <= @end }
-  claim every entry in @raw { entry.at <= @end }
-  claim @entries == @raw.filter(entry => entry.verdict != :by_hand)
+  claim is_in_time_order(@played)
+  claim every entry in @played { entry.at <= @end }
+  claim every entry in @played_and_pressed { entry.at <= @end }
+  claim @played == @played_and_pressed.filter(entry => entry.verdict != :by_hand)
   // Each closure has the one verdict that the windows and the balls allow.
-  claim every i, entry in @entries { is_judged(@entries[..i], entry, @balls, @windows) }
+  claim every i, entry in @played { is_judged(@played[..i], entry, @balls, @windows) }
 
 // The switches that closed no more than `window` before are at the end of `earlier`.
 fn any_recent(earlier: [Entry], at: Int, window: Int, matches: fn(Switch) -> Bool) -> Bool {
@@ -118,12 +119,12 @@ pub fn sift(recording: Recording, windows: Windows) -> Journal {
   claim terminates
 
   // Each raw closure gets one entry, so none is lost, changed or made up.
-  claim result.raw.size == recording.closures.size
-  claim every i, entry in result.raw {
+  claim result.played_and_pressed.size == recording.closures.size
+  claim every i, entry in result.played_and_pressed {
     recording.closures[i] == Closure { at: entry.at, switch: entry.switch, spell: entry.spell }
   }
 
-  claim every i, entry in result.raw {
+  claim every i, entry in result.played_and_pressed {
     (entry.verdict == :by_hand) == recording.closures[i].is_by_hand()
   }
 
@@ -132,62 +133,70 @@ pub fn sift(recording: Recording, windows: Windows) -> Journal {
     and result.windows == windows
 
   census = Census(recording.balls)
-  var raw = List<Entry>(), entries = List<Entry>()
+  var played_and_pressed = List<Entry>(), played = List<Entry>()
   for done, closure in recording.closures {
-    invariant every it in entries {
+    invariant every it in played {
       every later in recording.closures[done..] { it.at <= later.at }
     }
 
     verdict = if closure.is_by_hand() {
       Verdict.by_hand
     } else {
-      judge(entries, closure, census, windows)
+      judge(played, closure, census, windows)
     }
 
     entry = Entry { at: closure.at, switch: closure.switch, verdict, spell: closure.spell }
-    raw.push(entry)
-    if verdict != :by_hand { entries.push(entry) }
+    played_and_pressed.push(entry)
+    if verdict != :by_hand { played.push(entry) }
   }
 
-  Journal { raw, entries, balls: recording.balls, census, end: recording.end, windows }
+  Journal {
+    played_and_pressed,
+    played,
+    balls: recording.balls,
+    census,
+    end: recording.end,
+    windows,
+  }
 }
 
 // A ball can get round a dead target, so this is the only way that one shows.
 pub fn Journal.never_closed(self) -> List<Switch> {
   claim every switch: Switch {
-    result.has(switch) == every it in @raw { it.switch != switch or it.verdict == :by_hand }
+    result.has(switch)
+      == every it in @played_and_pressed { it.switch != switch or it.verdict == :by_hand }
   }
 
-  Switch.all.filter(switch => @entries.all(entry => entry.switch != switch))
+  Switch.all.filter(switch => @played.all(entry => entry.switch != switch))
 }
 
 // A target can answer a finger and not a ball, so these are still among those that never closed.
 pub fn Journal.only_by_hand(self) -> List<Switch> {
   claim every switch: Switch {
     result.has(switch)
-      == ((any it in @raw { it.switch == switch })
-        and every it in @raw { it.switch != switch or it.verdict == :by_hand })
+      == ((any it in @played_and_pressed { it.switch == switch })
+        and every it in @played_and_pressed { it.switch != switch or it.verdict == :by_hand })
   }
 
-  @never_closed().filter(switch => @raw.any(entry => entry.switch == switch))
+  @never_closed().filter(switch => @played_and_pressed.any(entry => entry.switch == switch))
 }
 
 // The recorded path never has a ball in two places at once, or back on a switch too soon.
 pub proof fn hits_are_apart(journal: Journal, earlier: Size, later: Size) {
-  require earlier < later < journal.entries.size, journal.entries[later].verdict == :accepted
+  require earlier < later < journal.played.size, journal.played[later].verdict == :accepted
 
-  spec gap = journal.entries[later].at - journal.entries[earlier].at
-  spec is_same = journal.entries[later].switch == journal.entries[earlier].switch
+  spec gap = journal.played[later].at - journal.played[earlier].at
+  spec is_same = journal.played[later].switch == journal.played[earlier].switch
   claim if is_same { gap > journal.windows.bounce } else { gap > journal.windows.phantom }
 }
 
 // No hit is lost to the path unless something closed just before it.
 pub proof fn quiet_closures_are_accepted(journal: Journal, i: Size) {
-  require i < journal.entries.size
+  require i < journal.played.size
 
   spec window = max(journal.windows.bounce, journal.windows.phantom)
-  claim if i == 0 or journal.entries[i].at - journal.entries[i - 1].at > window {
-    journal.entries[i].verdict == :accepted
+  claim if i == 0 or journal.played[i].at - journal.played[i - 1].at > window {
+    journal.played[i].verdict == :accepted
   }
 }
 

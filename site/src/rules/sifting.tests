@@ -1,6 +1,6 @@
 import ./samples { journal_of, log_of, one_ball, read_journal, recorded }
 
-fn verdicts(journal: Journal) -> List<Verdict> { journal.entries.map(entry => entry.verdict) }
+fn verdicts(journal: Journal) -> List<Verdict> { journal.played.map(entry => entry.verdict) }
 
 test "a bounce is timed from the switch's last closure, up to the edge of the window" {
   journal = journal_of([(0, :scoop), (40, :scoop), (80, :scoop), (121, :scoop)], one_ball)
@@ -50,7 +50,7 @@ test "closures at the same moment keep their order, even with windows of nothing
 }
 
 fn raw_verdicts(lines: Str) -> List<Verdict> {
-  read_journal(log_of(lines)).raw.map(entry => entry.verdict)
+  read_journal(log_of(lines)).played_and_pressed.map(entry => entry.verdict)
 }
 
 test "the order of the lines decides what's in a pause, and that sets nothing else aside" {

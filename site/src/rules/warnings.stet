@@ -18,18 +18,18 @@ pub spec fn is_hit(entry: Entry, switch: Switch) -> Bool {
 
 // Whether entry `i` is a lone ball's hit on the switch, within 80 ms of an earlier hit on it.
 pub spec fn is_slow_repeat(journal: Journal, switch: Switch, i: Int) -> Bool {
-  entry = journal.entries.get(i) else return false
+  entry = journal.played.get(i) else return false
   is_lone_ball_hit(journal, entry, switch)
-    and any it in journal.entries[..i] { is_hit(it, switch) and entry.at - it.at <= 80 }
+    and any it in journal.played[..i] { is_hit(it, switch) and entry.at - it.at <= 80 }
 }
 
 pub spec fn slow_repeats_of(journal: Journal, switch: Switch) -> Int {
-  range_list(0, journal.entries.size).count(i => is_slow_repeat(journal, switch, i))
+  range_list(0, journal.played.size).count(i => is_slow_repeat(journal, switch, i))
 }
 
 pub spec fn repeats_slowly(journal: Journal, switch: Switch) -> Bool {
   repeats = slow_repeats_of(journal, switch)
-  repeats >= 3 and 100 * repeats >= 3 * journal.entries.count(it => is_hit(it, switch))
+  repeats >= 3 and 100 * repeats >= 3 * journal.played.count(it => is_hit(it, switch))
 }
 
 // The switch's counts, if it has enough slow repeats to be named for them.
@@ -38,13 +38,13 @@ pub fn as_repeater(journal: Journal, switch: Switch) -> Repeater? {
   claim if result is some(found) {
     found.switch == switch
       and found.repeats == slow_repeats_of(journal, switch)
-      and found.hits == journal.entries.count(it => is_hit(it, switch))
+      and found.hits == journal.played.count(it => is_hit(it, switch))
   }
 
   var repeats = 0, hits = 0, previous: Int? = none
-  for done, entry in journal.entries {
+  for done, entry in journal.played {
     invariant repeats == range_list(0, done).count(i => is_slow_repeat(journal, switch, i))
-    invariant previous == journal.entries[..done].last_where(it => is_hit(it, switch))?.at
+    invariant previous == journal.played[..done].last_where(it => is_hit(it, switch))?.at
 
     if entry.switch != switch or entry.verdict != :accepted { continue }
     is_soon = previous is some(at) and entry.at - at <= slow_repeat_window
@@ -71,13 +71,13 @@ pub data LoneHits { lone: Int, hits: Int }
 
 // The log's counts, if under half of its hits had a lone ball.
 pub fn too_few_lone_hits(journal: Journal) -> LoneHits? {
-  spec accepted = journal.entries.count(it => it.verdict == :accepted)
-  spec alone = journal.entries.count(it => is_lone_ball_hit(journal, it, it.switch))
+  spec accepted = journal.played.count(it => it.verdict == :accepted)
+  spec alone = journal.played.count(it => is_lone_ball_hit(journal, it, it.switch))
   claim (result is not none) == (alone < accepted - alone)
   claim if result is some(found) { found.lone == alone and found.hits == accepted }
 
-  hits = journal.entries.count(entry => entry.verdict == :accepted)
-  lone = journal.entries.count(entry => was_hit_by_lone_ball(journal, entry))
+  hits = journal.played.count(entry => entry.verdict == :accepted)
+  lone = journal.played.count(entry => was_hit_by_lone_ball(journal, entry))
   if 2 * lone >= hits { return none }
   LoneHits { lone, hits }
 }

@@ -17,7 +17,7 @@ pub view Charts(focus: Focus, edit minutes: Range) {
 
   <ul class="legend">
     for mark in Mark.all {
-      if mark == :by_hand and journal.raw.size == journal.entries.size { continue }
+      if mark == :by_hand and journal.played_and_pressed.size == journal.played.size { continue }
       <li class="is-{mark.name}">{mark.label}</li>
     }
     <li class="multiball">"multiball, when no miss is counted"</li>
@@ -81,7 +81,7 @@ fn gap_column(i: Int, bar: Bar) -> Column {
 }
 
 view Gaps(focus: Focus) {
-  live bars = gaps(bench.findings.journal.entries, focus)
+  live bars = gaps(bench.findings.journal.played, focus)
 
   <figure class="gaps">
     <figcaption>

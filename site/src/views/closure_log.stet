@@ -10,7 +10,7 @@ import ./wording { clock, lapse }
 
 fn rows_in_focus(journal: Journal, focus: Focus) -> List<LogRow> {
   var rows = List<LogRow>()
-  for i, entry in journal.raw {
+  for i, entry in journal.played_and_pressed {
     if focus.has(entry.switch, entry.at) { rows.push(log_row(journal, i)) }
   }
 

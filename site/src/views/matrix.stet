@@ -13,7 +13,7 @@ pub view Matrix() {
 }
 
 view Cell(switch: Switch) {
-  live closures = bench.findings.journal.raw.count(entry => entry.switch == switch)
+  live closures = bench.findings.journal.played_and_pressed.count(entry => entry.switch == switch)
 
   <button
     class="plain cell is-{bench.findings.symptom_of(switch)?.name else "sound"}"

@@ -4,7 +4,7 @@ part of cures
 pub proof fn clean_chances_come_later(retest: Findings, charge: Charge, seen: Sighting, warm: Int) {
   require shows(retest.journal, charge, seen)
 
-  spec (journal, entries) = (retest.journal, retest.journal.entries)
+  spec (journal, entries) = (retest.journal, retest.journal.played)
   claim clean_chances(retest, charge, warm)
     <= entries[seen.last + 1..].count(it => is_chance(journal, charge, it))
 

@@ -13,7 +13,7 @@ pub proof fn what_shows_is_covered(findings: Findings, charge: Charge, sighting:
   require shows(findings.journal, charge, sighting)
   claim is_covered(findings, charge, sighting)
 
-  entries = findings.journal.entries
+  entries = findings.journal.played
   if charge.symptom == :miss {
     miss = Miss { switch: charge.switch, hop: Hop { from: sighting.first, to: sighting.last } }
     prove findings.misses.has(miss)

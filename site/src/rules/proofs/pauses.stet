@@ -87,9 +87,9 @@ proof fn filters_agree(raw: [Entry], closures: [Closure]) {
 }
 
 proof fn entries_are_the_play(recording: Recording, windows: Windows) {
-  claim sift(recording, windows).entries.map(as_closure) == played(recording.closures)
+  claim sift(recording, windows).played.map(as_closure) == played(recording.closures)
 
-  filters_agree(sift(recording, windows).raw, recording.closures)
+  filters_agree(sift(recording, windows).played_and_pressed, recording.closures)
 }
 
 proof fn balls_agree(one: [Ball], other: [Ball], from: Int, to: Int) {
@@ -100,20 +100,19 @@ proof fn balls_agree(one: [Ball], other: [Ball], from: Int, to: Int) {
 
 // Each closure has just one verdict that's allowed, given those before it.
 proof fn verdicts_agree(one: Journal, other: Journal, end: Int) {
-  require one.windows == other.windows, 0 <= end <= one.entries.size == other.entries.size
-  require every i, it in one.entries {
-    as_closure(it) == as_closure(other.entries[i])
-      and are_alike_until(one.balls, other.balls, it.at)
+  require one.windows == other.windows, 0 <= end <= one.played.size == other.played.size
+  require every i, it in one.played {
+    as_closure(it) == as_closure(other.played[i]) and are_alike_until(one.balls, other.balls, it.at)
   }
 
-  claim one.entries[..end] == other.entries[..end]
+  claim one.played[..end] == other.played[..end]
   decreases end
 
   if end == 0 { return }
   i = end - 1
   verdicts_agree(one, other, i)
   if i > 0 {
-    balls_agree(one.balls, other.balls, one.entries[i - 1].at, one.entries[i].at)
+    balls_agree(one.balls, other.balls, one.played[i - 1].at, one.played[i].at)
   }
 }
 
@@ -121,14 +120,14 @@ proof fn misses_agree(one: Journal, other: Journal, miss: Miss) {
   require is_same_play(one, other)
   claim is_miss(one, miss) == is_miss(other, miss)
 
-  if 0 <= miss.hop.from < miss.hop.to < one.entries.size {
-    balls_agree(one.balls, other.balls, one.entries[miss.hop.from].at, one.entries[miss.hop.to].at)
+  if 0 <= miss.hop.from < miss.hop.to < one.played.size {
+    balls_agree(one.balls, other.balls, one.played[miss.hop.from].at, one.played[miss.hop.to].at)
   }
 }
 
 proof fn hits_agree(one: Journal, other: Journal) {
   require is_same_play(one, other)
-  claim every it in one.entries {
+  claim every it in one.played {
     balls_in_play(one.balls, it.at) == balls_in_play(other.balls, it.at)
   }
 }
@@ -146,7 +145,7 @@ proof fn slow_repeats_agree(one: Journal, other: Journal, switch: Switch) {
 
   hits_agree(one, other)
   count_same(
-    range_list(0, one.entries.size),
+    range_list(0, one.played.size),
     i => is_slow_repeat(one, switch, i),
     i => is_slow_repeat(other, switch, i),
   )
@@ -240,7 +239,7 @@ proof fn causes_agree(one: Journal, other: Journal, suspect: Suspect) {
   hits_agree(one, other)
   switch = suspect.charge.switch
   filter_same(
-    one.entries,
+    one.played,
     it => is_lone_ball_hit(one, it, switch),
     it => is_lone_ball_hit(other, it, switch),
   )

@@ -32,6 +32,6 @@ proof fn each_sighting_was_a_chance(journal: Journal, charge: Charge, sightings:
   claim sightings.size <= chances_of(journal, charge, sightings.size)
 
   if charge.symptom == :miss { return }
-  entries = journal.entries
+  entries = journal.played
   starts_are_counted(entries, sightings, entries.size, it => is_chance(journal, charge, it))
 }
