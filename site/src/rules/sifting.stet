@@ -160,6 +160,13 @@ pub fn sift(recording: Recording, windows: Windows) -> Journal {
   }
 }
 
+// `played` leaves out the presses and nothing else, so the sizes tell without a search.
+pub fn Journal.has_presses(self) -> Bool {
+  claim result == any it in @played_and_pressed { it.verdict == :by_hand }
+
+  @played.size < @played_and_pressed.size
+}
+
 // A ball can get round a dead target, so this is the only way that one shows.
 pub fn Journal.never_closed(self) -> List<Switch> {
   claim every switch: Switch {

@@ -13,11 +13,9 @@ import ./wording { lapse }
 const most_neighbors = 5
 
 pub view Charts(focus: Focus, edit minutes: Range) {
-  journal = bench.findings.journal
-
   <ul class="legend">
     for mark in Mark.all {
-      if mark == :by_hand and journal.played_and_pressed.size == journal.played.size { continue }
+      if mark == :by_hand and not bench.findings.journal.has_presses() { continue }
       <li class="is-{mark.name}">{mark.label}</li>
     }
     <li class="multiball">"multiball, when no miss is counted"</li>

@@ -1,5 +1,5 @@
 // Follows two logs that differ only in their presses, from their lines to their suspects.
-part of pauses
+part of pause_theorems
 
 spec fn played(closures: [Closure]) -> [Closure] { closures.filter(it => not it.is_by_hand()) }
 

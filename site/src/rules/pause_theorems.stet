@@ -1,4 +1,5 @@
-// Nothing that's pressed in a pause changes what the detective finds.
+// What's proved of pauses: nothing that's pressed in one changes what the detective finds. The code
+// that reads pauses is in events.stet, and sifting.stet sets their closures aside.
 import ./causes { likely_cause }
 import ./chances { chances_of }
 import ./clues { Charge, Sighting }
@@ -14,7 +15,7 @@ import ./suspects { Suspect }
 import ./switches { Switch }
 import ./warnings { as_repeater, is_slow_repeat, slow_repeats_of, too_few_lone_hits }
 
-part proofs/pauses
+part proofs/pause_theorems
 
 pub spec fn found_in(log: EventLog, windows: Windows) -> Findings {
   investigate(sift(log.recording(), windows))
