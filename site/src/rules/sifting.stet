@@ -15,6 +15,9 @@ pub table Verdict | label: Str {
 // `phantom` milliseconds.
 pub data Windows { bounce: Int = 40, phantom: Int = 8 }
 
+// The windows can be set from nothing up to these.
+pub const widest_windows = Windows { bounce: 80, phantom: 20 }
+
 // Whether either window is narrower than it began.
 pub fn Windows.is_narrowed(self) -> Bool {
   usual = Windows {}

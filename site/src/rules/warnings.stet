@@ -1,10 +1,10 @@
 // Finds what could make a log's list of suspects mislead.
 import ./lone_hits { is_lone_ball_hit, was_hit_by_lone_ball }
-import ./sifting { Entry, Journal }
+import ./sifting { Entry, Journal, widest_windows }
 import ./switches { Switch }
 
-// This is the widest that the bounce window can be set.
-pub const slow_repeat_window = 80
+// The warning suggests a wider bounce window, so it only counts repeats that one could set aside.
+pub const slow_repeat_window = widest_windows.bounce
 
 // A switch is named once its slow repeats reach both of these.
 const repeats_to_be_named = 3

@@ -1,6 +1,6 @@
 // Explains how the log is judged, and lets the restorer try other timing windows.
 import ../bench
-import ../rules/sifting { Windows }
+import ../rules/sifting { Windows, widest_windows }
 
 pub view Method() {
   <div class="method">
@@ -8,7 +8,7 @@ pub view Method() {
     <p>"A switch that closes again within this window can't have met the same ball twice."</p>
     <WindowSlider
       label="Bounce window"
-      most={80}
+      most={widest_windows.bounce}
       milliseconds={bench.windows.bounce}
       on.change={bench.set_windows(Windows { ..bench.windows, bounce: value })}
     />
@@ -19,7 +19,7 @@ pub view Method() {
     </p>
     <WindowSlider
       label="Phantom window"
-      most={20}
+      most={widest_windows.phantom}
       milliseconds={bench.windows.phantom}
       on.change={bench.set_windows(Windows { ..bench.windows, phantom: value })}
     />
@@ -49,15 +49,4 @@ view WindowSlider(label: Str, most: Int, milliseconds: Int, on.change: Int) {
     />
     <output>"{milliseconds} ms"</output>
   </label>
-}
-
-pub view WindowsWarning() {
-  if bench.windows == (Windows {}) { return }
-  <div class="alert warning">
-    <p>
-      "The timing windows are changed. If they're too narrow, false closures join the ball's path, "
-      "so bad switches go unnoticed and sound ones get the blame. "
-      <button class="link" on.click={bench.set_windows(Windows {})}>"Reset the windows"</button>
-    </p>
-  </div>
 }

@@ -21,3 +21,10 @@ test "the evidence goes back to its first page when a window shortens it" with t
   tab.type("Bounce window", "5")
   expect tab.texts(css(".suspect.is-bounce .sequence time")).first() == "1:24"
 }
+
+test "the windows go up to 80 ms and 20 ms" with test_tabs {
+  tab = open_tab("/")
+  tab.click("Method")
+  expect tab.attribute("Bounce window", "max") == "80"
+  expect tab.attribute("Phantom window", "max") == "20"
+}

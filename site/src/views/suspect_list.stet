@@ -7,8 +7,7 @@ import ../rules/suspects { Suspect }
 import ../rules/switches { Switch }
 import ./answer_key { AnswerKey }
 import ./evidence { Evidence }
-import ./method { WindowsWarning }
-import ./warnings { FewLoneHits, SlowRepeats }
+import ./warnings { FewLoneHits, SlowRepeats, WindowsWarning }
 
 pub view SuspectList() {
   <section class="suspects" aria-labelledby="suspects-title" tabindex="-1">

@@ -1,6 +1,18 @@
 // Warns where the suspects may not be the whole story.
-import ../rules/sifting { Journal }
+import ../bench
+import ../rules/sifting { Journal, Windows }
 import ../rules/warnings { find_repeaters, slow_repeat_window, too_few_lone_hits }
+
+pub view WindowsWarning() {
+  if bench.windows == (Windows {}) { return }
+  <div class="alert warning">
+    <p>
+      "The timing windows are changed. If they're too narrow, false closures join the ball's path, "
+      "so bad switches go unnoticed and sound ones get the blame. "
+      <button class="link" on.click={bench.set_windows(Windows {})}>"Reset the windows"</button>
+    </p>
+  </div>
+}
 
 pub view SlowRepeats(journal: Journal) {
   for it in find_repeaters(journal) {
