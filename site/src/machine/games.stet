@@ -49,11 +49,11 @@ fn travel_time(edit rng: Rng, from: Switch, to: Switch) -> Int {
   if is_rebound(from, to) { rng.between(200, 480) } else { rng.between(800, 2800) }
 }
 
-fn play_ball(edit rng: Rng, edit crossings: List<Closure>, game: Int, served: Int) -> Ball {
+fn play_ball(edit rng: Rng, edit crossings: List<Closure>, served: Int) -> Ball {
   var at = served, switch = Switch.shooter
   loop {
     crossings.push(Closure { at, switch })
-    if switch == :outhole { return Ball { game, served, drained: at } }
+    if switch == :outhole { return Ball { served, drained: at } }
     next = next_switch(edit rng, switch)
     at += travel_time(edit rng, switch, next)
     switch = next
@@ -65,17 +65,17 @@ fn last_drain(balls: [Ball]) -> Int? { balls.map(ball => ball.drained).max() }
 // This isn't yet a recording, since it may run on past the end of the session.
 data Game { closures: List<Closure>, balls: List<Ball> }
 
-fn play_game(edit rng: Rng, game: Int, start: Int) -> Game {
+fn play_game(edit rng: Rng, start: Int) -> Game {
   var crossings = List<Closure>(), balls = List<Ball>(), had_multiball = false
   for _ in 0..balls_per_game {
     served = (last_drain(balls) else start) + rng.between(3000, 6000)
-    balls.push(play_ball(edit rng, edit crossings, game, served))
+    balls.push(play_ball(edit rng, edit crossings, served))
 
     scoops = crossings.filter(crossing => crossing.switch == :scoop)
     if not had_multiball and scoops.get(scoops_for_multiball - 1) is some(lock) {
       had_multiball = true
       for delay in [1500, 4500] {
-        balls.push(play_ball(edit rng, edit crossings, game, lock.at + delay))
+        balls.push(play_ball(edit rng, edit crossings, lock.at + delay))
       }
     }
   }
@@ -83,17 +83,19 @@ fn play_game(edit rng: Rng, game: Int, start: Int) -> Game {
   Game { closures: crossings.sorted_by(crossing => crossing.at), balls }
 }
 
+pub data Games { count: Int, recording: Recording }
+
 // Plays as many whole games as fit in the session.
-pub fn play_games(edit rng: Rng) -> Recording {
-  var closures = List<Closure>(), balls = List<Ball>(), game = 1
+pub fn play_games(edit rng: Rng) -> Games {
+  var closures = List<Closure>(), balls = List<Ball>(), count = 0
   loop {
-    played = play_game(edit rng, game, (last_drain(balls) else 0) + rng.between(8000, 25_000))
+    played = play_game(edit rng, (last_drain(balls) else 0) + rng.between(8000, 25_000))
     if played.balls.any(ball => ball.drained >= power_off) {
-      return Recording { closures, balls, end: power_off - 1 }
+      return Games { count, recording: Recording { closures, balls, end: power_off - 1 } }
     }
 
     closures.extend(played.closures)
     balls.extend(played.balls)
-    game += 1
+    count += 1
   }
 }

@@ -4,7 +4,7 @@ import ../rules/sifting { Windows, sift }
 
 fn games_of(seed: Int) -> Recording {
   var rng = random.new(seed)
-  play_games(edit rng)
+  play_games(edit rng).recording
 }
 
 test "a lone ball keeps to the known paths, so sound switches are never blamed" {

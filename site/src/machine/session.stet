@@ -3,14 +3,19 @@ import random { Rng }
 import ../rules/recording { Closure, Recording }
 import ../rules/switches { Switch }
 import ./faults { Fault, plant_faults }
-import ./games { play_games }
+import ./games { Games, play_games }
 
 // Even a sound contact bounces once in a long while.
 const stray_bounce_chance = 0.0005
 const stray_bounce_gap = 9
 
 // `incidents` has an item for each time that a fault showed, with the faulty switch.
-pub data Session { recording: Recording, faults: List<Fault>, incidents: List<Closure> }
+pub data Session {
+  game_count: Int,
+  recording: Recording,
+  faults: List<Fault>,
+  incidents: List<Closure>,
+}
 
 // The machine's number decides its faults and its games. Each switch has its own random numbers, so
 // servicing one changes nothing in the log but what its fault did.
@@ -24,7 +29,7 @@ pub fn run_session(machine: Int, serviced: [Switch]) -> Session {
 fn log_games(
   edit rng: Rng,
   machine: Int,
-  games: Recording,
+  games: Games,
   faults: [Fault],
   serviced: [Switch],
 ) -> Session {
@@ -32,7 +37,7 @@ fn log_games(
 
   var luck = Switch.all.map(switch => random.stream(machine, switch.number))
   var closures = List<Closure>(), incidents = List<Closure>()
-  for crossing in games.closures {
+  for crossing in games.recording.closures {
     edit own = luck[Int(crossing.switch)]
     if active.first_where(it => it.can_show(crossing)) is some(fault)
         and own.below(100) < fault.percent {
@@ -48,9 +53,10 @@ fn log_games(
   }
 
   // The last ball's bounces may come too late to be logged.
-  closures.retain(closure => closure.at <= games.end)
+  closures.retain(closure => closure.at <= games.recording.end)
   closures.sort_by(closure => closure.at)
-  Session { recording: Recording { ..games, closures }, faults, incidents }
+  recording = Recording { ..games.recording, closures }
+  Session { game_count: games.count, recording, faults, incidents }
 }
 
 fn may_stray(switch: Switch, faults: [Fault], serviced: [Switch]) -> Bool {

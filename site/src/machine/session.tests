@@ -35,7 +35,7 @@ test "servicing a switch cures its fault, and leaves the other incidents as they
 
 test "a ball that drains at the session's last moment is charted, though the outhole bounces" {
   var rng = random.new(1)
-  games = recorded([(5_399_999, :outhole)], [(0, 5_399_999)])
+  games = Games { count: 1, recording: recorded([(5_399_999, :outhole)], [(0, 5_399_999)]) }
   fault = Fault { switch: :outhole, trouble: :chatters, percent: 100 }
   session = log_games(edit rng, 1, games, [fault], [])
   bars = by_minute(investigate(sift(session.recording, Windows {})), :outhole)

@@ -104,7 +104,6 @@ pub fn EventLog.closures(self) -> List<Closure> {
   closures
 }
 
-// A log doesn't say where one game ends and the next begins, so all its balls are of the first.
 pub fn EventLog.recording(self) -> Recording {
   spec serves = times_of(@events, :serve)
   spec drains = times_of(@events, :drain)
@@ -118,11 +117,8 @@ pub fn EventLog.recording(self) -> Recording {
   }
 
   end = @end()
-  balls = List.filled_by(@serves.size, i => Ball {
-    game: 1,
-    served: @serves[i],
-    drained: @drains.get(i) else end,
-  })
+  balls =
+    List.filled_by(@serves.size, i => Ball { served: @serves[i], drained: @drains.get(i) else end })
 
   Recording { closures: @closures(), balls, end }
 }

@@ -13,7 +13,7 @@ pub data Closure { at: Int, switch: Switch, spell: Int = 0 } where at >= 0
 pub fn Closure.is_by_hand(self) -> Bool { @spell % 2 == 1 }
 
 // A ball is in play from when it's served until it has drained, including both of those moments.
-pub data Ball { game: Int, served: Int, drained: Int } where served <= drained
+pub data Ball { served: Int, drained: Int } where served <= drained
 
 pub data Stretch { from: Int, to: Int }
 

@@ -1,9 +1,9 @@
 import ./census { Census }
 
 const balls = [
-  Ball { game: 1, served: 100, drained: 500 },
-  Ball { game: 1, served: 300, drained: 700 },
-  Ball { game: 1, served: 701, drained: 900 },
+  Ball { served: 100, drained: 500 },
+  Ball { served: 300, drained: 700 },
+  Ball { served: 701, drained: 900 },
 ]
 
 test "a stretch that so much as touches a second ball isn't single-ball play" {

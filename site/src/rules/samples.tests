@@ -13,7 +13,7 @@ pub fn recorded(closures: [(Int, Switch)], balls: [(Int, Int)]) -> Recording {
     closures: closures
       .map(((at, switch)) => Closure { at, switch })
       .sorted_by(closure => closure.at),
-    balls: balls.map(((served, drained)) => Ball { game: 1, served, drained }),
+    balls: balls.map(((served, drained)) => Ball { served, drained }),
     end: 5_399_999,
   }
 }

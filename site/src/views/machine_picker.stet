@@ -5,14 +5,12 @@ import ../machine/games { session_minutes }
 pub view MachinePicker() {
   if not bench.is_invented { return }
 
-  played = bench.session.recording.balls.last()?.game else 0
-
   <div class="picker">
     <label>
       "Machine"
       <input inputmode="numeric" value={bench.machine} on.change={bench.load_machine(value)}/>
     </label>
     <button on.click={bench.load_next_machine()}>"Next machine"</button>
-    <small>"{played} invented test games in {session_minutes} minutes"</small>
+    <small>"{bench.session.game_count} invented test games in {session_minutes} minutes"</small>
   </div>
 }
