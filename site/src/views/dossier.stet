@@ -21,7 +21,8 @@ table Sheet | label: Str {
 
 pub view Dossier(focus: Focus, edit minutes: Range) {
   var sheet = Sheet.charts
-  live tally = Tally(bench.findings.journal.played_and_pressed.filter(it => focus.has(it.switch, it.at)))
+  live tally =
+    Tally(bench.findings.journal.played_and_pressed.filter(it => focus.has(it.switch, it.at)))
   live misses =
     bench.findings.misses.count(miss => focus.has(miss.switch, bench.findings.time_of(miss)))
 
