@@ -1,10 +1,9 @@
 // The journal as rows, for the table and for a spreadsheet.
 import csv
 import fields
-import ./sifting { Journal, Verdict }
+import ./sifting { Journal }
 
 // `number` counts from 1 through the whole log, and `gap` is the time since the closure before.
-// The table sorts and filters by `verdict_label`, since that's what it shows.
 pub data LogRow {
   number: Int,
   at: Int,
@@ -12,8 +11,7 @@ pub data LogRow {
   previous: Text?,
   gap: Int?,
   balls: Int,
-  verdict: Verdict,
-  verdict_label: Text,
+  verdict: Text,
 }
 
 pub LogRow is fields.Fields
@@ -28,8 +26,7 @@ pub fn log_row(journal: Journal, i: Int) -> LogRow {
     previous: previous.map(it => "{it.switch.label}"),
     gap: previous.map(it => entry.at - it.at),
     balls: journal.census.in_play(entry.at),
-    verdict: entry.verdict,
-    verdict_label: entry.verdict.label,
+    verdict: entry.verdict.label,
   }
 }
 
@@ -38,7 +35,7 @@ pub fn log_as_csv(journal: Journal) -> Text {
   writer.write_row(["Milliseconds since power-on", "Switch", "Balls in play", "Verdict"])
   for i in 0..journal.played_and_pressed.size {
     row = log_row(journal, i)
-    writer.write_row(["{row.at}", row.switch, "{row.balls}", row.verdict_label])
+    writer.write_row(["{row.at}", row.switch, "{row.balls}", row.verdict])
   }
 
   writer.take_text()

@@ -28,13 +28,13 @@ pub view ClosureLog(focus: Focus) {
     column("previous", "Came after"),
     column("gap", "Gap"),
     column("balls", "Balls"),
-    column("verdict_label", "Verdict", filter: true),
+    column("verdict", "Verdict", filter: true),
   ]
   live rows = rows_in_focus(bench.findings.journal, focus)
   live table = data_table.table(@rows, row => "{row.number}", @columns, default_sort: "at")
 
   <div class="row">
-    <data_table.Filter table={@table} field="verdict_label"/>
+    <data_table.Filter table={@table} field="verdict"/>
     <button class="ghost end" on.click={download()}>
       <Icon name={icons.download}/>"Download the whole log as CSV"
     </button>
@@ -50,7 +50,10 @@ pub view ClosureLog(focus: Focus) {
       match field {
         "at" => "{clock(row.at)}.{(row.at % 1000).zero_pad(3)}"
         "gap" => "{row.gap.map(lapse) else ""}"
-        "verdict_label" => <span class="verdict is-{row.verdict.name}">{row.verdict_label}</span>
+        "verdict" => {
+          entry = bench.findings.journal.played_and_pressed.get(row.number - 1) else return
+          <span class="verdict is-{entry.verdict.name}">{row.verdict}</span>
+        }
         else => "{@table.cell_text(row, field)}"
       }
     }
